@@ -1,0 +1,47 @@
+// One sender's messages in one view, which are numbered from 0 in the order that it sent them.
+
+// Consecutive messages, of which the first has the number `start`. A member keeps a run for each
+// sender. It has delivered all that come before the run's end, and has forgotten those before its
+// start. Runs are also what members send to each other.
+pub data Run { start: Size = 0, messages: List<Text> = [] }
+
+// Returns the number of the message that would come next.
+pub fn Run.end(self) -> Int { @start + @messages.size }
+
+// Whether the run is a true excerpt of `sent`, which is all that its sender has multicast.
+pub spec fn is_excerpt(run: Run, sent: [Text]) -> Bool {
+  run.end() <= sent.size and run.messages == sent[run.start..run.end()]
+}
+
+// Returns the messages from the given number on.
+pub fn Run.since(self, number: Size) -> Run {
+  require @start <= number <= @end()
+  claim result.start == number and result.end() == @end()
+
+  Run { start: number, messages: copy @messages[number - @start..] }
+}
+
+// Returns the messages of `other` that directly follow this run. There are none if `other` is old,
+// or if it's early and would leave a gap.
+pub fn Run.missing(self, other: Run) -> List<Text> {
+  claim result.size == if other.start <= @end() { max(other.end() - @end(), 0) } else { 0 }
+
+  // No message is skipped, repeated or moved.
+  claim every sent: List<Text> {
+    if is_excerpt(self, sent) and is_excerpt(other, sent) {
+      sent[..@end()] + result == sent[..@end() + result.size]
+    }
+  }
+
+  if other.start <= @end() < other.end() { other.since(@end()).messages } else { [] }
+}
+
+// Forgets the messages before the given number.
+pub fn Run.forget(edit self, number: Size) {
+  require number <= @end()
+  claim @start == max(old @start, number) and @end() == (old self).end()
+
+  if number <= @start { return }
+  @messages.remove_range(0, number - @start)
+  @start = number
+}
