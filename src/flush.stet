@@ -1,0 +1,55 @@
+// How a view ends: the closing set of messages, and who goes on to the next view.
+import ./stream { Run }
+import ./view { Name, Seat, View, is_majority }
+
+// A paused member's unfinished messages, by sender.
+pub type Report = List<Run>
+
+pub data Ending {
+  survivors: List<Bool>,  // by seat
+  newcomers: List<Name>,
+  closing: List<Run>,  // by sender
+}
+
+// Returns the reported run of this sender's that goes furthest. That one run is enough for every
+// member, since it only leaves out finished messages, which they have all delivered.
+fn furthest_run(reports: [Report?], sender: Seat) -> Run {
+  claim every report in reports {
+    if report is some(runs) { runs[sender].end() <= result.end() }
+  }
+
+  claim result == Run {}
+    or any report in reports { report is some(runs) and runs[sender] == result }
+
+  var furthest = Run {}
+  for report in reports {
+    if report is some(runs) and runs[sender].end() > furthest.end() { furthest = runs[sender] }
+  }
+
+  furthest
+}
+
+// Drafts an ending from the reports, which are by seat. Only those who reported survive, since
+// anyone else may have delivered something that the closing set lacks.
+pub fn Ending.new(reports: [Report?], take newcomers: List<Name>) -> Ending {
+  Ending {
+    survivors: reports.map(report => report is not none),
+    newcomers,
+    closing: List.filled_by(reports.size, sender => furthest_run(reports, sender)),
+  }
+}
+
+// The survivors keep their order and the newcomers follow, so the longest-standing member is first.
+pub fn Ending.next_view(self, last: View) -> View {
+  var members = List<Name>()
+  for seat, name in last.members {
+    if @survivors[seat] { members.push(name) }
+  }
+
+  View { number: last.number + 1, members: members + @newcomers }
+}
+
+// Returns what a survivor has yet to deliver before the next view, by sender.
+pub fn remaining(report: [Run], closing: [Run]) -> List<List<Text>> {
+  List.filled_by(report.size, sender => report[sender].missing(closing[sender]))
+}
