@@ -1,0 +1,98 @@
+// The rules that one member follows for the life of one view. They have no notion of time: it's
+// safe to lead, to propose or to repeat a signal at any moment, and node.stet chooses when.
+import ./agreement { Attempt, Ballot, Promise, Proposal, Voter }
+import ./channel { Channel, Heartbeat }
+import ./flush { Ending }
+import ./stream { Run }
+import ./view { Name, Seat }
+
+// What the members of a view send to each other.
+pub type Signal =
+  | messages(Run)
+  | heartbeat(Heartbeat)
+  | pause(Ballot)      // from a leader
+  | report(Promise)    // the answer to `pause`
+  | propose(Proposal)  // from a leader
+  | accept(Ballot)     // the answer to `propose`
+  | refuse(Ballot)     // the answer to either, with the ballot that outranks it
+
+pub data Reaction {
+  delivered: List<Text> = [],  // messages from the signal's sender
+  reply: Signal? = none,
+}
+
+pub type Member {
+  pub readonly channel: Channel,
+  pub readonly voter: Voter = Voter(),
+  pub readonly highest: Ballot = Ballot {},  // the highest that it has seen or led
+  pub readonly attempt: Attempt? = none,     // while it leads that ballot
+}
+
+pub fn Member.new(seat: Seat, size: Size) -> Member { Member { channel: Channel(seat, size) } }
+
+// Returns the signal for the other members. The caller delivers the message here.
+pub fn Member.multicast(edit self, take message: Text) -> Signal {
+  :messages(@channel.multicast(message))
+}
+
+pub fn Member.receive(edit self, from: Seat, signal: Signal) -> Reaction {
+  match signal {
+    :messages(run) => return Reaction { delivered: @channel.receive(from, run) }
+    :heartbeat(heartbeat) => if @channel.hear(from, heartbeat) is some(lacking) {
+      return Reaction { reply: :messages(lacking) }
+    }
+    :pause(ballot) => return Reaction { reply: @answer_pause(ballot) }
+    :propose(proposal) => return Reaction { reply: @answer_proposal(proposal) }
+    :report(promise) => if edit @attempt is some(attempt) { attempt.record_promise(from, promise) }
+    :accept(ballot) => if edit @attempt is some(attempt) { attempt.record_acceptance(from, ballot) }
+    :refuse(ballot) => @notice(ballot)
+  }
+
+  Reaction {}
+}
+
+// A leader gives way as soon as it sees a higher ballot.
+fn Member.notice(edit self, ballot: Ballot) {
+  if ballot <= @highest { return }
+  @highest = ballot
+  @attempt = none
+}
+
+fn Member.answer_pause(edit self, ballot: Ballot) -> Signal {
+  @notice(ballot)
+  @channel.pause()
+  if not @voter.promise(ballot) { return :refuse(@voter.promised) }
+  :report(Promise { ballot, report: @channel.runs, accepted: @voter.accepted })
+}
+
+fn Member.answer_proposal(edit self, proposal: Proposal) -> Signal {
+  @notice(proposal.ballot)
+  @channel.pause()
+  if @voter.accept(proposal) { :accept(proposal.ballot) } else { :refuse(@voter.promised) }
+}
+
+// Starts an attempt to end the view, on a ballot that outranks all that this member has seen.
+pub fn Member.lead(edit self) {
+  @highest = Ballot { round: @highest.round + 1, leader: @channel.seat }
+  @attempt = Attempt(@highest, @channel.runs.size)
+}
+
+// Stops waiting for reports. Returns false if this member isn't gathering them, or has too few.
+pub fn Member.propose(edit self, newcomers: [Name]) -> Bool {
+  if edit @attempt is some(attempt) { attempt.propose(newcomers) } else { false }
+}
+
+// Returns what a leader still needs to ask of this seat, which may be its own.
+pub fn Member.request(self, seat: Seat) -> Signal? {
+  attempt = try @attempt
+  if attempt.has_answer(seat) { return none }
+  if attempt.proposal is some(proposal) { :propose(proposal) } else { :pause(attempt.ballot) }
+}
+
+// Returns the agreed ending, if this member led the ballot that settled it.
+pub fn Member.decision(self) -> Ending? { (try @attempt).decision() }
+
+// Returns what this member has yet to deliver, by sender, if it survives the view.
+pub fn Member.remaining(self, closing: [Run]) -> List<List<Text>> {
+  flush.remaining(@channel.runs, closing)
+}
