@@ -10,6 +10,7 @@ import ./view { Name, Seat }
 pub type Signal =
   | messages(Run)
   | heartbeat(Heartbeat)
+  | probe              // asks for a heartbeat
   | pause(Ballot)      // from a leader
   | report(Promise)    // the answer to `pause`
   | propose(Proposal)  // from a leader
@@ -41,6 +42,7 @@ pub fn Member.receive(edit self, from: Seat, signal: Signal) -> Reaction {
     :heartbeat(heartbeat) => if @channel.hear(from, heartbeat) is some(lacking) {
       return Reaction { reply: :messages(lacking) }
     }
+    :probe => return Reaction { reply: :heartbeat(@channel.heartbeat(from)) }
     :pause(ballot) => return Reaction { reply: @answer_pause(ballot) }
     :propose(proposal) => return Reaction { reply: @answer_proposal(proposal) }
     :report(promise) => if edit @attempt is some(attempt) { attempt.record_promise(from, promise) }

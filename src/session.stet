@@ -1,0 +1,115 @@
+// A member with its timers, which choose when it sends heartbeats, leads a flush, stops waiting for
+// reports and asks again. They only decide whether the group makes progress.
+import ./detector { Detector, timeout_ticks }
+import ./member { Member, Signal }
+import ./view { Seat }
+
+// How long a leader is left alone. It's longer than the leader itself waits for reports.
+const turn_ticks = timeout_ticks + 5
+
+pub data Outgoing { to: Seat, signal: Signal }
+
+pub type Session {
+  pub readonly member: Member,
+  detector: Detector,
+  waited: Size = 0,  // ticks for which a flush has been due, with no new ballot
+}
+
+pub fn Session.new(seat: Seat, size: Size) -> Session {
+  Session { member: Member(seat, size), detector: Detector.trusting(size) }
+}
+
+fn Session.seat(self) -> Seat { @member.channel.seat }
+
+fn Session.size(self) -> Size { @member.channel.runs.size }
+
+pub fn Session.is_paused(self) -> Bool { @member.channel.is_paused }
+
+pub fn Session.hears_majority(self) -> Bool { @detector.hears_majority() }
+
+// A member that's cut off stops too, since the group is likely to go on without its messages.
+pub fn Session.can_multicast(self) -> Bool { not @is_paused() and @hears_majority() }
+
+// A pause can't be undone, so a paused member needs the view to end even if nobody has failed.
+pub fn Session.needs_flush(self) -> Bool { @is_paused() or not @detector.hears_all() }
+
+pub fn Session.multicast(edit self, take message: Text, edit out: List<Outgoing>) {
+  signal = @member.multicast(message)
+  for to in 0..@size() {
+    if to != @seat() { out.push(Outgoing { to, signal }) }
+  }
+}
+
+// Returns the messages of this sender's to deliver.
+pub fn Session.receive(
+  edit self,
+  from: Seat,
+  signal: Signal,
+  edit out: List<Outgoing>,
+) -> List<Text> {
+  if signal is not :probe { @detector.hear(from) }
+  ballot = @member.highest
+  reaction = @member.receive(from, signal)
+  if @member.highest != ballot { @waited = 0 }
+  if reaction.reply is some(reply) { out.push(Outgoing { to: from, signal: reply }) }
+  if signal is :report(_) and @try_to_propose() { @send_requests(edit out) }
+  reaction.delivered
+}
+
+pub fn Session.tick(edit self, edit out: List<Outgoing>) {
+  @detector.tick()
+  @detector.hear(@seat())
+  @send_heartbeats(edit out)
+  if @member.attempt is not none {
+    @waited += 1
+    _ = @try_to_propose()
+  } else if not (@needs_flush() and @hears_majority()) {
+    @waited = 0
+  } else if @is_turn_to_lead() {
+    @member.lead()
+    @waited = 0
+  } else {
+    @waited += 1
+  }
+
+  @send_requests(edit out)
+}
+
+// A suspected member gets a probe in place of a heartbeat, and a probe isn't a sign of life. So a
+// member that can send but not receive is suspected too, and doesn't hold its place forever.
+fn Session.send_heartbeats(self, edit out: List<Outgoing>) {
+  for to in 0..@size() {
+    if to == @seat() { continue }
+    signal: Signal = if @detector.hears(to) {
+      :heartbeat(@member.channel.heartbeat(to))
+    } else {
+      :probe
+    }
+
+    out.push(Outgoing { to, signal })
+  }
+}
+
+// Members take turns in the order of their seats. Each round adds a turn to the wait, so that
+// competing leaders end up leaving each other enough time.
+fn Session.is_turn_to_lead(self) -> Bool {
+  @waited >= turn_ticks * (@detector.rank(@seat()) + @member.highest.round)
+}
+
+// A leader waits for every member that it hears, but not forever, since one might not hear it.
+fn Session.try_to_propose(edit self) -> Bool {
+  some(attempt) = @member.attempt else return false
+  for seat in 0..@size() {
+    if @waited < timeout_ticks and @detector.hears(seat) and not attempt.has_answer(seat) {
+      return false
+    }
+  }
+
+  @member.propose([])
+}
+
+fn Session.send_requests(self, edit out: List<Outgoing>) {
+  for to in 0..@size() {
+    if @member.request(to) is some(signal) { out.push(Outgoing { to, signal }) }
+  }
+}

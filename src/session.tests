@@ -1,0 +1,45 @@
+// Runs a view of three for some ticks, in which signals arrive at once if `carries` lets them.
+fn run(ticks: Size, carries: fn(Seat, Seat) -> Bool) -> List<Session> {
+  var group = List.filled_by(3, seat => Session(seat, 3))
+  for _ in 0..ticks {
+    for seat in 0..3 {
+      var out = List<Outgoing>()
+      group[seat].tick(edit out)
+      var queue = Deque.of(out.map(outgoing => (seat, outgoing)))
+      while queue.pop_front() is some((from, outgoing)) {
+        if from != outgoing.to and not carries(from, outgoing.to) { continue }
+        var replies = List<Outgoing>()
+        _ = group[outgoing.to].receive(from, outgoing.signal, edit replies)
+        for reply in replies { queue.push_back((outgoing.to, reply)) }
+      }
+    }
+  }
+
+  group
+}
+
+test "a healthy view is never flushed" {
+  expect run(100, (_, _) => true).all(session => session.can_multicast())
+}
+
+test "the first live member leads once another has been silent for the timeout" {
+  expect run(timeout_ticks - 1, (from, to) => from != 0 and to != 0)[1].can_multicast()
+
+  group = run(timeout_ticks, (from, to) => from != 0 and to != 0)
+  expect group[1].member.decision()?.survivors == [false, true, true]
+}
+
+test "a member that's cut off neither multicasts nor leads" {
+  alone = run(100, (from, to) => from != 0 and to != 0)[0]
+  expect not alone.can_multicast() and alone.member.attempt is none
+}
+
+test "a member that can send but not receive is left out" {
+  group = run(100, (_, to) => to != 2)
+  expect group[0].member.decision()?.survivors == [true, true, false]
+}
+
+test "a later seat leads when the first sees nothing wrong" {
+  group = run(100, (from, to) => (from, to) != (2, 1))
+  expect group[1].member.decision()?.survivors == [true, true, false]
+}
