@@ -12,6 +12,8 @@ pub fn Detector.trusting(size: Size) -> Detector {
   Detector { patience: List.filled(size, timeout_ticks) }
 }
 
+pub fn Detector.doubting(size: Size) -> Detector { Detector { patience: List.filled(size, 0) } }
+
 pub fn Detector.hear(edit self, seat: Seat) { @patience[seat] = timeout_ticks }
 
 pub fn Detector.tick(edit self) {

@@ -1,11 +1,12 @@
 // One node of the group, which passes from view to view. It uses no ports. Its host calls `tick` at
 // regular times, `receive` for each packet and `multicast` for each message, and carries out the
 // effects in order.
+import ./detector { Detector }
 import ./flush { Ending }
 import ./member { Signal }
 import ./session { Outgoing, Session }
 import ./stream { Run }
-import ./view { Name, View }
+import ./view { Name, Seat, View }
 
 // The closing set of a view that has ended.
 pub data Closing { view: View, runs: List<Run> }
@@ -13,6 +14,8 @@ pub data Closing { view: View, runs: List<Run> }
 pub type Packet =
   | signal(view_number: Size, Signal)
   | install(View, Closing?)  // only the members of the closed view are sent its closing set
+  | knock(view_number: Size, is_ready: Bool)  // from a node that's looking for the group
+  | present(view_number: Size)  // a member's answer to an outsider
 
 pub data Delivery { sender: Name, text: Text, is_flushed: Bool = false }
 
@@ -23,13 +26,27 @@ pub type Event =
   | paused          // it can't multicast until the next view
   | excluded(View)  // the group went on without it
 
-pub type Effect = send(to: Name, Packet) | notify(Event)
+pub type Effect =
+  | send(to: Name, Packet)
+  | broadcast(Packet)  // to every other node that can be reached, known or not
+  | notify(Event)
+
+// Where a node stands in the latest view that it knows of.
+pub type Standing =
+  | inside(Session)
+  | outside(Detector)  // which members answer its knocks
 
 pub type Node {
   pub readonly name: Name,
-  pub readonly view: View,                // the latest that it knows of
-  closing: Closing? = none,               // of the view before, for members who are behind
-  pub readonly session: Session? = none,  // while it's a member of `view`
+  pub readonly view: View,  // the latest that it knows of
+  pub readonly standing: Standing = :outside(Detector.doubting(0)),
+  closing: Closing? = none,  // of the view before, for members who are behind
+}
+
+// Starts a node that will find the group and ask to join. A node keeps nothing on disk, so one that
+// has crashed has to come back under a new name.
+pub fn Node.newcomer(take name: Name) -> Node {
+  Node { name, view: View { number: 0, members: [] } }
 }
 
 // Starts one of the members of the first view, which they're all given.
@@ -41,21 +58,36 @@ pub fn Node.founder(take name: Name, take first: View, edit out: List<Effect>) -
   node
 }
 
-pub fn Node.can_multicast(self) -> Bool { @session is some(session) and session.can_multicast() }
+pub fn Node.can_multicast(self) -> Bool {
+  @standing is :inside(session) and session.can_multicast()
+}
 
 // The application holds on to a message until `can_multicast` is true.
 pub fn Node.multicast(edit self, text: Str, edit out: List<Effect>) {
   require @can_multicast()
 
   var signals = List<Outgoing>()
-  if edit @session is some(session) { session.multicast(text, edit signals) }
+  if edit @standing is :inside(session) { session.multicast(text, edit signals) }
   out.push(:notify(:delivered(Delivery { sender: @name, text })))
   @send(signals, edit out)
 }
 
 pub fn Node.tick(edit self, edit out: List<Effect>) {
   var signals = List<Outgoing>()
-  if edit @session is some(session) { session.tick(edit signals) }
+  match edit @standing {
+    :inside(session) => {
+      session.tick(edit signals)
+
+      // The group may have moved on to members that this node has never heard of.
+      if not session.hears_majority() { out.push(:broadcast(:knock(@view.number, false))) }
+    }
+    :outside(detector) => {
+      // It only asks to join once every member answers, or it would just be left out again.
+      detector.tick()
+      out.push(:broadcast(:knock(@view.number, detector.hears_all())))
+    }
+  }
+
   @send(signals, edit out)
 }
 
@@ -63,16 +95,36 @@ pub fn Node.receive(edit self, from: Str, packet: Packet, edit out: List<Effect>
   match packet {
     :install(next, closing) => @learn(next, closing, edit out)
     :signal(number, signal) if number == @view.number => @receive_signal(from, signal, edit out)
+    :knock(number, is_ready) if number == @view.number => @answer_knock(from, is_ready, edit out)
+    :present(number) if number == @view.number => @note_presence(from)
 
     // A member that's behind is told once for each of its ticks, and not for each of its messages.
     :signal(number, :heartbeat(_) | :probe) if number < @view.number => @announce(from, edit out)
-    :signal(_, _) => {}
+    :knock(number, _) if number < @view.number => @announce(from, edit out)
+    :signal(_, _) | :knock(_, _) | :present(_) => {}
   }
 }
 
+fn Node.seat_of(self, member: Str) -> Seat {
+  @view.seat_of(member) else panic("only a view's members speak for it")
+}
+
+fn Node.answer_knock(edit self, from: Str, is_ready: Bool, edit out: List<Effect>) {
+  if @view.has(from) { return }
+  if edit @standing is :inside(session) {
+    if is_ready { session.add_applicant(from) }
+    out.push(:send(from, :present(@view.number)))
+  }
+}
+
+fn Node.note_presence(edit self, from: Str) {
+  seat = @seat_of(from)
+  if edit @standing is :outside(detector) { detector.hear(seat) }
+}
+
 fn Node.receive_signal(edit self, from: Str, signal: Signal, edit out: List<Effect>) {
-  edit session = @session else return
-  seat = @view.seat_of(from) else panic("only a view's members signal in it")
+  seat = @seat_of(from)
+  :inside(session) = edit @standing else return
   was_paused = session.is_paused()
   var signals = List<Outgoing>()
   for text in take session.receive(seat, signal, edit signals) {
@@ -109,7 +161,7 @@ fn Node.announce(self, to: Str, edit out: List<Effect>) {
 fn Node.learn(edit self, next: View, closing: Closing?, edit out: List<Effect>) {
   if next.number <= @view.number { return }
 
-  if @session is some(session) {
+  if @standing is :inside(session) {
     // News of the very next view is no use without the closing set. Someone else will have it.
     is_adjacent = next.number == @view.number + 1
     if is_adjacent and closing is none { return }
@@ -135,6 +187,10 @@ fn Node.learn(edit self, next: View, closing: Closing?, edit out: List<Effect>) 
 }
 
 fn Node.enter(edit self, edit out: List<Effect>) {
-  @session = @view.seat_of(@name).map(seat => Session(seat, @view.members.size))
-  if @session is not none { out.push(:notify(:installed(@view))) }
+  if @view.seat_of(@name) is some(seat) {
+    @standing = :inside(Session(seat, @view.members.size))
+    out.push(:notify(:installed(@view)))
+  } else {
+    @standing = :outside(Detector.doubting(@view.members.size))
+  }
 }

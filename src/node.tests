@@ -51,3 +51,42 @@ test "a member that's behind is sent the closing set, and a newcomer isn't" {
   bob.announce("dee", edit out)
   expect out == [:send("dee", :install(second, none))]
 }
+
+fn Node.effects_of_tick(edit self) -> List<Effect> {
+  var out = List<Effect>()
+  @tick(edit out)
+  out
+}
+
+test "an outsider finds the group, and asks to join once every member has answered" {
+  var dee = Node.newcomer("dee"), bob = founder("bob")
+  expect dee.effects_of_tick() is [:broadcast(:knock(0, _))]
+  expect bob.effects_of("dee", :knock(0, true)) == [:send("dee", :install(first, none))]
+  expect dee.effects_of("bob", :install(first, none)).is_empty()
+
+  for name in first.members {
+    expect dee.effects_of_tick() == [:broadcast(:knock(1, false))]
+    _ = dee.effects_of(name, :present(1))
+  }
+
+  expect dee.effects_of_tick() == [:broadcast(:knock(1, true))]
+}
+
+test "only an outsider that's ready sets off a flush" {
+  is_ready = each(false, true)
+  var ann = founder("ann")
+  expect ann.effects_of("dee", :knock(1, is_ready)) == [:send("dee", :present(1))]
+  expect ann.effects_of_tick().any(effect => effect is :send(_, :signal(1, :pause(_)))) == is_ready
+}
+
+test "a newcomer delivers no closing set, even if it's handed one" {
+  var dee = Node.newcomer("dee")
+  expect dee.effects_of("bob", :install(second, closed)) == [:notify(:installed(second))]
+}
+
+test "a member that has missed a view comes back as a newcomer" {
+  var ann = founder("ann")
+  third = View { number: 3, members: ["bob", "cy", "ann"] }
+  expect ann.effects_of("bob", :install(third, none))
+    == [:notify(:excluded(third)), :notify(:installed(third))]
+}

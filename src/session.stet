@@ -2,7 +2,7 @@
 // reports and asks again. They only decide whether the group makes progress.
 import ./detector { Detector, timeout_ticks }
 import ./member { Member, Signal }
-import ./view { Seat }
+import ./view { Name, Seat }
 
 // How long a leader is left alone. It's longer than the leader itself waits for reports.
 const turn_ticks = timeout_ticks + 5
@@ -12,6 +12,7 @@ pub data Outgoing { to: Seat, signal: Signal }
 pub type Session {
   pub readonly member: Member,
   detector: Detector,
+  applicants: List<Name> = [],
   waited: Size = 0,  // ticks for which a flush has been due, with no new ballot
 }
 
@@ -31,7 +32,12 @@ pub fn Session.hears_majority(self) -> Bool { @detector.hears_majority() }
 pub fn Session.can_multicast(self) -> Bool { not @is_paused() and @hears_majority() }
 
 // A pause can't be undone, so a paused member needs the view to end even if nobody has failed.
-pub fn Session.needs_flush(self) -> Bool { @is_paused() or not @detector.hears_all() }
+pub fn Session.needs_flush(self) -> Bool {
+  @is_paused() or not @detector.hears_all() or not @applicants.is_empty()
+}
+
+// Notes an outsider that wants to be in the next view.
+pub fn Session.add_applicant(edit self, take name: Name) { @applicants.push_unique(name) }
 
 pub fn Session.multicast(edit self, take message: Text, edit out: List<Outgoing>) {
   signal = @member.multicast(message)
@@ -105,7 +111,7 @@ fn Session.try_to_propose(edit self) -> Bool {
     }
   }
 
-  @member.propose([])
+  @member.propose(@applicants)
 }
 
 fn Session.send_requests(self, edit out: List<Outgoing>) {
