@@ -1,0 +1,82 @@
+// A simulated network that delays, reorders, loses and repeats packets. A seed fixes its choices.
+import random
+import ./node { Packet }
+import ./view { Name }
+
+pub type Percent = Int where 0 <= it <= 100
+
+// A change to the network. It applies to later packets, so those on their way still arrive.
+pub type Condition =
+  | partition(List<Name>)      // separates these nodes from all others
+  | cut(from: Name, to: Name)  // in one direction only
+  | heal                       // ends every partition and cut
+  | loss(Percent)
+  | duplication(Percent)
+  | delay(Delay)
+
+// In milliseconds.
+pub data Delay { low: u32, high: u32 } where low <= high
+
+pub data Envelope { from: Name, to: Name, packet: Packet }
+
+type Flight { arrival: Int, order: Int, envelope: Envelope }
+
+fn lands_before(a: Flight, b: Flight) -> Bool { (a.arrival, a.order) < (b.arrival, b.order) }
+
+pub type Network {
+  rng: random.Rng,
+  flights: Heap<Flight> = Heap(),
+  flight_count: Int = 0,
+  islands: List<Set<Name>> = [],
+  cuts: List<(Name, Name)> = [],
+  loss: Percent = 0,
+  duplication: Percent = 0,
+  delay: Delay = Delay { low: 1, high: 5 },
+}
+
+pub fn Network.new(seed: u64) -> Network { Network { rng: random.new(seed) } }
+
+pub fn Network.set(edit self, condition: Condition) {
+  match condition {
+    :partition(names) => @islands.push(Set.of(names))
+    :cut(from, to) => @cuts.push((from, to))
+    :heal => {
+      @islands.clear()
+      @cuts.clear()
+    }
+    :loss(percent) => @loss = percent
+    :duplication(percent) => @duplication = percent
+    :delay(delay) => @delay = delay
+  }
+}
+
+fn Network.connects(self, from: Str, to: Str) -> Bool {
+  @islands.all(island => island.has(from) == island.has(to))
+    and not @cuts.any(cut => cut.0 == from and cut.1 == to)
+}
+
+pub fn Network.send(edit self, now: Int, take envelope: Envelope) {
+  // What a node sends to itself never touches the wire.
+  if envelope.from == envelope.to { return @schedule(now, envelope) }
+
+  if not @connects(envelope.from, envelope.to) or @rng.below(100) < @loss { return }
+  if @rng.below(100) < @duplication { @launch(now, envelope) }
+  @launch(now, envelope)
+}
+
+fn Network.launch(edit self, now: Int, take envelope: Envelope) {
+  delay = @rng.between(@delay.low, @delay.high)
+  @schedule(now + delay, envelope)
+}
+
+fn Network.schedule(edit self, arrival: Int, take envelope: Envelope) {
+  @flights.push(Flight { arrival, order: @flight_count, envelope }, lands_before)
+  @flight_count += 1
+}
+
+// Returns the next packet that has arrived by now.
+pub fn Network.take_arrival(edit self, now: Int) -> Envelope? {
+  if (try @flights.peek()).arrival > now { return none }
+  flight = try @flights.pop(lands_before)
+  take flight.envelope
+}
