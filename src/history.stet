@@ -1,0 +1,29 @@
+// What a simulation records of each node.
+import ./node { Event }
+import ./script { Phase }
+import ./view { Name }
+
+pub type Happening =
+  | event(Event)  // what the node told its application
+  | sent(Text)    // its application multicast this
+  | accepted      // it told a leader that it accepts an ending
+  | crashed(Phase?)
+
+pub data Entry { ms: Int, happening: Happening }
+
+// How a node stands when the simulation ends.
+pub type Fate = running | crashed | paused | cut_off | outside
+
+pub data History {
+  name: Name,
+  entries: List<Entry>,
+  fate: Fate = :running,
+  unsent: List<Text> = [],         // messages that its application was still holding
+  unreached_phase: Phase? = none,  // of a crash that never came
+}
+
+pub data Outcome {
+  histories: List<History>,
+  ms: Int,
+  is_settled: Bool,  // the running nodes are all in one view, with nothing left to do
+}

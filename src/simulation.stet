@@ -1,0 +1,205 @@
+// Runs a script on simulated nodes. The same script and seed always give the same outcome.
+import random
+import ./history { Entry, Fate, Happening, History, Outcome }
+import ./network { Envelope, Network }
+import ./node { Effect, Node }
+import ./script { Phase, Script, Step, Trap }
+import ./view { Name, View }
+
+const tick_ms = 10
+
+// How long the group is given to settle after the script's last step.
+const settling_ms = 10_000
+
+// A machine, with its node and the application that uses it.
+type Host {
+  node: Node,
+  tick_offset: Int,
+  waiting: Deque<Text> = Deque(),  // messages to multicast as soon as the node can
+  trap: Trap? = none,
+  is_crashed: Bool = false,
+  entries: List<Entry> = [],
+}
+
+type Simulation {
+  network: Network,
+  rng: random.Rng,
+  hosts: List<Host> = [],
+  indexes: Map<Name, Size> = Map(),
+  now: Int = 0,
+}
+
+pub fn run(script: Script, seed: u64) -> Outcome {
+  var simulation = Simulation { network: Network(seed), rng: random.stream(seed, 1) }
+  first = View { number: 1, members: script.founders }
+  for name in script.founders {
+    var effects = List<Effect>()
+    index = simulation.add_host(Node.founder(name, first, edit effects))
+    simulation.carry_out(index, effects)
+  }
+
+  for step in script.steps { simulation.perform(step) }
+
+  deadline = simulation.now + settling_ms
+  while not simulation.is_settled() and simulation.now < deadline { simulation.wait(tick_ms) }
+
+  Outcome {
+    histories: simulation.hosts.map(host => host.history()),
+    ms: simulation.now,
+    is_settled: simulation.is_settled(),
+  }
+}
+
+fn Simulation.add_host(edit self, take node: Node) -> ignorable Size {
+  index = @hosts.size
+  @indexes[node.name] = index
+  @hosts.push(Host { node, tick_offset: @rng.below(tick_ms) })
+  index
+}
+
+fn Simulation.index_of(self, name: Str) -> Size {
+  @indexes.get(name) else panic("a script only names nodes that it has started")
+}
+
+fn Simulation.perform(edit self, step: Step) {
+  match step {
+    :send(name, text) => {
+      index = @index_of(name)
+      @hosts[index].waiting.push_back(text)
+      @send_waiting(index)
+    }
+    :wait(ms) => @wait(ms)
+    :join(name) => @add_host(Node.newcomer(name))
+    :crash(name) => @hosts[@index_of(name)].crash(@now, none)
+    :crash_during(name, trap) => @hosts[@index_of(name)].trap = trap
+    :network(condition) => @network.set(condition)
+  }
+}
+
+fn Simulation.wait(edit self, ms: u32) {
+  for _ in 0..ms {
+    @now += 1
+    for index in 0..@hosts.size {
+      if @now % tick_ms == @hosts[index].tick_offset {
+        @activate(index, (edit node, edit effects) => node.tick(edit effects))
+      }
+    }
+
+    while @network.take_arrival(@now) is some(envelope) {
+      @activate(@index_of(envelope.to), (edit node, edit effects) => {
+        node.receive(envelope.from, envelope.packet, edit effects)
+      })
+    }
+  }
+}
+
+// Lets a running node take one step, which may free it to multicast.
+fn Simulation.activate(edit self, index: Size, step: fn(edit Node, edit List<Effect>)) {
+  if @hosts[index].is_crashed { return }
+  var effects = List<Effect>()
+  step(edit @hosts[index].node, edit effects)
+  @carry_out(index, effects)
+  @send_waiting(index)
+}
+
+fn Simulation.send_waiting(edit self, index: Size) {
+  loop {
+    edit host = @hosts[index]
+    if host.is_crashed or not host.node.can_multicast() { return }
+    text = host.waiting.pop_front() else return
+    var effects = List<Effect>()
+    host.node.multicast(text, edit effects)
+    host.record(@now, :sent(text))
+    @carry_out(index, effects)
+  }
+}
+
+// Carries out a node's effects, or only some of them if it crashes partway.
+fn Simulation.carry_out(edit self, index: Size, take effects: List<Effect>) {
+  var sprung: Trap? = none
+  for effect in take effects {
+    host = @hosts[index]
+    if host.trap is some(trap) and phase_of(effect, host.node.name) == trap.phase { sprung = trap }
+    match take effect {
+      :notify(event) => @hosts[index].record(@now, :event(event))
+      :send(to, packet) => @transmit(index, to, packet, sprung)
+      :broadcast(packet) => for other in 0..@hosts.size {
+        if other != index { @transmit(index, @hosts[other].node.name, packet, sprung) }
+      }
+    }
+  }
+
+  if sprung is some(trap) { @hosts[index].crash(@now, trap.phase) }
+}
+
+fn Simulation.transmit(
+  edit self,
+  index: Size,
+  take to: Name,
+  take packet: node.Packet,
+  sprung: Trap?,
+) {
+  if sprung is some(trap) and not trap.reaching.has(to) { return }
+  if packet is :signal(_, :accept(_)) { @hosts[index].record(@now, :accepted) }
+  @network.send(@now, Envelope { from: @hosts[index].node.name, to, packet })
+}
+
+// Returns the phase that this effect of the named node's begins.
+fn phase_of(effect: Effect, name: Str) -> Phase? {
+  match effect {
+    :notify(:delivered(delivery)) if delivery.sender == name => :multicast
+    :send(_, :signal(_, :pause(_))) => :pause
+    :send(_, :signal(_, :report(_))) => :report
+    :send(_, :signal(_, :propose(_))) => :propose
+    :send(_, :signal(_, :accept(_))) => :accept
+    :notify(:installed(_)) => :install
+    else => none
+  }
+}
+
+fn Simulation.is_settled(self) -> Bool {
+  running = @hosts.count(host => not host.is_crashed)
+  some(witness) = @hosts.first_where(host => not host.is_crashed) else return true
+  view = witness.node.view
+  view.members.size == running
+    and @hosts.all(
+      host => host.is_crashed or (host.node.view.number == view.number and host.is_idle())
+    )
+}
+
+fn Host.is_idle(self) -> Bool {
+  :inside(session) = @node.standing else return false
+  @waiting.is_empty() and not session.needs_flush() and not session.member.channel.has_unfinished()
+}
+
+fn Host.record(edit self, ms: Int, take happening: Happening) {
+  @entries.push(Entry { ms, happening })
+}
+
+fn Host.crash(edit self, ms: Int, phase: Phase?) {
+  if @is_crashed { return }
+  @is_crashed = true
+  @record(ms, :crashed(phase))
+}
+
+fn Host.fate(self) -> Fate {
+  if @is_crashed { return :crashed }
+  :inside(session) = @node.standing else return :outside
+  if not session.hears_majority() {
+    :cut_off
+  } else if session.is_paused() {
+    :paused
+  } else {
+    :running
+  }
+}
+
+fn Host.history(self) -> History {
+  History {
+    name: @node.name,
+    entries: @entries,
+    fate: @fate(),
+    unsent: @waiting.map(text => text),
+    unreached_phase: if @is_crashed { none } else { @trap?.phase },
+  }
+}
