@@ -1,0 +1,119 @@
+// Checks a simulation's histories against the group's rules. It looks only at what was recorded,
+// and uses none of the nodes' logic.
+import ./history { History }
+import ./view { Name, View }
+
+// One node's time in one view.
+pub data Stay {
+  name: Name,
+  view: View,
+  installed_ms: Int,
+  accepted_ms: Int? = none,
+  sent: List<Text> = [],
+  delivered: Map<Name, List<Text>> = Map(),  // by sender
+  passes_on: Bool = false,                   // it installed the next view too
+}
+
+pub table Rule | breach: Str {
+  membership   | "installed a view out of turn, or one that it isn't in"
+  agreement    | "disagrees with another member about who is in the view"
+  majority     | "installed a view without a majority of the last one"
+  sender_order | "delivered something other than a sender's first messages of the view, in order"
+  own_messages | "didn't deliver its own messages"
+  same_set     | "delivered other messages than a member that passed on with it"
+}
+
+pub data Violation { name: Name, view_number: Int, rule: Rule }
+
+// The stays in each view that anyone installed, by its number.
+pub data Audit { views: Map<Int, List<Stay>> = Map(), violations: List<Violation> = [] }
+
+pub fn Audit.new(histories: [History]) -> Audit {
+  var audit = Audit {}
+  for history in histories {
+    for stay in take stays_in(history, edit audit.violations) {
+      audit.views.get_or_insert(stay.view.number, []).push(stay)
+    }
+  }
+
+  for number, stays in audit.views {
+    last = audit.views.get(number - 1)
+    for stay in stays {
+      for rule in Rule.all {
+        if not keeps(rule, stay, stays, last) {
+          audit.violations.push(Violation { name: stay.name, view_number: number, rule })
+        }
+      }
+    }
+  }
+
+  audit
+}
+
+// Cuts a history into its stays, and notes what doesn't fit into one.
+fn stays_in(history: History, edit violations: List<Violation>) -> List<Stay> {
+  var stays = List<Stay>(), is_inside = false
+  name = history.name
+  for entry in history.entries {
+    if entry.happening is :event(:installed(view)) {
+      if edit stays.last() is some(last) {
+        last.passes_on = view.number == last.view.number + 1
+        if view.number <= last.view.number {
+          violations.push(Violation { name, view_number: view.number, rule: :membership })
+        }
+      }
+
+      stays.push(Stay { name, view, installed_ms: entry.ms })
+      is_inside = true
+    } else if entry.happening is :event(:excluded(_)) | :crashed(_) {
+      is_inside = false
+    } else if is_inside and edit stays.last() is some(stay) {
+      stay.note(entry)
+    } else {
+      violations.push(Violation {
+        name,
+        view_number: stays.last()?.view.number else 0,
+        rule: :membership,
+      })
+    }
+  }
+
+  stays
+}
+
+fn Stay.note(edit self, entry: history.Entry) {
+  match entry.happening {
+    :sent(text) => @sent.push(text)
+    :accepted => @accepted_ms = @accepted_ms else entry.ms
+    :event(:delivered(delivery)) =>
+      @delivered.get_or_insert(delivery.sender, []).push(delivery.text)
+    :event(:installed(_) | :paused | :excluded(_)) | :crashed(_) => {}
+  }
+}
+
+// `peers` are all the stays in this view, and `last` are those in the view before.
+fn keeps(rule: Rule, stay: Stay, peers: [Stay], last: read List<Stay>?) -> Bool {
+  members = stay.view.members
+  match rule {
+    :membership => members.has(stay.name) and Set.of(members).size == members.size
+    :agreement => members == peers[0].view.members
+    :majority => stay.view.number == 1 or (last is some(stays) and had_majority(stay, stays))
+
+    // This covers newcomers, since a message from before a join was sent in an earlier view.
+    :sender_order => stay.delivered.all((sender, texts) => {
+      peers.any(peer => peer.name == sender and peer.sent.first_items(texts.size) == texts)
+    })
+    :own_messages => stay.sent.is_empty() or stay.delivered.get(stay.name) == stay.sent
+    :same_set =>
+      not stay.passes_on or peers.first_where(peer => peer.passes_on)?.delivered == stay.delivered
+  }
+}
+
+// Whether most of the last view had accepted an ending by the time of this install, and most of it
+// is in the new view.
+fn had_majority(stay: Stay, last: [Stay]) -> Bool {
+  electorate = last[0].view.members
+  votes = last.count(voter => voter.accepted_ms is some(ms) and ms <= stay.installed_ms)
+  survivors = electorate.count(name => stay.view.members.has(name))
+  min(votes, survivors) > electorate.size / 2
+}

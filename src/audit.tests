@@ -1,0 +1,84 @@
+import ./history { Entry, Happening }
+import ./node { Delivery }
+
+fn install(number: Size, members: Str) -> Happening {
+  :event(:installed(View { number, members: members.words().map(name => Text(name)) }))
+}
+
+fn deliver(sender: Str, text: Str) -> Happening { :event(:delivered(Delivery { sender, text })) }
+
+const one = install(1, "ann bob cy")
+const two = install(2, "ann bob dee")
+const x = deliver("ann", "x")
+const y = deliver("ann", "y")
+const good_ann: List<Happening> = [one, :sent("x"), x, :sent("y"), y, :accepted, two]
+const good_bob: List<Happening> = [one, x, y, :accepted, two]
+
+fn history_of(name: Str, happenings: [Happening]) -> History {
+  History {
+    name,
+    entries: List.filled_by(happenings.size, ms => Entry { ms, happening: happenings[ms] }),
+  }
+}
+
+// Audits a group in which cy crashed and dee joined, and returns the rules that it broke.
+fn broken(
+  bob: [Happening] = good_bob,
+  dee: [Happening] = [two],
+  ann: [Happening] = good_ann,
+) -> List<Rule> {
+  var histories: List<History> = [
+    history_of("ann", ann),
+    history_of("bob", bob),
+    history_of("cy", [one, x, :crashed(none)]),
+    history_of("dee", dee),
+  ]
+  for edit history in histories {
+    for edit entry in history.entries {
+      if entry.happening is :event(:installed(view)) and view.number > 1 { entry.ms += 100 }
+    }
+  }
+
+  Set.of(Audit(histories).violations.map(violation => violation.rule)).keys()
+}
+
+test "a sound run passes, though a crashed member missed a message" { expect broken().is_empty() }
+
+test "survivors with different messages are caught" {
+  expect broken(bob: [one, x, :accepted, two]) == [:same_set]
+}
+
+test "a message that's moved, skipped, repeated or made up is caught" {
+  expect broken(bob: [one, y, x, :accepted]) == [:sender_order]
+  expect broken(bob: [one, y, :accepted]) == [:sender_order]
+  expect broken(bob: [one, x, x, :accepted]) == [:sender_order]
+  expect broken(bob: [one, deliver("cy", "z"), :accepted]) == [:sender_order]
+}
+
+test "a newcomer with an old message is caught" {
+  expect broken(dee: [two, y]) == [:sender_order]
+  expect broken(dee: [y, two]) == [:membership]
+}
+
+test "a sender that loses its own message is caught" {
+  expect broken(dee: [two, :sent("z")]) == [:own_messages]
+}
+
+test "a view that a minority agreed to, or that keeps only a minority, is caught" {
+  expect broken(bob: [one, x, y, two]) == [:majority]
+  expect broken(bob: [one, :accepted], dee: [], ann: good_ann[..6] + [install(2, "ann")])
+    == [:majority]
+  expect broken(dee: [install(4, "dee")]) == [:majority]
+}
+
+test "a vote that came after the install doesn't count" {
+  late_bob = history_of("bob", [one, :event(:paused), :event(:paused), :accepted])
+  early_ann = history_of("ann", [one, :accepted, two])
+  expect Audit([early_ann, late_bob]).violations
+    == [Violation { name: "ann", view_number: 2, rule: :majority }]
+}
+
+test "two lists for one view are caught, and so is a view that's installed twice" {
+  expect broken(dee: [install(2, "ann cy dee")]) == [:agreement]
+  expect broken(dee: [two, two]) == [:membership]
+}
