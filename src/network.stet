@@ -17,6 +17,8 @@ pub type Condition =
 // In milliseconds.
 pub data Delay { low: u32, high: u32 } where low <= high
 
+pub const usual_delay = Delay { low: 1, high: 5 }
+
 pub data Envelope { from: Name, to: Name, packet: Packet }
 
 type Flight { arrival: Int, order: Int, envelope: Envelope }
@@ -31,7 +33,7 @@ pub type Network {
   cuts: List<(Name, Name)> = [],
   loss: Percent = 0,
   duplication: Percent = 0,
-  delay: Delay = Delay { low: 1, high: 5 },
+  delay: Delay = usual_delay,
 }
 
 pub fn Network.new(seed: u64) -> Network { Network { rng: random.new(seed) } }
