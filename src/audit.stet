@@ -37,7 +37,7 @@ pub fn Audit.new(histories: [History]) -> Audit {
   }
 
   for number, stays in audit.views {
-    last = audit.views.get(number - 1)
+    last: read List<Stay>? = audit.views.get(number - 1)
     for stay in stays {
       for rule in Rule.all {
         if not keeps(rule, stay, stays, last) {

@@ -32,8 +32,15 @@ pub fn Channel.multicast(edit self, take message: Text) -> Run {
 
   run = Run { start: @runs[@seat].end(), messages: [message] }
   @runs[@seat].messages.extend(run.messages)
-  @acknowledged[@seat] = run.end()
+  @acknowledge(@seat, run.end())
   run
+}
+
+// Notes how many of our messages a member has delivered, and forgets those that are now finished.
+fn Channel.acknowledge(edit self, member: Seat, count: Size) {
+  // Heartbeats may arrive out of order.
+  @acknowledged[member] = max(@acknowledged[member], count)
+  @runs[@seat].forget(@acknowledged.min() else panic("a view is never empty"))
 }
 
 // Returns the messages to deliver now. A run that arrives early is dropped, and is sent again in
@@ -55,10 +62,8 @@ pub fn Channel.heartbeat(self, peer: Seat) -> Heartbeat {
 pub fn Channel.hear(edit self, peer: Seat, heartbeat: Heartbeat) -> Run? {
   if @is_paused { return none }
 
-  // Heartbeats may arrive out of order.
-  @acknowledged[peer] = max(@acknowledged[peer], heartbeat.delivered)
+  @acknowledge(peer, heartbeat.delivered)
   @runs[peer].forget(heartbeat.finished)
-  @runs[@seat].forget(@acknowledged.min() else panic("a view is never empty"))
 
   lacking = @runs[@seat].since(@acknowledged[peer])
   if lacking.messages.is_empty() { none } else { lacking }

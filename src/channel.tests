@@ -49,3 +49,9 @@ test "a paused member delivers nothing" {
   group[1].pause()
   expect group[1].receive(0, run).is_empty()
 }
+
+test "a lone member's message is finished at once" {
+  var alone = Channel(0, 1)
+  _ = alone.multicast("a")
+  expect not alone.has_unfinished()
+}

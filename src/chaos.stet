@@ -4,7 +4,7 @@ import ./network { Delay }
 import ./script { Phase, Script, Step, Trap }
 import ./view { Name }
 
-pub type MemberCount = Size where it >= 1
+pub type MemberCount = u32 where it >= 1
 
 const names: List<Name> = [
   "ann", "bob", "cy", "dee", "eve", "fay", "gus", "hal", "ida", "jo", "kit", "lou", "max",

@@ -22,7 +22,7 @@ fn checked_run(seed: u64, members: MemberCount, incidents: Size) -> Outcome {
   outcome
 }
 
-type SmallGroup = Int where 1 <= it <= 7
+type SmallGroup = u32 where 1 <= it <= 7
 type FewIncidents = Int where 0 <= it <= 8
 
 test "every run keeps the rules, and settles if a majority is left" (

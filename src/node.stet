@@ -49,10 +49,9 @@ pub fn Node.newcomer(take name: Name) -> Node {
   Node { name, view: View { number: 0, members: [] } }
 }
 
-// Starts one of the members of the first view, which they're all given.
+// Starts one of the members of the first view, which they're all given. A node that the view
+// doesn't list starts as an outsider.
 pub fn Node.founder(take name: Name, take first: View, edit out: List<Effect>) -> Node {
-  require first.has(name)
-
   var node = Node { name, view: first }
   node.enter(edit out)
   node

@@ -14,7 +14,7 @@ test "a crash can wait for a phase" {
 }
 
 test "a generated script reads back as it was" (seed: u64, members: u8, incidents: u8) {
-  script = chaos.script(seed, Int(members) + 1, incidents)
+  script = chaos.script(seed, u32(members) + 1, incidents)
   expect parse(format(script)) == script
 }
 

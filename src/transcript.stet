@@ -1,0 +1,70 @@
+// Puts a simulation's outcome into words.
+import ./audit { Audit, Stay }
+import ./history { Fate, Happening, History, Outcome }
+
+// Gives each node's deliveries view by view, and then how each view ended.
+pub fn format(outcome: Outcome, audit: Audit) -> Text {
+  var text = ""
+  for history in outcome.histories { text.add("{format_history(history)}\n") }
+  for number in audit.views.keys().sorted() {
+    if passage(audit.views[number]) is some(line) { text.add("{line}\n") }
+  }
+
+  state = if outcome.is_settled { "settled" } else { "still not settled" }
+  text.add("{state} at {outcome.ms} ms\n")
+  if audit.violations.is_empty() { text.add("every rule held\n") }
+  for violation in audit.violations {
+    text.add("BROKEN in view {violation.view_number}: {violation.name} {violation.rule.breach}\n")
+  }
+
+  text
+}
+
+fn format_history(history: History) -> Text {
+  var text = "{history.name}\n"
+  for entry in history.entries {
+    if describe(entry.happening) is some(words) {
+      text.add("{"{entry.ms}".pad_start(7)} ms  {words}\n")
+    }
+  }
+
+  if describe_fate(history.fate) is some(words) { text.add("    at end  {words}\n") }
+  if history.unreached_phase is some(phase) {
+    text.add("    at end  never reached {phase.name}, so it didn't crash\n")
+  }
+
+  for message in history.unsent { text.add("    at end  never sent: {message}\n") }
+  text
+}
+
+fn describe(happening: Happening) -> Text? {
+  match happening {
+    :event(:installed(view)) => "view {view.number}: {view.members.join(" ")}"
+    :event(:delivered(delivery)) if delivery.is_flushed =>
+      "  from {delivery.sender}, in the flush: {delivery.text}"
+    :event(:delivered(delivery)) => "  from {delivery.sender}: {delivery.text}"
+    :event(:paused) => "  paused"
+    :event(:excluded(view)) => "excluded, as the group has gone on to view {view.number}"
+    :crashed(some(phase)) => "crashed during {phase.name}"
+    :crashed(none) => "crashed"
+    :sent(_) | :accepted => none
+  }
+}
+
+fn describe_fate(fate: Fate) -> Text? {
+  match fate {
+    :running | :crashed => none
+    :paused => "still paused"
+    :cut_off => "can't hear a majority of its view"
+    :outside => "waiting to join"
+  }
+}
+
+// Says who passed from this view to the next, if anyone did.
+fn passage(stays: [Stay]) -> Text? {
+  first = try stays.first_where(stay => stay.passes_on)
+  names = stays.filter(stay => stay.passes_on).map(stay => stay.name).join(" ")
+  count = first.delivered.values().sum(texts => texts.size)
+  number = first.view.number
+  "view {number} to {number + 1}: {names} passed on with {count.with_noun("message", "messages")}"
+}
