@@ -1,3 +1,5 @@
+import ./audit { Audit }
+
 const five: List<Name> = ["ann", "bob", "cy", "dee", "eve"]
 
 // Sums up each node's views and deliveries, as in "[ann bob] hello [bob]".
@@ -59,4 +61,51 @@ test "neither half of an even split installs a view" {
     expect history.fate == :cut_off
     expect history.entries.count(entry => entry.happening is :event(:installed(_))) == 1
   }
+}
+
+// eve's last message reaches only one member. Then two more crash, each at any point of the flush
+// and with its last packets reaching any one member. Four of the seven are left.
+test "survivors agree, whoever crashes at whatever point of the flush" {
+  set_time_limit(120s)
+  phases = Phase.all[1..]
+  first = Trap { phase: each(phases), reaching: [each("ann", "bob", "cy")] }
+  second = Trap { phase: each(phases), reaching: [each("ann", "bob", "cy")] }
+  steps: List<Step> = [
+    :crash_during("eve", Trap { phase: :multicast, reaching: [each("ann", "dee")] }),
+    :crash_during("ann", first),
+    :crash_during("bob", second),
+    :send("eve", "last"),
+    :send("cy", "before"),
+    :wait(120),
+    :send("dee", "during"),
+  ]
+  outcome = run(Script { founders: five + ["fay", "gus"], steps }, 1)
+  expect outcome.is_settled and Audit(outcome.histories).violations == []
+  expect outcome.histories[0].fate == :crashed
+
+  for history in outcome.histories.filter(history => history.fate != :crashed) {
+    words = history.entries.filter_map(entry => word_for(entry.happening))
+    expect words.has("before") and words.has("during") and not words.has("excluded")
+  }
+}
+
+test "a decision that only its crashed leader knew of still stands" {
+  steps: List<Step> = [:crash_during("ann", Trap { phase: :install }), :crash("eve"), :wait(10)]
+  all = stories(five, steps, u64(each(0..10)))
+  expect all[0] == "[ann bob cy dee eve] [ann bob cy dee] crashed"
+  for story in all[1..4] {
+    expect story == "[ann bob cy dee eve] [ann bob cy dee] [bob cy dee]"
+  }
+}
+
+test "members that can't talk to each other don't stay in a view, or keep trading places" {
+  steps: List<Step> = [:network(:cut("bob", "cy")), :wait(5000)]
+  expect stories(five[..3], steps, u64(each(0..10)))[0].count("[") == 2
+}
+
+test "a member that was cut off finds a group in which it knows nobody" {
+  var steps: List<Step> = [:network(:partition(["cy"])), :wait(300)]
+  for name in ["dee", "eve", "fay"] { steps.push(:join(name)) }
+  steps.extend([:wait(500), :crash("ann"), :crash("bob"), :wait(500), :network(:heal)])
+  expect stories(five[..3], steps)[2].starts_with("[ann bob cy] excluded [")
 }
