@@ -28,7 +28,7 @@ pub type Event =
 
 pub type Effect =
   | send(to: Name, Packet)
-  | broadcast(Packet)  // to every other node that can be reached, known or not
+  | broadcast(Packet)  // to the group's address, which every member of a view listens on
   | notify(Event)
 
 // Where a node stands in the latest view that it knows of.

@@ -124,7 +124,9 @@ fn Simulation.carry_out(edit self, index: Size, take effects: List<Effect>) {
       :notify(event) => @hosts[index].record(@now, :event(event))
       :send(to, packet) => @transmit(index, to, packet, sprung)
       :broadcast(packet) => for other in 0..@hosts.size {
-        if other != index { @transmit(index, @hosts[other].node.name, packet, sprung) }
+        if other != index and @hosts[other].is_listening() {
+          @transmit(index, @hosts[other].node.name, packet, sprung)
+        }
       }
     }
   }
@@ -166,6 +168,8 @@ fn Simulation.is_settled(self) -> Bool {
       host => host.is_crashed or (host.node.view.number == view.number and host.is_idle())
     )
 }
+
+fn Host.is_listening(self) -> Bool { not @is_crashed and @node.standing is :inside(_) }
 
 fn Host.is_idle(self) -> Bool {
   :inside(session) = @node.standing else return false
