@@ -1,0 +1,128 @@
+// All the members of one view, on a network that may do anything but forge a signal. The program
+// doesn't run this module. It's here to state what holds of the real `Member` in every possible
+// run.
+//
+// The methods are the steps of a run, which may come in any order. Every signal stays on the wire
+// for good, to be received late, repeatedly or never. A crashed member just takes no more steps.
+part invariant, stability
+
+import ../agreement { Attempt, Ballot, Proposal }
+import ../flush { Ending }
+import ../member { Member, Signal }
+import ../stream { Run, is_excerpt }
+import ../view { Name, Seat, is_majority }
+
+data Transmission { from: Seat, to: Seat, signal: Signal }
+
+data Vote { seat: Seat, ballot: Ballot }
+
+// The members, and what they have done so far. It follows the messages of one sender. That can be
+// any member, so what's proved of it holds for them all.
+data State {
+  members: List<Member>,
+  sender: Seat,
+  sent: List<Text> = [],
+  votes: List<Vote> = [],
+  offers: List<Attempt> = [],  // each attempt, as it stood when its leader proposed
+}
+
+pub type Group {
+  state: State,
+  wire: List<Transmission> = [],
+  delivered: List<List<Text>>,  // the sender's messages, by the seat that delivered them
+  decided: List<Attempt> = [],
+}
+  claim is_sound(@state)
+  claim every transmission in @wire { is_honest(@state, transmission) }
+  claim every attempt in @decided { is_founded(@state, attempt) }
+  claim is_record(@state, @delivered)
+
+pub fn Group.new(size: Size, sender: Seat) -> Group {
+  require sender < size
+
+  Group {
+    state: State { members: List.filled_by(size, seat => Member(seat, size)), sender },
+    delivered: List.filled(size, List<Text>()),
+  }
+}
+
+pub fn Group.multicast(edit self, seat: Seat, text: Str) {
+  spec before = @state
+  signal = @state.members[seat].multicast(text)
+  if seat == @state.sender {
+    @state.sent.push(text)
+    @delivered[seat].push(text)
+  }
+
+  prove grows(before, @state, seat)
+  proof step(before, @state, seat, @wire, @decided)
+  @wire.push(Transmission { from: seat, to: seat, signal })
+}
+
+pub fn Group.send_heartbeat(edit self, from: Seat, to: Seat) {
+  @wire.push(Transmission {
+    from,
+    to,
+    signal: :heartbeat(@state.members[from].channel.heartbeat(to)),
+  })
+}
+
+pub fn Group.send_probe(edit self, from: Seat, to: Seat) {
+  require from < @state.members.size
+
+  @wire.push(Transmission { from, to, signal: :probe })
+}
+
+pub fn Group.send_request(edit self, from: Seat, to: Seat) {
+  if @state.members[from].request(to) is some(signal) {
+    @wire.push(Transmission { from, to, signal })
+  }
+}
+
+pub fn Group.lead(edit self, seat: Seat) {
+  spec before = @state
+  @state.members[seat].lead()
+  prove grows(before, @state, seat)
+  proof step(before, @state, seat, @wire, @decided)
+}
+
+pub fn Group.propose(edit self, seat: Seat, newcomers: [Name]) {
+  spec before = @state
+  if @state.members[seat].propose(newcomers) and @state.members[seat].attempt is some(attempt) {
+    @state.offers.push(attempt)
+  }
+
+  prove grows(before, @state, seat)
+  proof step(before, @state, seat, @wire, @decided)
+}
+
+// Any member may receive any signal, except that a heartbeat only goes where it was sent.
+pub fn Group.receive(edit self, seat: Seat, index: Size) {
+  Transmission { from, to, signal } = @wire[index]
+  if signal is :heartbeat(_) and to != seat { return }
+
+  spec before = @state
+  reaction = @state.members[seat].receive(from, signal)
+  if from == @state.sender { @delivered[seat].extend(reaction.delivered) }
+  if reaction.reply is some(:accept(ballot)) { @state.votes.push(Vote { seat, ballot }) }
+  prove grows(before, @state, seat)
+  proof step(before, @state, seat, @wire, @decided)
+
+  // Taking one part and one signal at a time keeps the search short.
+  prove has_sound_channel(@state, seat, @state.members[seat]) by { cases signal }
+  prove has_sound_voter(@state, seat, @state.members[seat]) by { cases signal }
+  prove has_sound_attempt(@state, seat, @state.members[seat]) by { cases signal }
+  if reaction.reply is some(reply) {
+    @wire.push(Transmission { from: seat, to: from, signal: reply })
+  }
+}
+
+pub fn Group.decide(edit self, seat: Seat) {
+  member = @state.members[seat]
+  if member.decision() is not none and member.attempt is some(attempt) { @decided.push(attempt) }
+}
+
+// A member delivers the sender's messages in order, with none skipped, repeated or made up.
+pub proof fn delivers_in_order(group: Group) {
+  claim every texts in group.delivered { texts.is_prefix_of(group.state.sent) }
+}

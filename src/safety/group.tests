@@ -1,0 +1,23 @@
+// The proofs would hold of a group that could do nothing, so this takes one through a flush.
+
+// Has the leader put its request to seats 1 and 2, and hear their answers.
+fn Group.ask(edit self, leader: Seat) {
+  for seat in 1..3 {
+    @send_request(leader, seat)
+    @receive(seat, @wire.size - 1)
+    @receive(leader, @wire.size - 1)
+  }
+}
+
+test "a group can deliver a message and reach a decision" {
+  var group = Group(3, sender: 0)
+  group.multicast(0, "a")
+  group.receive(2, 0)
+  group.lead(1)
+  group.ask(1)
+  group.propose(1, [])
+  group.ask(1)
+  group.decide(1)
+  expect group.delivered == [["a"], [], ["a"]]
+  expect group.decided[0].decision()?.closing[0].messages == ["a"]
+}

@@ -1,0 +1,160 @@
+// What's true after every step of a run.
+part of group
+
+// How many of the sender's messages this member has delivered.
+spec fn count(state: State, seat: Int) -> Int {
+  member = state.members.get(seat) else return 0
+  run = member.channel.runs.get(state.sender) else return 0
+  run.end()
+}
+
+spec fn is_paused(state: State, seat: Int) -> Bool {
+  state.members.get(seat) is some(member) and member.channel.is_paused
+}
+
+spec fn is_finished(state: State, number: Int) -> Bool {
+  every seat in 0..state.members.size { number <= count(state, seat) }
+}
+
+// The sender's run among these is true, and leaves out only what every member has delivered.
+spec fn is_complete(state: State, runs: [Run]) -> Bool {
+  state.sender < runs.size
+    and is_excerpt(runs[state.sender], state.sent)
+    and is_finished(state, runs[state.sender].start)
+}
+
+spec fn is_last_word(state: State, seat: Int, report: [Run]) -> Bool {
+  is_complete(state, report)
+    and is_paused(state, seat)
+    and count(state, seat) == report[state.sender].end()
+}
+
+// A majority survives, and no survivor has delivered, or ever will, beyond the closing set.
+spec fn is_fair(state: State, ending: Ending) -> Bool {
+  ending.survivors.size == state.members.size
+    and is_majority(ending.survivors)
+    and is_complete(state, ending.closing)
+    and every seat, survives in ending.survivors {
+      if survives {
+        is_paused(state, seat) and count(state, seat) <= ending.closing[state.sender].end()
+      }
+    }
+}
+
+spec fn is_offered(state: State, proposal: Proposal) -> Bool {
+  any offer in state.offers { offer.proposal == proposal }
+}
+
+// Below this ballot, the member has voted for nothing higher than `accepted`, and never will.
+spec fn is_bound(state: State, seat: Int, ballot: Ballot, accepted: Proposal?) -> Bool {
+  state.members.get(seat) is some(member)
+    and ballot <= member.voter.promised
+    and every vote in state.votes {
+      if vote.seat == seat and vote.ballot < ballot {
+        accepted is some(proposal) and vote.ballot <= proposal.ballot
+      }
+    }
+}
+
+// All that a leader has noted is true.
+spec fn is_founded(state: State, attempt: Attempt) -> Bool {
+  attempt.reports.size == state.members.size
+    and attempt.acceptances.size == state.members.size
+    and every seat, report in attempt.reports {
+      if report is some(runs) {
+        is_last_word(state, seat, runs) and is_bound(state, seat, attempt.ballot, attempt.inherited)
+      }
+    }
+    and every seat, has_accepted in attempt.acceptances {
+      if has_accepted { state.votes.has(Vote { seat, ballot: attempt.ballot }) }
+    }
+    and if attempt.inherited is some(earlier) {
+      is_offered(state, earlier) and earlier.ballot < attempt.ballot
+    }
+    and if attempt.proposal is some(proposal) {
+      proposal.ballot == attempt.ballot
+        and is_offered(state, proposal)
+        and is_fair(state, proposal.ending)
+        and is_majority(attempt.reports.map(report => report is not none))
+        and if attempt.inherited is some(earlier) { proposal.ending == earlier.ending }
+    }
+}
+
+spec fn is_honest(state: State, transmission: Transmission) -> Bool {
+  from = transmission.from
+  from < state.members.size and match transmission.signal {
+    :messages(run) => if from == state.sender { is_excerpt(run, state.sent) }
+    :heartbeat(heartbeat) => (if transmission.to == state.sender {
+      heartbeat.delivered <= count(state, from)
+    }) and (if from == state.sender { is_finished(state, heartbeat.finished) })
+    :report(promise) => is_last_word(state, from, promise.report)
+      and is_bound(state, from, promise.ballot, promise.accepted)
+      and if promise.accepted is some(proposal) {
+        is_offered(state, proposal) and proposal.ballot <= promise.ballot
+      }
+    :propose(proposal) => is_offered(state, proposal)
+    :accept(ballot) => state.votes.has(Vote { seat: from, ballot })
+    :probe | :pause(_) | :refuse(_) => true
+  }
+}
+
+spec fn has_sound_channel(state: State, seat: Int, member: Member) -> Bool {
+  channel = member.channel
+  channel.seat == seat
+    and channel.runs.size == state.members.size
+    and is_complete(state, channel.runs)
+    and if seat == state.sender {
+      count(state, seat) == state.sent.size
+        and every peer, number in channel.acknowledged { number <= count(state, peer) }
+    }
+}
+
+spec fn has_sound_voter(state: State, seat: Int, member: Member) -> Bool {
+  voter = member.voter
+  (if voter.accepted is some(proposal) {
+    is_offered(state, proposal) and proposal.ballot <= voter.promised
+  })
+    and every vote in state.votes {
+      if vote.seat == seat {
+        voter.accepted is some(proposal) and vote.ballot <= proposal.ballot
+      }
+    }
+}
+
+// A leader never proposes twice on one ballot.
+spec fn has_sound_attempt(state: State, seat: Int, member: Member) -> Bool {
+  (every offer in state.offers {
+    if offer.ballot.leader == seat { offer.ballot <= member.highest }
+  })
+    and if member.attempt is some(attempt) {
+      is_founded(state, attempt)
+        and attempt.ballot == member.highest
+        and attempt.ballot.leader == seat
+        and if attempt.proposal is none {
+          every offer in state.offers { offer.ballot != attempt.ballot }
+        }
+    }
+}
+
+spec fn is_sound_member(state: State, seat: Int, member: Member) -> Bool {
+  has_sound_channel(state, seat, member)
+    and has_sound_voter(state, seat, member)
+    and has_sound_attempt(state, seat, member)
+}
+
+spec fn is_sound(state: State) -> Bool {
+  state.sender < state.members.size
+    and (every seat, member in state.members { is_sound_member(state, seat, member) })
+    and (every offer in state.offers { offer.proposal is not none and is_founded(state, offer) })
+    and every a in state.offers {
+      every b in state.offers {
+        if a.ballot == b.ballot { a.proposal == b.proposal }
+      }
+    }
+}
+
+spec fn is_record(state: State, delivered: [List<Text>]) -> Bool {
+  delivered.size == state.members.size and every seat, texts in delivered {
+    count(state, seat) <= state.sent.size and texts == state.sent[..count(state, seat)]
+  }
+}
