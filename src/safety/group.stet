@@ -4,7 +4,7 @@
 //
 // The methods are the steps of a run, which may come in any order. Every signal stays on the wire
 // for good, to be received late, repeatedly or never. A crashed member just takes no more steps.
-part invariant, stability
+part invariant, quorums, stability
 
 import ../agreement { Attempt, Ballot, Proposal }
 import ../flush { Ending }
@@ -35,6 +35,7 @@ pub type Group {
   claim is_sound(@state)
   claim every transmission in @wire { is_honest(@state, transmission) }
   claim every attempt in @decided { is_founded(@state, attempt) }
+  claim every attempt in @decided { attempt.decision() is not none }
   claim is_record(@state, @delivered)
 
 pub fn Group.new(size: Size, sender: Seat) -> Group {
@@ -125,4 +126,53 @@ pub fn Group.decide(edit self, seat: Seat) {
 // A member delivers the sender's messages in order, with none skipped, repeated or made up.
 pub proof fn delivers_in_order(group: Group) {
   claim every texts in group.delivered { texts.is_prefix_of(group.state.sent) }
+}
+
+// However many leaders decide, they decide on the same closing set and the same next members.
+pub proof fn agrees_on_one_ending(group: Group, a: Attempt, b: Attempt) {
+  require group.decided.has(a), group.decided.has(b)
+  claim a.decision() == b.decision()
+
+  if a.ballot <= b.ballot and b.proposal is some(later) {
+    decision_is_inherited(group.state, a, later)
+  }
+
+  if b.ballot <= a.ballot and a.proposal is some(later) {
+    decision_is_inherited(group.state, b, later)
+  }
+}
+
+// A minority decides nothing: most of the members voted for the ending, and most of them survive
+// it.
+pub proof fn needs_a_majority(group: Group, attempt: Attempt, ending: Ending) {
+  require group.decided.has(attempt), attempt.decision() == ending
+
+  spec size = group.state.members.size
+  claim 2 * range_list(0, size).count(seat => has_voted(group.state, seat, attempt.ballot)) > size
+  claim ending.survivors.size == size and 2 * ending.survivors.count(survives => survives) > size
+
+  count_seats(attempt.acceptances, seat => has_voted(group.state, seat, attempt.ballot))
+}
+
+spec fn has_voted(state: State, seat: Int, ballot: Ballot) -> Bool {
+  any vote in state.votes { vote.seat == seat and vote.ballot == ballot }
+}
+
+// Every survivor delivers the same messages, which are the sender's first ones in order. If the
+// sender survives too, they're all that it sent.
+pub proof fn survivors_deliver_the_same(
+  group: Group,
+  attempt: Attempt,
+  ending: Ending,
+  seat: Seat,
+) {
+  require group.decided.has(attempt), attempt.decision() == ending
+  require seat < ending.survivors.size, ending.survivors[seat]
+
+  spec sender = group.state.sender
+  claim if group.state.members[seat].remaining(ending.closing) returns flushed {
+    group.delivered[seat] + flushed[sender] == group.state.sent[..ending.closing[sender].end()]
+  }
+
+  claim if ending.survivors[sender] { ending.closing[sender].end() == group.state.sent.size }
 }
