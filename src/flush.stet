@@ -41,6 +41,13 @@ pub fn Ending.new(reports: [Report?], take newcomers: List<Name>) -> Ending {
 
 // The survivors keep their order and the newcomers follow, so the longest-standing member is first.
 pub fn Ending.next_view(self, last: View) -> View {
+  claim result.number == last.number + 1
+  claim every name: Name {
+    result.members.has(name)
+      == (@newcomers.has(name)
+        or any seat, member in last.members { member == name and @survivors[seat] })
+  }
+
   var members = List<Name>()
   for seat, name in last.members {
     if @survivors[seat] { members.push(name) }

@@ -31,6 +31,10 @@ pub type Effect =
   | broadcast(Packet)  // to the group's address, which every member of a view listens on
   | notify(Event)
 
+spec fn delivery_count(effects: [Effect]) -> Int {
+  effects.count(effect => effect is :notify(:delivered(_)))
+}
+
 // Where a node stands in the latest view that it knows of.
 pub type Standing =
   | inside(Session)
@@ -91,6 +95,17 @@ pub fn Node.tick(edit self, edit out: List<Effect>) {
 }
 
 pub fn Node.receive(edit self, from: Str, packet: Packet, edit out: List<Effect>) {
+  // A node never goes back to an earlier view.
+  claim @view.number >= old @view.number
+
+  // A node that isn't a member delivers nothing, even as it installs the view that admits it.
+  claim if old @standing is :outside(_) { delivery_count(out) == delivery_count(old out) }
+
+  // A signal from any other view delivers nothing.
+  claim if packet is :signal(number, _) and number != old @view.number {
+    delivery_count(out) == delivery_count(old out)
+  }
+
   match packet {
     :install(next, closing) => @learn(next, closing, edit out)
     :signal(number, signal) if number == @view.number => @receive_signal(from, signal, edit out)
