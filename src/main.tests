@@ -1,5 +1,5 @@
 // These tests run the real main on a simulated machine.
-import server/scenarios { CommandResult, run_command, start_command }
+import server/scenarios { CommandResult, run_command, start_command, write_file }
 
 fn with_tool(scene: fn()) {
   scenarios.run(main, autostart: false, files: [("alone", "members ann\nsend ann hi\n")], scene)
@@ -109,5 +109,17 @@ test "a reader that goes away ends the tool with 141" with scenarios {
     process = start_command("run alone")
     process.close_output()
     expect process.wait_for_exit(1m) == 141
+  })
+}
+
+const examples = embed "../examples/"
+
+test "the examples settle, and keep the rules" with scenarios {
+  with_tool(() => {
+    for (_, script) in examples {
+      write_file("script", script)
+      output = run_command("run script").stdout
+      expect output.contains("\nsettled at") and output.ends_with("every rule held\n")
+    }
   })
 }
