@@ -22,3 +22,23 @@
 6. A message from a member that stays in the group is never lost.
 7. If a majority lives through each change and the network heals, the group gets going again, with
    every running node in it.
+
+## Other rules
+- A member that's silent for 100 ms is suspected. So delays near that, or heavy loss, cost healthy
+  members their places and may keep the group from settling, though rules 1 to 6 still hold.
+- Only members whose reports reach the leader pass to the next view. One that crashes after its report
+  may still be listed, and a second flush then removes it.
+- A flush that was set off by a false alarm installs a new view with the same members.
+- A node that's cut off just after a majority decided may still install that view.
+- A member that can't hear a majority stops multicasting until it can. What it sent before it noticed
+  may be delivered on its own side only.
+- A running member that was left out is told so, skips the closing set, and joins again by itself as
+  a newcomer with the same name. Its held messages are sent then.
+- A node only joins once every member of the view answers it. So of two members that can't talk to
+  each other, one stays out until they can.
+- A newcomer gets no copy of the application's state.
+- Nodes keep nothing on disk, so a crashed node's name can't be used again. If most of a view has
+  crashed, the group is stuck for good.
+- Survivors keep their order in the next view, and newcomers come after them.
+- Packets that are already on their way still arrive after a crash, a cut or a partition.
+- A later `crash NAME during` replaces one that's still waiting for that node.
