@@ -109,10 +109,10 @@ pub fn Group.receive(edit self, seat: Seat, index: Size) {
   prove grows(before, @state, seat)
   proof step(before, @state, seat, @wire, @decided)
 
-  // Taking one part and one signal at a time keeps the search short.
-  prove has_sound_channel(@state, seat, @state.members[seat]) by { cases signal }
-  prove has_sound_voter(@state, seat, @state.members[seat]) by { cases signal }
-  prove has_sound_attempt(@state, seat, @state.members[seat]) by { cases signal }
+  // Taking one part at a time keeps the search short.
+  prove has_sound_channel(@state, seat, @state.members[seat])
+  prove has_sound_voter(@state, seat, @state.members[seat])
+  prove has_sound_attempt(@state, seat, @state.members[seat])
   if reaction.reply is some(reply) {
     @wire.push(Transmission { from: seat, to: from, signal: reply })
   }

@@ -28,37 +28,19 @@ proof fn stays_founded(before: State, after: State, actor: Seat, attempt: Attemp
   claim is_founded(after, attempt)
 }
 
-proof fn stays_honest(before: State, after: State, actor: Seat, transmission: Transmission) {
-  require grows(before, after, actor), is_honest(before, transmission)
-  claim is_honest(after, transmission)
-}
-
-proof fn stays_sound(before: State, after: State, actor: Seat, seat: Seat, member: Member) {
-  require grows(before, after, actor), seat != actor, is_sound_member(before, seat, member)
-  claim is_sound_member(after, seat, member)
-
-  if member.attempt is some(attempt) { stays_founded(before, after, actor, attempt) }
-}
-
 proof fn step(before: State, after: State, actor: Seat, wire: [Transmission], decided: [Attempt]) {
   require grows(before, after, actor), is_sound(before)
   require every transmission in wire { is_honest(before, transmission) }
   require every attempt in decided { is_founded(before, attempt) }
   claim every seat, member in after.members {
     if seat != actor { is_sound_member(after, seat, member) }
-  } by {
-    stays_sound(before, after, actor, seat, member)
   }
 
   claim every offer in before.offers { is_founded(after, offer) } by {
     stays_founded(before, after, actor, offer)
   }
 
-  claim every transmission in wire { is_honest(after, transmission) } by {
-    stays_honest(before, after, actor, transmission)
-  }
+  claim every transmission in wire { is_honest(after, transmission) }
 
-  claim every attempt in decided { is_founded(after, attempt) } by {
-    stays_founded(before, after, actor, attempt)
-  }
+  claim every attempt in decided { is_founded(after, attempt) }
 }
