@@ -67,7 +67,7 @@ Each layer uses the ones before it, and only `main` does any input or output.
 ## What's proved
 
 These hold of the real `member` code within one view, for any number of members, with any crashes and
-competing leaders, and with packets lost, repeated or reordered in any way:
+competing leaders, and with packets lost, repeated or reordered in any way, but not forged:
 
 - Each sender's messages are delivered in order, with none skipped, repeated or made up.
 - Every decision names the same closing set, survivors and newcomers.
@@ -83,7 +83,7 @@ an outsider, including the one that admits it, or on a multicast that's marked w
 
 - That `session` and `node` use those rules correctly from view to view: marking packets with their
   view, matching names to seats, installing only what was decided, and handing over the deliveries.
-  So the rules for a whole run are tested, on generated scripts and on two crashes at every pair of
+  So the rules for a whole run are tested, on generated scripts and with crashes set for each pair of
   phases, and are checked by the audit on every run.
 - That the group gets going again after a failure, and that a newcomer isn't even sent old messages.
 - That nothing panics. The proofs are about calls that return.
