@@ -52,7 +52,7 @@ time. After the last step, the group gets up to 10 simulated seconds to settle.
 | `delay LOW_MS HIGH_MS` | Each packet takes a random time in this range, at first 1 to 5 ms. |
 
 Every member sends every other a heartbeat each 10 ms, so a run's cost grows with the square of the
-group. Five simulated seconds take a few real ones with 60 members, and half a minute with 200.
+group. Five simulated seconds take about a real one with 60 members, and half a minute with 200.
 
 ## The code
 
