@@ -30,14 +30,7 @@ type Simulation {
 }
 
 pub fn run(script: Script, seed: u64) -> Outcome {
-  var simulation = Simulation { network: Network(seed), rng: random.stream(seed, 1) }
-  first = View { number: 1, members: script.founders }
-  for name in script.founders {
-    var effects = List<Effect>()
-    index = simulation.add_host(Node.founder(name, first, edit effects))
-    simulation.carry_out(index, effects)
-  }
-
+  var simulation = Simulation(script.founders, seed)
   for step in script.steps { simulation.perform(step) }
 
   deadline = simulation.now + settling_ms
@@ -48,6 +41,18 @@ pub fn run(script: Script, seed: u64) -> Outcome {
     ms: simulation.now,
     is_settled: simulation.is_settled(),
   }
+}
+
+fn Simulation.new(founders: [Name], seed: u64) -> Simulation {
+  var simulation = Simulation { network: Network(seed), rng: random.stream(seed, 1) }
+  first = View { number: 1, members: founders }
+  for name in founders {
+    var effects = List<Effect>()
+    index = simulation.add_host(Node.founder(name, first, edit effects))
+    simulation.carry_out(index, effects)
+  }
+
+  simulation
 }
 
 fn Simulation.add_host(edit self, take node: Node) -> ignorable Size {

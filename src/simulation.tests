@@ -1,4 +1,5 @@
 import ./audit { Audit }
+import ./network { Delay }
 
 const five: List<Name> = ["ann", "bob", "cy", "dee", "eve"]
 
@@ -61,6 +62,77 @@ test "neither half of an even split installs a view" {
     expect history.fate == :cut_off
     expect history.entries.count(entry => entry.happening is :event(:installed(_))) == 1
   }
+}
+
+// This doesn't use `phase_of`, which it's here to check.
+fn is_sent_during(phase: Phase, packet: node.Packet) -> Bool {
+  match phase {
+    :multicast => packet is :signal(_, :messages(_))
+    :pause => packet is :signal(_, :pause(_))
+    :report => packet is :signal(_, :report(_))
+    :propose => packet is :signal(_, :propose(_))
+    :accept => packet is :signal(_, :accept(_))
+    :install => packet is :install(_, _)
+  }
+}
+
+// Has the victim send a message, and ann lead a flush that removes eve. Returns the other nodes to
+// which the trap's phase is still on its way as the victim crashes.
+fn reached_by(victim: Str, trap: Trap) -> List<Name> {
+  var simulation = Simulation(five, 1)
+  simulation.perform(:network(:delay(Delay { low: 2, high: 2 })))
+  simulation.perform(:crash("eve"))
+  simulation.perform(:crash_during(victim, trap))
+  simulation.perform(:send(victim, "x"))
+  index = simulation.index_of(victim)
+  while not simulation.hosts[index].is_crashed and simulation.now < 200 { simulation.wait(1) }
+  expect simulation.hosts[index].entries.last()?.happening == :crashed(trap.phase)
+
+  var reached = List<Name>()
+  while simulation.network.take_arrival(simulation.now + 2) is some(envelope) {
+    if envelope.from == victim
+        and envelope.to != victim
+        and is_sent_during(trap.phase, envelope.packet) {
+      reached.push(envelope.to)
+    }
+  }
+
+  reached
+}
+
+test "what a crashing node is sending to everyone reaches just the listed nodes" {
+  phase = each(Phase.multicast, :pause, :propose, :install)
+  reaching = five[1..].filter(_ => each(false, true))
+  expect reached_by("ann", Trap { phase, reaching }) == reaching
+}
+
+test "a crashing node's answer reaches the leader only if the leader is listed" {
+  phase = each(Phase.report, :accept)
+  expect reached_by("bob", Trap { phase }).is_empty()
+  expect reached_by("bob", Trap { phase, reaching: ["cy", "dee"] }).is_empty()
+  expect reached_by("bob", Trap { phase, reaching: ["ann", "cy"] }) == ["ann"]
+}
+
+test "a member that crashes as it reports is in the next view only if the leader heard it" {
+  unheard: List<Step> = [:crash_during("bob", Trap { phase: :report }), :crash("eve")]
+  expect stories(five, unheard)[0] == "[ann bob cy dee eve] [ann cy dee]"
+
+  heard: List<Step> = [
+    :crash_during("bob", Trap { phase: :report, reaching: ["ann"] }),
+    :crash("eve"),
+  ]
+  expect stories(five, heard)[0] == "[ann bob cy dee eve] [ann bob cy dee] [ann cy dee]"
+}
+
+test "a crashed leader's proposal is taken up only if it reached someone" {
+  unheard: List<Step> = [:crash_during("ann", Trap { phase: :propose }), :crash("eve")]
+  expect stories(five, unheard)[1] == "[ann bob cy dee eve] [bob cy dee]"
+
+  heard: List<Step> = [
+    :crash_during("ann", Trap { phase: :propose, reaching: ["dee"] }),
+    :crash("eve"),
+  ]
+  expect stories(five, heard)[1] == "[ann bob cy dee eve] [ann bob cy dee] [bob cy dee]"
 }
 
 // eve's last message reaches only one member. Then two more crash, each at any point of the flush
