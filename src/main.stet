@@ -4,6 +4,7 @@ import io
 import system
 import ./audit { Audit }
 import ./chaos
+import ./history { Outcome }
 import ./simulation
 import ./syntax
 import ./transcript
@@ -54,7 +55,17 @@ fn run(options: Run) -> u8 {
     return complain(bad_input, "line {e.line_number}: {e.message}")
   }
 
-  outcome = simulation.run(script, options.seed)
+  report(simulation.run(script, options.seed))
+}
+
+// The exit code is the audit's verdict, unless output was lost.
+spec fn is_verdict(exit_code: u8, audit: Audit) -> Bool {
+  exit_code == 3 or exit_code == if audit.violations.is_empty() { 0 } else { 1 }
+}
+
+fn report(outcome: Outcome) -> u8 {
+  claim is_verdict(result, Audit(outcome.histories))
+
   audit = Audit(outcome.histories)
   print(
     transcript.format(outcome, audit),
@@ -63,6 +74,9 @@ fn run(options: Run) -> u8 {
 }
 
 fn main() -> u8 {
+  // No script can make a sound group break a rule, so no test of main gets to this case.
+  claim every simulation.run(_, _) returned outcome { is_verdict(result, Audit(outcome.histories)) }
+
   command = cli.read<Command>("flush") catch e { return cli.report(e) }
   match command {
     :run(options) => run(options)

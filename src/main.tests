@@ -1,5 +1,8 @@
 // These tests run the real main on a simulated machine.
+import system { FakeStdout }
 import server/scenarios { CommandResult, run_command, start_command, write_file }
+import ./history { Entry, History }
+import ./view { View }
 
 fn with_tool(scene: fn()) {
   scenarios.run(main, autostart: false, files: [("alone", "members ann\nsend ann hi\n")], scene)
@@ -92,6 +95,17 @@ test "a generated script runs, and the seed fixes the outcome" with scenarios {
     expect run_command("run --seed 8", input: script) == first
     expect run_command("run --seed 9", input: script) != first
   })
+}
+
+// An outcome in which ann installs this view, and nothing else happens.
+fn lone_install(number: Size) -> Outcome {
+  entry = Entry { ms: 0, happening: :event(:installed(View { number, members: ["ann"] })) }
+  Outcome { histories: [History { name: "ann", entries: [entry] }], ms: 0, is_settled: true }
+}
+
+test "a broken rule exits with 1, after the transcript" with Stdout = FakeStdout() {
+  expect report(lone_install(1)) == 0 and Stdout.out.ends_with("every rule held\n")
+  expect report(lone_install(2)) == 1 and Stdout.out.contains("BROKEN in view 2")
 }
 
 test "bad input exits with 2" with scenarios {

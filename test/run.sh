@@ -13,3 +13,8 @@ code=0
 printf 'members \377' | "$PROGRAM" run 2> err || code=$?
 test "$code" = 2
 grep -q "isn't UTF-8" err
+
+code=0
+echo 'members ann' | "$PROGRAM" run > /dev/full 2> err || code=$?
+test "$code" = 3
+grep -q 'the output is incomplete' err
