@@ -56,6 +56,9 @@ pub fn Ending.next_view(self, last: View) -> View {
   View { number: last.number + 1, members: members + @newcomers }
 }
 
+// Returns how many of each sender's messages the runs go up to.
+pub fn counts(runs: [Run]) -> List<Int> { runs.map(run => run.end()) }
+
 // Returns what a survivor has yet to deliver before the next view, by sender.
 pub fn remaining(report: [Run], closing: [Run]) -> List<List<Text>> {
   List.filled_by(report.size, sender => report[sender].missing(closing[sender]))

@@ -94,6 +94,14 @@ pub fn Member.request(self, seat: Seat) -> Signal? {
 // Returns the agreed ending, if this member led the ballot that settled it.
 pub fn Member.decision(self) -> Ending? { (try @attempt).decision() }
 
+// Given only the size of the agreed closing set, by sender, returns that set if this member has it.
+// Any runs that end in the right places will do, since they're all excerpts of the same streams.
+pub fn Member.closing_set(self, counts: [Int]) -> List<Run>? {
+  if flush.counts(@channel.runs) == counts { return @channel.runs }
+  accepted = try @voter.accepted
+  if flush.counts(accepted.ending.closing) == counts { accepted.ending.closing } else { none }
+}
+
 // Returns what this member has yet to deliver, by sender, if it survives the view.
 pub fn Member.remaining(self, closing: [Run]) -> List<List<Text>> {
   flush.remaining(@channel.runs, closing)

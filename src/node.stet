@@ -11,11 +11,15 @@ import ./view { Name, Seat, View }
 // The closing set of a view that has ended.
 pub data Closing { view: View, runs: List<Run> }
 
+// What comes with the news of a view. The members of the view before get its closing set, and
+// anyone else is only told how many of each sender's messages that had.
+pub type Handover = closing(Closing) | counts(List<Int>)
+
 pub type Packet =
   | signal(view_number: Size, Signal)
-  | install(View, Closing?)  // only the members of the closed view are sent its closing set
+  | install(View, Handover)
   | knock(view_number: Size, is_ready: Bool)  // from a node that's looking for the group
-  | present(view_number: Size)  // a member's answer to an outsider
+  | present(view_number: Size)                // a member's answer to an outsider
 
 pub data Delivery { sender: Name, text: Text, is_flushed: Bool = false }
 
@@ -44,7 +48,7 @@ pub type Node {
   pub readonly name: Name,
   pub readonly view: View,  // the latest that it knows of
   pub readonly standing: Standing = :outside(Detector.doubting(0)),
-  closing: Closing? = none,  // of the view before, for members who are behind
+  handover: Handover = :counts([]),  // for nodes that are behind
 }
 
 // Starts a node that will find the group and ask to join. A node keeps nothing on disk, so one that
@@ -107,7 +111,7 @@ pub fn Node.receive(edit self, from: Str, packet: Packet, edit out: List<Effect>
   }
 
   match packet {
-    :install(next, closing) => @learn(next, closing, edit out)
+    :install(next, handover) => @learn(next, handover, edit out)
     :signal(number, signal) if number == @view.number => @receive_signal(from, signal, edit out)
     :knock(number, is_ready) if number == @view.number => @answer_knock(from, is_ready, edit out)
     :present(number) if number == @view.number => @note_presence(from)
@@ -160,44 +164,58 @@ fn Node.send(self, take signals: List<Outgoing>, edit out: List<Effect>) {
 // The leader moves on first, and then tells everyone in the old view and the new one.
 fn Node.conclude(edit self, ending: Ending, edit out: List<Effect>) {
   closing = Closing { view: @view, runs: ending.closing }
-  @learn(ending.next_view(@view), closing, edit out)
+  @learn(ending.next_view(@view), :closing(closing), edit out)
   for name in closing.view.members + ending.newcomers {
     if name != @name { @announce(name, edit out) }
   }
 }
 
 fn Node.announce(self, to: Str, edit out: List<Effect>) {
-  closing = if @closing is some(held) and held.view.has(to) { @closing } else { none }
-  out.push(:send(to, :install(@view, closing)))
+  handover: Handover = match @handover {
+    :closing(closing) if not closing.view.has(to) => :counts(flush.counts(closing.runs))
+    else => @handover
+  }
+
+  out.push(:send(to, :install(@view, handover)))
 }
 
 // Moves on to a view that has been agreed, as a survivor, as a newcomer or as an outsider.
-fn Node.learn(edit self, next: View, closing: Closing?, edit out: List<Effect>) {
+fn Node.learn(edit self, next: View, handover: Handover, edit out: List<Effect>) {
   if next.number <= @view.number { return }
 
-  if @standing is :inside(session) {
-    // News of the very next view is no use without the closing set. Someone else will have it.
-    is_adjacent = next.number == @view.number + 1
-    if is_adjacent and closing is none { return }
+  if @standing is :inside(session) and next.number == @view.number + 1 {
+    // News of the very next view is no use without the closing set. Someone else may have it.
+    runs = match handover {
+      :closing(closing) => closing.runs
+      :counts(counts) => session.member.closing_set(counts) else return
+    }
 
-    if is_adjacent and next.has(@name) and closing is some(closed) {
-      for seat, texts in session.member.remaining(closed.runs) {
-        for text in texts {
-          out.push(:notify(:delivered(Delivery {
-            sender: @view.members[seat],
-            text,
-            is_flushed: true,
-          })))
-        }
-      }
+    if next.has(@name) {
+      @deliver_rest(session.member.remaining(runs), edit out)
     } else {
       out.push(:notify(:excluded(next)))
     }
+
+    @handover = :closing(Closing { view: @view, runs })
+  } else {
+    if @standing is :inside(_) { out.push(:notify(:excluded(next))) }
+    @handover = handover
   }
 
   @view = next
-  @closing = closing
   @enter(edit out)
+}
+
+fn Node.deliver_rest(self, remaining: [List<Text>], edit out: List<Effect>) {
+  for seat, texts in remaining {
+    for text in texts {
+      out.push(:notify(:delivered(Delivery {
+        sender: @view.members[seat],
+        text,
+        is_flushed: true,
+      })))
+    }
+  }
 }
 
 fn Node.enter(edit self, edit out: List<Effect>) {

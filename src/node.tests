@@ -1,6 +1,10 @@
+import ./agreement { Ballot, Proposal }
+
 const first = View { number: 1, members: ["ann", "bob", "cy"] }
 const second = View { number: 2, members: ["bob", "cy", "dee"] }
-const closed = Closing { view: first, runs: [Run { messages: ["a1", "a2"] }, Run {}, Run {}] }
+const closing: List<Run> = [Run { messages: ["a1", "a2"] }, Run {}, Run {}]
+const closed: Handover = :closing(Closing { view: first, runs: closing })
+const counted: Handover = :counts([2, 0, 0])
 
 fn founder(name: Str) -> Node {
   var out = List<Effect>()
@@ -25,7 +29,42 @@ test "a survivor delivers the rest of the closing set, and then installs the vie
 
 test "a survivor doesn't install the next view without the closing set" {
   var bob = founder("bob")
-  expect bob.effects_of("dee", :install(second, none)).is_empty() and bob.view == first
+  expect bob.effects_of("dee", :install(second, counted)).is_empty() and bob.view == first
+}
+
+test "a survivor that has delivered the whole closing set needs only its counts" {
+  var bob = founder("bob")
+  _ = bob.effects_of("ann", :signal(1, :messages(closing[0])))
+  expect bob.effects_of("dee", :install(second, counted)) == [:notify(:installed(second))]
+  expect bob.effects_of("cy", :signal(1, :probe)) == [:send("cy", :install(second, closed))]
+}
+
+fn Node.accept(edit self, runs: [Run]) {
+  ending = Ending { survivors: [false, true, true], newcomers: ["dee"], closing: runs }
+  _ = @effects_of("cy", :signal(1, :propose(Proposal { ballot: Ballot { round: 1 }, ending })))
+}
+
+test "a survivor that has accepted the closing set delivers it, given its counts" {
+  var bob = founder("bob")
+  bob.accept(closing)
+  expect bob.effects_of("dee", :install(second, counted)) == [
+    :notify(:delivered(Delivery { sender: "ann", text: "a1", is_flushed: true })),
+    :notify(:delivered(Delivery { sender: "ann", text: "a2", is_flushed: true })),
+    :notify(:installed(second)),
+  ]
+}
+
+test "a survivor doesn't use a closing set that it accepted, if another was agreed" {
+  var bob = founder("bob")
+  bob.accept([Run { messages: each(["a1"], ["a1", "a2", "a3"]) }, Run {}, Run {}])
+  expect bob.effects_of("dee", :install(second, counted)).is_empty() and bob.view == first
+}
+
+test "a member that was left out passes on the closing set that it accepted" {
+  var ann = founder("ann")
+  ann.accept(closing)
+  expect ann.effects_of("dee", :install(second, counted)) == [:notify(:excluded(second))]
+  expect ann.effects_of("cy", :signal(1, :probe)) == [:send("cy", :install(second, closed))]
 }
 
 test "a member that was left out delivers no more" {
@@ -49,7 +88,7 @@ test "a member that's behind is sent the closing set, and a newcomer isn't" {
 
   var out = List<Effect>()
   bob.announce("dee", edit out)
-  expect out == [:send("dee", :install(second, none))]
+  expect out == [:send("dee", :install(second, counted))]
 }
 
 fn Node.effects_of_tick(edit self) -> List<Effect> {
@@ -61,8 +100,8 @@ fn Node.effects_of_tick(edit self) -> List<Effect> {
 test "an outsider finds the group, and asks to join once every member has answered" {
   var dee = Node.newcomer("dee"), bob = founder("bob")
   expect dee.effects_of_tick() is [:broadcast(:knock(0, _))]
-  expect bob.effects_of("dee", :knock(0, true)) == [:send("dee", :install(first, none))]
-  expect dee.effects_of("bob", :install(first, none)).is_empty()
+  expect bob.effects_of("dee", :knock(0, true)) == [:send("dee", :install(first, :counts([])))]
+  expect dee.effects_of("bob", :install(first, :counts([]))).is_empty()
 
   for name in first.members {
     expect dee.effects_of_tick() == [:broadcast(:knock(1, false))]
@@ -87,6 +126,6 @@ test "a newcomer delivers no closing set, even if it's handed one" {
 test "a member that has missed a view comes back as a newcomer" {
   var ann = founder("ann")
   third = View { number: 3, members: ["bob", "cy", "ann"] }
-  expect ann.effects_of("bob", :install(third, none))
+  expect ann.effects_of("bob", :install(third, :counts([0, 0, 0])))
     == [:notify(:excluded(third)), :notify(:installed(third))]
 }

@@ -170,6 +170,34 @@ test "a decision that only its crashed leader knew of still stands" {
   }
 }
 
+// ann crashes as she installs the view that admits cy. Only cy hears of it, and cy isn't given the
+// closing set.
+const only_cy_is_told: List<Step> = [
+  :join("cy"),
+  :crash_during("ann", Trap { phase: :install, reaching: ["cy"] }),
+]
+
+test "a survivor gets into a view that only a newcomer knows of" {
+  expect stories(five[..2], only_cy_is_told, u64(each(0..10))) == [
+    "[ann bob] [ann bob cy] crashed",
+    "[ann bob] [ann bob cy] [bob cy]",
+    "[ann bob cy] [bob cy]",
+  ]
+}
+
+test "it first delivers a message that it has only seen in the proposal" {
+  ann = run(Script { founders: five[..2], steps: only_cy_is_told }, 1).histories[0]
+  pause =
+    ann.entries.first_where(entry => entry.happening is :event(:paused)) else panic("no flush")
+  steps = only_cy_is_told
+    + [:wait(u32(pause.ms - 1)), :network(:cut("ann", "bob")), :send("ann", "x"), :network(:heal)]
+  expect stories(five[..2], steps)[1..]
+    == ["[ann bob] x [ann bob cy] [bob cy]", "[ann bob cy] [bob cy]"]
+
+  bob = run(Script { founders: five[..2], steps }, 1).histories[1]
+  expect bob.entries.any(entry => entry.happening is :event(:delivered(it)) and it.is_flushed)
+}
+
 test "members that can't talk to each other don't stay in a view, or keep trading places" {
   steps: List<Step> = [:network(:cut("bob", "cy")), :wait(5000)]
   expect stories(five[..3], steps, u64(each(0..10)))[0].count("[") == 2
