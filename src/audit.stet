@@ -1,5 +1,6 @@
 // Checks a simulation's histories against the group's rules. It looks only at what was recorded,
 // and uses none of the nodes' logic.
+import ./agreement { Ballot }
 import ./history { History }
 import ./view { Name, View }
 
@@ -8,7 +9,7 @@ pub data Stay {
   name: Name,
   view: View,
   installed_ms: Int,
-  accepted_ms: Int? = none,
+  accepted_ms: Map<Ballot, Int> = Map(),  // when it first accepted each ballot
   sent: List<Text> = [],
   delivered: Map<Name, List<Text>> = Map(),  // by sender
   passes_on: Bool = false,                   // it installed the next view too
@@ -84,7 +85,7 @@ fn stays_in(history: History, edit violations: List<Violation>) -> List<Stay> {
 fn Stay.note(edit self, entry: history.Entry) {
   match entry.happening {
     :sent(text) => @sent.push(text)
-    :accepted => @accepted_ms = @accepted_ms else entry.ms
+    :accepted(ballot) => if not @accepted_ms.has(ballot) { @accepted_ms[ballot] = entry.ms }
     :event(:delivered(delivery)) =>
       @delivered.get_or_insert(delivery.sender, []).push(delivery.text)
     :event(:installed(_) | :paused | :excluded(_)) | :crashed(_) => {}
@@ -109,11 +110,22 @@ fn keeps(rule: Rule, stay: Stay, peers: [Stay], last: read List<Stay>?) -> Bool 
   }
 }
 
-// Whether most of the last view had accepted an ending by the time of this install, and most of it
+// Whether most of the last view had accepted one ballot by the time of this install, and most of it
 // is in the new view.
 fn had_majority(stay: Stay, last: [Stay]) -> Bool {
   electorate = last[0].view.members
-  votes = last.count(voter => voter.accepted_ms is some(ms) and ms <= stay.installed_ms)
   survivors = electorate.count(name => stay.view.members.has(name))
-  min(votes, survivors) > electorate.size / 2
+  survivors > electorate.size / 2 and deciding_ballot(last, stay.installed_ms) is not none
+}
+
+// Returns the lowest ballot that most of a view had accepted by the given time.
+pub fn deciding_ballot(stays: [Stay], by_ms: Int) -> Ballot? {
+  var votes = Map<Ballot, Int>()
+  for voter in stays {
+    for ballot, ms in voter.accepted_ms {
+      if ms <= by_ms { votes.increment(ballot) }
+    }
+  }
+
+  votes.keys().filter(ballot => votes[ballot] > stays[0].view.members.size / 2).min()
 }

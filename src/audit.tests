@@ -7,12 +7,13 @@ fn install(number: Size, members: Str) -> Happening {
 
 fn deliver(sender: Str, text: Str) -> Happening { :event(:delivered(Delivery { sender, text })) }
 
+const vote: Happening = :accepted(Ballot { round: 1 })
 const one = install(1, "ann bob cy")
 const two = install(2, "ann bob dee")
 const x = deliver("ann", "x")
 const y = deliver("ann", "y")
-const good_ann: List<Happening> = [one, :sent("x"), x, :sent("y"), y, :accepted, two]
-const good_bob: List<Happening> = [one, x, y, :accepted, two]
+const good_ann: List<Happening> = [one, :sent("x"), x, :sent("y"), y, vote, two]
+const good_bob: List<Happening> = [one, x, y, vote, two]
 
 fn history_of(name: Str, happenings: [Happening]) -> History {
   History {
@@ -45,14 +46,14 @@ fn broken(
 test "a sound run passes, though a crashed member missed a message" { expect broken().is_empty() }
 
 test "survivors with different messages are caught" {
-  expect broken(bob: [one, x, :accepted, two]) == [:same_set]
+  expect broken(bob: [one, x, vote, two]) == [:same_set]
 }
 
 test "a message that's moved, skipped, repeated or made up is caught" {
-  expect broken(bob: [one, y, x, :accepted]) == [:sender_order]
-  expect broken(bob: [one, y, :accepted]) == [:sender_order]
-  expect broken(bob: [one, x, x, :accepted]) == [:sender_order]
-  expect broken(bob: [one, deliver("cy", "z"), :accepted]) == [:sender_order]
+  expect broken(bob: [one, y, x, vote]) == [:sender_order]
+  expect broken(bob: [one, y, vote]) == [:sender_order]
+  expect broken(bob: [one, x, x, vote]) == [:sender_order]
+  expect broken(bob: [one, deliver("cy", "z"), vote]) == [:sender_order]
 }
 
 test "a newcomer with an old message is caught" {
@@ -66,14 +67,18 @@ test "a sender that loses its own message is caught" {
 
 test "a view that a minority agreed to, or that keeps only a minority, is caught" {
   expect broken(bob: [one, x, y, two]) == [:majority]
-  expect broken(bob: [one, :accepted], dee: [], ann: good_ann[..6] + [install(2, "ann")])
-    == [:majority]
+  expect broken(bob: [one, vote], dee: [], ann: good_ann[..6] + [install(2, "ann")]) == [:majority]
   expect broken(dee: [install(4, "dee")]) == [:majority]
 }
 
+test "votes for different ballots don't add up to a majority" {
+  expect broken(bob: [one, x, y, :accepted(Ballot { round: 2 }), two]) == [:majority]
+  expect broken(bob: [one, x, y, vote, :accepted(Ballot { round: 2 }), two]).is_empty()
+}
+
 test "a vote that came after the install doesn't count" {
-  late_bob = history_of("bob", [one, :event(:paused), :event(:paused), :accepted])
-  early_ann = history_of("ann", [one, :accepted, two])
+  late_bob = history_of("bob", [one, :event(:paused), :event(:paused), vote])
+  early_ann = history_of("ann", [one, vote, two])
   expect Audit([early_ann, late_bob]).violations
     == [Violation { name: "ann", view_number: 2, rule: :majority }]
 }

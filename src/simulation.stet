@@ -147,7 +147,7 @@ fn Simulation.transmit(
   sprung: Trap?,
 ) {
   if sprung is some(trap) and not trap.reaching.has(to) { return }
-  if packet is :signal(_, :accept(_)) { @hosts[index].record(@now, :accepted) }
+  if packet is :signal(_, :accept(ballot)) { @hosts[index].record(@now, :accepted(ballot)) }
   @network.send(@now, Envelope { from: @hosts[index].node.name, to, packet })
 }
 

@@ -47,7 +47,7 @@ fn describe(happening: Happening) -> Text? {
     :event(:excluded(view)) => "excluded, as the group has gone on to view {view.number}"
     :crashed(some(phase)) => "crashed during {phase.name}"
     :crashed(none) => "crashed"
-    :sent(_) | :accepted => none
+    :sent(_) | :accepted(_) => none
   }
 }
 
