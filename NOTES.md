@@ -11,6 +11,9 @@
   view, and a newcomer to that view receives it.
 - **A majority of what?** Of the view that's closing, and not of the first view or the next one. So
   five members can shrink to three and then to two, but a view of two can't outlive either of them.
+- **Should a newcomer hold the last closing set, to pass on?** That would remove rule 7's second
+  exception, which needs most of the old view to crash during a flush. But the spec says that a
+  newcomer receives nothing from before it joined, so it isn't even sent those messages.
 
 ## Rules that must always hold
 1. Members that pass together from one view to the next deliver exactly the same messages in between.
@@ -20,8 +23,12 @@
 4. A minority never installs a view: a majority of the last view agreed to it, and belongs to it.
 5. A newcomer receives nothing from before it joined.
 6. A message from a member that stays in the group is never lost.
-7. If a majority lives through each change and the network heals, the group gets going again, with
-   every running node in it.
+7. Once the network is sound again, the group gets going, with every running node in it. Take the
+   latest view that a running node has installed. The group may only stay stuck if:
+   - half or more of that view has crashed, or half or more of a later one; or
+   - the closing set of the view before it is lost, and that view's running majority needs a survivor
+     that's still waiting for the set. It's lost if no running member of the view before has accepted
+     it or delivered all of it.
 
 ## Other rules
 - A member that's silent for 100 ms is suspected. So delays near that, or heavy loss, cost healthy
@@ -38,8 +45,8 @@
   each other, one stays out until they can.
 - A newcomer gets no copy of the application's state. It's told how many messages each sender had in
   the last view's closing set, so that it can bring in a survivor that has those but missed the news.
-- Nodes keep nothing on disk, so a crashed node's name can't be used again. If most of a view has
-  crashed, the group is stuck for good.
+- Nodes keep nothing on disk, so a crashed node's name can't be used again. A group that's stuck
+  under rule 7 is stuck for good.
 - Survivors keep their order in the next view, and newcomers come after them.
 - Packets that are already on their way still arrive after a crash, a cut or a partition.
 - A later `crash NAME during` replaces one that's still waiting for that node.

@@ -1,25 +1,8 @@
-import ./audit { Audit }
 import ./history { Happening, Outcome }
-import ./simulation
-
-// Whether the group had no excuse for stalling: most of the last view is still running, and so is
-// most of the view before it, which some members may still have to close.
-fn has_majorities(outcome: Outcome, audit: Audit) -> Bool {
-  running =
-    outcome.histories.filter(history => history.fate != :crashed).map(history => history.name)
-  latest = audit.views.size
-  members = audit.views[latest][0].view.members
-  if 2 * members.count(name => running.has(name)) <= members.size { return false }
-  some(stays) = audit.views.get(latest - 1) else return true
-  2 * stays.count(stay => running.has(stay.name)) > stays[0].view.members.size
-}
+import ./recovery
 
 fn checked_run(seed: u64, members: MemberCount, incidents: Size) -> Outcome {
-  outcome = simulation.run(script(seed, members, incidents), seed)
-  audit = Audit(outcome.histories)
-  expect audit.violations == []
-  if has_majorities(outcome, audit) { expect outcome.is_settled }
-  outcome
+  recovery.check_recovery(script(seed, members, incidents), seed).0
 }
 
 type SmallGroup = u32 where 1 <= it <= 7

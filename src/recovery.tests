@@ -1,0 +1,130 @@
+// Rule 7 in NOTES.md, which says when the group has to get going again. It's worked out from the
+// histories alone.
+import random
+import ./audit { Audit, Stay, deciding_ballot }
+import ./history { Outcome }
+import ./network { Delay }
+import ./script { Phase, Script, Step, Trap }
+import ./simulation
+import ./view { Name }
+
+pub type Excuse = no_majority | closing_set_lost
+
+fn is_most(some_members: [Name], members: [Name]) -> Bool { 2 * some_members.size > members.size }
+
+// Returns why the group needn't be running at the end of a script that leaves the network sound.
+pub fn excuse(outcome: Outcome, audit: Audit) -> Excuse? {
+  running =
+    outcome.histories.filter(history => history.fate != :crashed).map(history => history.name)
+  reached = audit.views.keys().filter(number => audit.views[number].any(it => running.has(it.name)))
+  current = reached.max() else return if running.is_empty() { none } else { :no_majority }
+  for number in current..=audit.views.size {
+    members = audit.views[number][0].view.members
+    if not is_most(members.filter(name => running.has(name)), members) { return :no_majority }
+  }
+
+  before = audit.views.get(current - 1) else return none
+  if before.any(stay => running.has(stay.name) and has_closing_set(stay, before)) { return none }
+
+  stays = audit.views[current]
+  able = stays[0].view.members.filter(name => {
+    running.has(name) and (stays.any(stay => stay.name == name) or not before[0].view.has(name))
+  })
+
+  if is_most(able, stays[0].view.members) { none } else { :closing_set_lost }
+}
+
+// Every ballot from the deciding one on has the same ending.
+fn has_closing_set(stay: Stay, peers: [Stay]) -> Bool {
+  deciding = deciding_ballot(peers, Int.max_value()) else panic("the view has ended")
+  stay.accepted_ms.any((ballot, _) => ballot >= deciding)
+    or peers.any(peer => peer.passes_on and peer.delivered == stay.delivered)
+}
+
+// Runs a script that leaves the network sound, and returns its excuse if the group is stuck.
+pub fn check_recovery(script: Script, seed: u64) -> (Outcome, Excuse?) {
+  outcome = simulation.run(script, seed)
+  audit = Audit(outcome.histories)
+  reason = excuse(outcome, audit)
+  expect audit.violations == []
+  expect outcome.is_settled == (reason is none)
+  (outcome, reason)
+}
+
+fn stuck_for(founders: [Name], steps: [Step]) -> Excuse? {
+  check_recovery(Script { founders, steps }, 1).1
+}
+
+test "a view of two is stuck without either member" {
+  expect stuck_for(["ann", "bob"], [:crash(each("ann", "bob"))]) == :no_majority
+}
+
+test "a view that no running node has installed is no help" {
+  steps: List<Step> = [:join("cy"), :crash_during("ann", Trap { phase: :install }), :wait(200)]
+  expect stuck_for(["ann", "bob"], steps) == :no_majority
+}
+
+// cy reports at 33 ms, but never gets ann's proposal. ann and bob crash once they've agreed on it,
+// and tell only a newcomer. Most of the new view is running, if cy can get into it.
+test "a survivor is stuck only if a message of the closing set died with the others" {
+  does_cy_get_it = each(false, true)
+  var steps: List<Step> = [:network(:delay(Delay { low: 1, high: 1 })), :join("dee"), :join("eve")]
+  if not does_cy_get_it { steps.push(:network(:cut("bob", "cy"))) }
+  steps.extend([
+    :send("bob", "x"),
+    :crash_during("ann", Trap { phase: :install, reaching: ["dee"] }),
+    :crash_during("bob", Trap { phase: :accept, reaching: ["ann"] }),
+    :wait(33),
+    :network(:cut("ann", "cy")),
+    :wait(10),
+    :network(:heal),
+  ])
+  expect stuck_for(["ann", "bob", "cy"], steps)
+    == if does_cy_get_it { none } else { :closing_set_lost }
+}
+
+// Unlike the scripts of `chaos`, these crash any number of nodes, and pack their faults into the
+// few milliseconds in which a small group admits newcomers.
+fn harsh_script(seed: u64) -> Script {
+  var rng = random.stream(seed, 3)
+  var steps: List<Step> = [:network(:delay(Delay { low: 1, high: 2 }))]
+  founders = List.filled_by(rng.between(1, 4), seat => "f{seat}")
+  newcomers = List.filled_by(rng.between(1, 4), index => "n{index}")
+  names = founders + newcomers
+  for name in newcomers { steps.push(:join(name)) }
+  for seat, name in founders {
+    phase = if seat == 0 and rng.below(4) > 0 { :install } else { rng.choice(Phase.all) else never }
+    reaching = names.filter(_ => rng.below(2) == 0)
+    if seat == 0 or rng.below(3) == 0 { steps.push(:crash_during(name, Trap { phase, reaching })) }
+  }
+
+  steps.push(:wait(25))
+  for index in 0..16 {
+    [from, to] = rng.sample(names, 2) else panic("there's a founder and a newcomer")
+    steps.push(match rng.below(24) {
+      0 => :crash(from)
+      1..=7 => :network(:cut(from, to))
+      8..=9 => :network(:heal)
+      else => :send(from, "m{index}")
+    })
+
+    steps.push(:wait(u32(rng.below(3))))
+  }
+
+  Script { founders, steps: steps + [:wait(u32(rng.below(300))), :network(:heal)] }
+}
+
+test "a group that's hit as it grows is stuck only with an excuse" (seed: u64) {
+  set_time_limit(120s)
+  _ = check_recovery(harsh_script(seed), seed)
+}
+
+test "many of those groups get going again, and many are stuck" {
+  set_time_limit(120s)
+  var settled = 0
+  for seed in 0..200 {
+    settled += Int(check_recovery(harsh_script(u64(seed)), u64(seed)).0.is_settled)
+  }
+
+  expect 60 < settled < 140
+}
