@@ -106,3 +106,43 @@ pub fn Member.closing_set(self, counts: [Int]) -> List<Run>? {
 pub fn Member.remaining(self, closing: [Run]) -> List<List<Text>> {
   flush.remaining(@channel.runs, closing)
 }
+
+// The rest is for claims. They can't edit a member, so these take each step on a copy.
+
+pub data Step { member: Member, reaction: Reaction }
+
+pub fn Member.receiving(self, from: Seat, signal: Signal) -> Step {
+  var member = self
+  reaction = member.receive(from, signal)
+  Step { member, reaction }
+}
+
+// The reply is the signal for the other members.
+pub fn Member.multicasting(self, message: Text) -> Step {
+  var member = self
+  signal = member.multicast(message)
+  Step { member, reaction: Reaction { reply: signal } }
+}
+
+pub fn Member.leading(self) -> Member {
+  var member = self
+  member.lead()
+  member
+}
+
+pub fn Member.proposing(self, newcomers: [Name]) -> Member {
+  var member = self
+  _ = member.propose(newcomers)
+  member
+}
+
+pub spec fn Member.is_or_proposed(self, before: Member, newcomers: [Name]) -> Bool {
+  self == before or (before.proposing(newcomers) returns _ and self == before.proposing(newcomers))
+}
+
+// Whether it may send this to that seat without being asked.
+pub spec fn Member.may_volunteer(self, to: Seat, signal: Signal) -> Bool {
+  signal is :probe
+    or (@channel.heartbeat(to) returns _ and signal == :heartbeat(@channel.heartbeat(to)))
+    or (@request(to) returns _ and @request(to) == signal)
+}

@@ -12,7 +12,7 @@ pub data Outgoing { to: Seat, signal: Signal }
 pub type Session {
   pub readonly member: Member,
   detector: Detector,
-  applicants: List<Name> = [],
+  pub readonly applicants: List<Name> = [],
   waited: Size = 0,  // ticks for which a flush has been due, with no new ballot
 }
 
@@ -40,6 +40,11 @@ pub fn Session.needs_flush(self) -> Bool {
 pub fn Session.add_applicant(edit self, take name: Name) { @applicants.push_unique(name) }
 
 pub fn Session.multicast(edit self, take message: Text, edit out: List<Outgoing>) {
+  spec step = (old @member).multicasting(old message)
+  claim (old @member).multicasting(old message) returns _
+  claim @member == step.member
+  claim every sent in out { (old out).has(sent) or step.reaction.reply == sent.signal }
+
   signal = @member.multicast(message)
   for to in 0..@size() {
     if to != @seat() { out.push(Outgoing { to, signal }) }
@@ -53,6 +58,16 @@ pub fn Session.receive(
   signal: Signal,
   edit out: List<Outgoing>,
 ) -> List<Text> {
+  spec step = (old @member).receiving(from, signal)
+  claim (old @member).receiving(from, signal) returns _
+  claim result == step.reaction.delivered
+  claim @member.is_or_proposed(step.member, @applicants)
+  claim every sent in out {
+    (old out).has(sent)
+      or (sent.to == from and step.reaction.reply == sent.signal)
+      or @member.may_volunteer(sent.to, sent.signal)
+  }
+
   if signal is not :probe { @detector.hear(from) }
   ballot = @member.highest
   reaction = @member.receive(from, signal)
@@ -63,6 +78,12 @@ pub fn Session.receive(
 }
 
 pub fn Session.tick(edit self, edit out: List<Outgoing>) {
+  claim @member.is_or_proposed(old @member, @applicants)
+    or ((old @member).leading() returns _ and @member == (old @member).leading())
+  claim every sent in out {
+    (old out).has(sent) or @member.may_volunteer(sent.to, sent.signal)
+  }
+
   @detector.tick()
   @detector.hear(@seat())
   @send_heartbeats(edit out)
@@ -84,6 +105,13 @@ pub fn Session.tick(edit self, edit out: List<Outgoing>) {
 // A suspected member gets a probe in place of a heartbeat, and a probe isn't a sign of life. So a
 // member that can send but not receive is suspected too, and doesn't hold its place forever.
 fn Session.send_heartbeats(self, edit out: List<Outgoing>) {
+  claim every sent in out {
+    (old out).has(sent)
+      or sent.signal is :probe
+      or (@member.channel.heartbeat(sent.to) returns _
+        and sent.signal == :heartbeat(@member.channel.heartbeat(sent.to)))
+  }
+
   for to in 0..@size() {
     if to == @seat() { continue }
     signal: Signal = if @detector.hears(to) {
@@ -104,6 +132,9 @@ fn Session.is_turn_to_lead(self) -> Bool {
 
 // A leader waits for every member that it hears, but not forever, since one might not hear it.
 fn Session.try_to_propose(edit self) -> Bool {
+  claim @member.is_or_proposed(old @member, @applicants)
+  claim @member.channel == old @member.channel
+
   some(attempt) = @member.attempt else return false
   for seat in 0..@size() {
     if @waited < timeout_ticks and @detector.hears(seat) and not attempt.has_answer(seat) {
@@ -115,6 +146,10 @@ fn Session.try_to_propose(edit self) -> Bool {
 }
 
 fn Session.send_requests(self, edit out: List<Outgoing>) {
+  claim every sent in out {
+    (old out).has(sent) or @member.may_volunteer(sent.to, sent.signal)
+  }
+
   for to in 0..@size() {
     if @member.request(to) is some(signal) { out.push(Outgoing { to, signal }) }
   }
