@@ -1,9 +1,11 @@
 // One node of the group, which passes from view to view. It uses no ports. Its host calls `tick` at
 // regular times, `receive` for each packet and `multicast` for each message, and carries out the
 // effects in order.
+part node/terms
+
 import ./detector { Detector }
-import ./flush { Ending }
-import ./member { Signal }
+import ./flush
+import ./member { Member, Signal }
 import ./session { Outgoing, Session }
 import ./stream { Run }
 import ./view { Name, Seat, View }
@@ -35,10 +37,6 @@ pub type Effect =
   | broadcast(Packet)  // to the group's address, which every member of a view listens on
   | notify(Event)
 
-spec fn delivery_count(effects: [Effect]) -> Int {
-  effects.count(effect => effect is :notify(:delivered(_)))
-}
-
 // Where a node stands in the latest view that it knows of.
 pub type Standing =
   | inside(Session)
@@ -48,7 +46,7 @@ pub type Node {
   pub readonly name: Name,
   pub readonly view: View,  // the latest that it knows of
   pub readonly standing: Standing = :outside(Detector.doubting(0)),
-  handover: Handover = :counts([]),  // for nodes that are behind
+  pub readonly handover: Handover = :counts([]),  // for nodes that are behind
 }
 
 // Starts a node that will find the group and ask to join. A node keeps nothing on disk, so one that
@@ -59,9 +57,9 @@ pub fn Node.newcomer(take name: Name) -> Node {
 
 // Starts one of the members of the first view, which they're all given. A node that the view
 // doesn't list starts as an outsider.
-pub fn Node.founder(take name: Name, take first: View, edit out: List<Effect>) -> Node {
-  var node = Node { name, view: first }
-  node.enter(edit out)
+pub fn Node.founder(take name: Name, first: View, edit out: List<Effect>) -> Node {
+  var node = Node.newcomer(name)
+  node.enter(first, :counts([]), edit out)
   node
 }
 
@@ -72,6 +70,14 @@ pub fn Node.can_multicast(self) -> Bool {
 // The application holds on to a message until `can_multicast` is true.
 pub fn Node.multicast(edit self, text: Str, edit out: List<Effect>) {
   require @can_multicast()
+  claim @has_stayed(old self)
+  claim news(out) == news(old out) + deliveries(@name, [text], false)
+  claim (old self).member() is some(member)
+    and member.multicasting(text) returns _
+    and @member() == member.multicasting(text).member
+    and every effect in out {
+      (old out).has(effect) or @may_emit(effect, member.multicasting(text).reaction.reply, 0)
+    }
 
   var signals = List<Outgoing>()
   if edit @standing is :inside(session) { session.multicast(text, edit signals) }
@@ -80,6 +86,16 @@ pub fn Node.multicast(edit self, text: Str, edit out: List<Effect>) {
 }
 
 pub fn Node.tick(edit self, edit out: List<Effect>) {
+  claim @has_stayed(old self) and news(out) == news(old out)
+  claim every effect in out { (old out).has(effect) or @may_emit(effect, none, 0) }
+  claim if (old self).member() is some(before) {
+    @member() is some(member)
+      and (member.is_or_proposed(before, @applicants())
+        or (before.leading() returns _ and member == before.leading()))
+  } else {
+    @member() is none
+  }
+
   var signals = List<Outgoing>()
   match edit @standing {
     :inside(session) => {
@@ -112,7 +128,10 @@ pub fn Node.receive(edit self, from: Str, packet: Packet, edit out: List<Effect>
 
   match packet {
     :install(next, handover) => @learn(next, handover, edit out)
-    :signal(number, signal) if number == @view.number => @receive_signal(from, signal, edit out)
+    :signal(number, signal) if number == @view.number => {
+      @receive_signal(from, signal, edit out)
+      @conclude(edit out)
+    }
     :knock(number, is_ready) if number == @view.number => @answer_knock(from, is_ready, edit out)
     :present(number) if number == @view.number => @note_presence(from)
 
@@ -140,37 +159,95 @@ fn Node.note_presence(edit self, from: Str) {
   if edit @standing is :outside(detector) { detector.hear(seat) }
 }
 
-fn Node.receive_signal(edit self, from: Str, signal: Signal, edit out: List<Effect>) {
+internal fn Node.receive_signal(edit self, from: Str, signal: Signal, edit out: List<Effect>) {
+  claim @has_stayed(old self)
+  claim if (old self).member() is some(before) {
+    @view.seat_of(from) is some(seat)
+      and before.receiving(seat, signal) returns _
+      and @member() is some(member)
+      and member.is_or_proposed(before.receiving(seat, signal).member, @applicants())
+      and news(out)
+        == news(old out)
+          + deliveries(from, before.receiving(seat, signal).reaction.delivered, false)
+      and every effect in out {
+        (old out).has(effect)
+          or @may_emit(effect, before.receiving(seat, signal).reaction.reply, seat)
+      }
+  } else {
+    self == old self and out == old out
+  }
+
   seat = @seat_of(from)
   :inside(session) = edit @standing else return
   was_paused = session.is_paused()
   var signals = List<Outgoing>()
-  for text in take session.receive(seat, signal, edit signals) {
-    out.push(:notify(:delivered(Delivery { sender: from, text })))
-  }
-
+  texts = session.receive(seat, signal, edit signals)
+  deliver(from, texts, is_flushed: false, edit out)
   if session.is_paused() and not was_paused { out.push(:notify(:paused)) }
-  decision = session.member.decision()
   @send(signals, edit out)
-  if decision is some(ending) { @conclude(ending, edit out) }
+}
+
+fn deliver(sender: Str, take texts: List<Text>, is_flushed: Bool, edit out: List<Effect>) {
+  claim news(out) == news(old out) + deliveries(sender, old texts, is_flushed)
+  claim every effect in out { (old out).has(effect) or effect is :notify(_) }
+
+  for done, text in take texts {
+    invariant news(out) == news(old out) + deliveries(sender, (old texts)[..done], is_flushed)
+
+    out.push(:notify(:delivered(Delivery { sender, text, is_flushed })))
+  }
 }
 
 fn Node.send(self, take signals: List<Outgoing>, edit out: List<Effect>) {
+  claim news(out) == news(old out)
+  claim delivery_count(out) == delivery_count(old out)
+  claim every effect in out {
+    (old out).has(effect) or any outgoing in old signals {
+      effect is :send(to, :signal(number, signal))
+        and @view.members.get(outgoing.to) == to
+        and number == @view.number
+        and signal == outgoing.signal
+    }
+  }
+
   for outgoing in take signals {
     out.push(:send(@view.members[outgoing.to], :signal(@view.number, take outgoing.signal)))
   }
 }
 
-// The leader moves on first, and then tells everyone in the old view and the new one.
-fn Node.conclude(edit self, ending: Ending, edit out: List<Effect>) {
-  closing = Closing { view: @view, runs: ending.closing }
-  @learn(ending.next_view(@view), :closing(closing), edit out)
-  for name in closing.view.members + ending.newcomers {
+// A leader that has a decision moves on first, and then tells everyone in the old view and the new.
+internal fn Node.conclude(edit self, edit out: List<Effect>) {
+  claim if (old self).member() is some(member) and member.decision() is some(ending) {
+    ending.next_view(old @view) returns _
+      and @has_closed(
+        old self,
+        ending.next_view(old @view),
+        ending.closing,
+        news(old out),
+        news(out),
+      )
+  } else {
+    self == old self and out == old out
+  }
+
+  claim every effect in out { (old out).has(effect) or @may_emit(effect, none, 0) }
+
+  :inside(session) = @standing else return
+  ending = session.member.decision() else return
+  everyone = @view.members + ending.newcomers
+  @close(ending.next_view(@view), ending.closing, edit out)
+  spec closed = out
+  for name in everyone {
+    invariant news(out) == news(closed)
+
     if name != @name { @announce(name, edit out) }
   }
 }
 
 fn Node.announce(self, to: Str, edit out: List<Effect>) {
+  claim news(out) == news(old out)
+  claim every effect in out { (old out).has(effect) or @may_emit(effect, none, 0) }
+
   handover: Handover = match @handover {
     :closing(closing) if not closing.view.has(to) => :counts(flush.counts(closing.runs))
     else => @handover
@@ -190,35 +267,45 @@ fn Node.learn(edit self, next: View, handover: Handover, edit out: List<Effect>)
       :counts(counts) => session.member.closing_set(counts) else return
     }
 
-    if next.has(@name) {
-      @deliver_rest(session.member.remaining(runs), edit out)
-    } else {
-      out.push(:notify(:excluded(next)))
-    }
-
-    @handover = :closing(Closing { view: @view, runs })
+    @close(next, runs, edit out)
   } else {
     if @standing is :inside(_) { out.push(:notify(:excluded(next))) }
-    @handover = handover
+    @enter(next, handover, edit out)
+  }
+}
+
+// Ends this node's view with the given closing set.
+fn Node.close(edit self, next: View, take runs: List<Run>, edit out: List<Effect>) {
+  require @standing is :inside(_)
+  claim @has_closed(old self, next, old runs, news(old out), news(out))
+  claim every effect in out { (old out).has(effect) or effect is :notify(_) }
+
+  if @standing is :inside(session) and next.has(@name) {
+    @deliver_rest(session.member.remaining(runs), edit out)
+  } else {
+    out.push(:notify(:excluded(next)))
   }
 
-  @view = next
-  @enter(edit out)
+  @enter(next, :closing(Closing { view: @view, runs }), edit out)
 }
 
 fn Node.deliver_rest(self, remaining: [List<Text>], edit out: List<Effect>) {
+  claim news(out) == news(old out) + flushed(@view.members, remaining, remaining.size)
+  claim every effect in out { (old out).has(effect) or effect is :notify(_) }
+
   for seat, texts in remaining {
-    for text in texts {
-      out.push(:notify(:delivered(Delivery {
-        sender: @view.members[seat],
-        text,
-        is_flushed: true,
-      })))
-    }
+    invariant news(out) == news(old out) + flushed(@view.members, remaining, seat)
+
+    deliver(@view.members[seat], texts, is_flushed: true, edit out)
   }
 }
 
-fn Node.enter(edit self, edit out: List<Effect>) {
+fn Node.enter(edit self, next: View, take handover: Handover, edit out: List<Effect>) {
+  claim @view == next and @handover == old handover and @has_just_entered()
+  claim out == if next.has(@name) { old out + [:notify(:installed(next))] } else { old out }
+
+  @view = next
+  @handover = handover
   if @view.seat_of(@name) is some(seat) {
     @standing = :inside(Session(seat, @view.members.size))
     out.push(:notify(:installed(@view)))

@@ -1,4 +1,5 @@
 import ./agreement { Ballot, Proposal }
+import ./flush { Ending }
 
 const first = View { number: 1, members: ["ann", "bob", "cy"] }
 const second = View { number: 2, members: ["bob", "cy", "dee"] }
