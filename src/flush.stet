@@ -1,6 +1,6 @@
 // How a view ends: the closing set of messages, and who goes on to the next view.
 import ./stream { Run }
-import ./view { Name, Seat, View, is_majority }
+import ./view { Name, Seat, View, are_distinct, is_majority }
 
 // A paused member's unfinished messages, by sender.
 pub type Report = List<Run>
@@ -48,8 +48,15 @@ pub fn Ending.next_view(self, last: View) -> View {
         or any seat, member in last.members { member == name and @survivors[seat] })
   }
 
+  claim if are_distinct(last.members) and last.can_admit(@newcomers) {
+    are_distinct(result.members)
+  }
+
   var members = List<Name>()
   for seat, name in last.members {
+    invariant if are_distinct(last.members) { are_distinct(members) }
+    invariant every kept in members { last.members[..seat].has(kept) }
+
     if @survivors[seat] { members.push(name) }
   }
 

@@ -14,3 +14,14 @@ pub fn View.has(self, name: Str) -> Bool { @seat_of(name) is not none }
 
 // Whether more than half of the seats are marked.
 pub fn is_majority(seats: [Bool]) -> Bool { 2 * seats.count(is_marked => is_marked) > seats.size }
+
+pub spec fn are_distinct(names: [Name]) -> Bool {
+  every i in 0..names.size {
+    every j in 0..i { names[j] != names[i] }
+  }
+}
+
+// Whether these names can be added to the view without listing anyone twice.
+pub spec fn View.can_admit(self, names: [Name]) -> Bool {
+  are_distinct(names) and every name in names { not @members.has(name) }
+}

@@ -4,13 +4,13 @@
 //
 // The methods are the steps of a run, which may come in any order. Every signal stays on the wire
 // for good, to be received late, repeatedly or never. A crashed member just takes no more steps.
-part invariant, quorums, stability
+part handover, invariant, quorums, stability
 
 import ../agreement { Attempt, Ballot, Proposal }
 import ../flush { Ending }
 import ../member { Member, Signal }
 import ../stream { Run, is_excerpt }
-import ../view { Name, Seat, is_majority }
+import ../view { Name, Seat, View, are_distinct, is_majority }
 
 data Transmission { from: Seat, to: Seat, signal: Signal }
 
@@ -27,21 +27,29 @@ data State {
 }
 
 pub type Group {
+  pub readonly view: View,
   state: State,
   wire: List<Transmission> = [],
   delivered: List<List<Text>>,  // the sender's messages, by the seat that delivered them
   decided: List<Attempt> = [],
 }
   claim is_sound(@state)
+  claim @view.members.size == @state.members.size and are_distinct(@view.members)
+  claim every offer in @state.offers {
+    if offer.proposal is some(proposal) { @view.can_admit(proposal.ending.newcomers) }
+  }
   claim every transmission in @wire { is_honest(@state, transmission) }
   claim every attempt in @decided { is_founded(@state, attempt) }
   claim every attempt in @decided { attempt.decision() is not none }
   claim is_record(@state, @delivered)
 
-pub fn Group.new(size: Size, sender: Seat) -> Group {
-  require sender < size
+pub fn Group.new(view: View, sender: Seat) -> Group {
+  require sender < view.members.size
+  proved require are_distinct(view.members)
 
+  size = view.members.size
   Group {
+    view,
     state: State { members: List.filled_by(size, seat => Member(seat, size)), sender },
     delivered: List.filled(size, List<Text>()),
   }
@@ -88,6 +96,8 @@ pub fn Group.lead(edit self, seat: Seat) {
 }
 
 pub fn Group.propose(edit self, seat: Seat, newcomers: [Name]) {
+  proved require @view.can_admit(newcomers)
+
   spec before = @state
   if @state.members[seat].propose(newcomers) and @state.members[seat].attempt is some(attempt) {
     @state.offers.push(attempt)

@@ -10,7 +10,7 @@ fn Group.ask(edit self, leader: Seat) {
 }
 
 test "a group can deliver a message and reach a decision" {
-  var group = Group(3, sender: 0)
+  var group = Group(View { number: 1, members: ["ann", "bob", "cy"] }, sender: 0)
   group.multicast(0, "a")
   group.receive(2, 0)
   group.lead(1)

@@ -1,0 +1,122 @@
+// What a view's ending means for the next view, and for the members that pass on to it.
+part of group
+
+pub spec fn Group.sender(self) -> Seat { @state.sender }
+
+pub spec fn Group.sent(self) -> [Text] { @state.sent }
+
+pub spec fn Group.member(self, seat: Int) -> Member? { @state.members.get(seat) }
+
+pub spec fn Group.delivered_at(self, seat: Int) -> [Text] { @delivered.get(seat) else [] }
+
+spec fn Group.ending(self) -> Ending? { (try @decided.first()).decision() }
+
+// How many of the sender's messages are in the closing set, once that's decided.
+pub spec fn Group.closing_count(self) -> Int? {
+  opaque
+  (try (try @ending()).closing.get(@state.sender)).end()
+}
+
+// Whether these runs will do as the closing set that was decided.
+pub spec fn Group.is_closing(self, runs: [Run]) -> Bool {
+  opaque
+  is_complete(@state, runs) and @closing_count() == runs[@state.sender].end()
+}
+
+// Whether the members have decided on this as the next view.
+pub spec fn Group.leads_to(self, next: View) -> Bool {
+  opaque
+  @ending() is some(ending)
+    and ending.next_view(@view) returns _
+    and next == ending.next_view(@view)
+}
+
+proof fn admits_only_outsiders(group: Group, ending: Ending) {
+  require group.ending() == ending
+  claim group.view.can_admit(ending.newcomers) and is_fair(group.state, ending)
+}
+
+pub proof fn has_one_successor(group: Group, a: View, b: View) {
+  require group.leads_to(a), group.leads_to(b)
+  claim a == b
+}
+
+// The next view lists nobody twice, and has most of this one in it.
+pub proof fn successor_is_sound(group: Group, next: View) {
+  require group.leads_to(next)
+  claim next.number == group.view.number + 1 and are_distinct(next.members)
+  claim 2 * group.view.members.count(name => next.members.has(name)) > group.view.members.size
+  claim next.members.size > 0 and group.closing_count() is not none
+
+  if group.ending() is some(ending) {
+    admits_only_outsiders(group, ending)
+    count_names(ending.survivors, group.view.members, next.members)
+  }
+}
+
+proof fn count_names(seats: [Bool], names: [Name], listed: [Name]) {
+  require seats.size == names.size
+  require every seat, is_marked in seats {
+    if is_marked { listed.has(names[seat]) }
+  }
+
+  claim seats.count(is_marked => is_marked) <= names.count(name => listed.has(name))
+  claim if listed.is_empty() { seats.count(is_marked => is_marked) == 0 }
+
+  if seats.size > 0 {
+    count_names(seats[..seats.size - 1], names[..names.size - 1], listed)
+  }
+}
+
+// Runs that a member finds for itself from the counts are as good as the leader's.
+pub proof fn counts_identify_the_closing_set(
+  group: Group,
+  seat: Seat,
+  member: Member,
+  counts: List<Int>,
+  runs: List<Run>,
+) {
+  require group.member(seat) == member,
+    member.closing_set(counts) returns _,
+    member.closing_set(counts) == runs
+  require group.closing_count() is some(count) and counts.get(group.sender()) == count
+  claim group.is_closing(runs)
+}
+
+pub proof fn closing_has_its_count(group: Group, runs: List<Run>) {
+  require group.is_closing(runs)
+  claim runs.get(group.sender()) is some(run) and group.closing_count() == run.end()
+}
+
+// A member of both views ends up with the whole closing set, which is the sender's first messages.
+pub proof fn flush_completes(
+  group: Group,
+  next: View,
+  seat: Seat,
+  member: Member,
+  runs: List<Run>,
+) {
+  require group.leads_to(next), group.is_closing(runs), group.member(seat) == member
+  require next.members.has(group.view.members[seat]), member.remaining(runs) returns _
+
+  spec all = group.delivered_at(seat) + member.remaining(runs)[group.sender()]
+  claim member.remaining(runs).size == group.view.members.size
+  claim member.channel.runs.size == group.view.members.size
+  claim all.is_prefix_of(group.sent()) and group.closing_count() == all.size
+
+  if group.ending() is some(ending) {
+    admits_only_outsiders(group, ending)
+    prove ending.survivors[seat]
+  }
+}
+
+// If the sender is in the next view, the closing set has all that it sent.
+pub proof fn survivor_loses_nothing(group: Group, next: View) {
+  require group.leads_to(next), next.members.has(group.view.members[group.sender()])
+  claim group.closing_count() == group.sent().size
+
+  if group.ending() is some(ending) {
+    admits_only_outsiders(group, ending)
+    prove ending.survivors[group.sender()]
+  }
+}
