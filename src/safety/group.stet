@@ -4,7 +4,7 @@
 //
 // The methods are the steps of a run, which may come in any order. Every signal stays on the wire
 // for good, to be received late, repeatedly or never. A crashed member just takes no more steps.
-part handover, invariant, quorums, stability
+part handover, invariant, quorums, stability, terms
 
 import ../agreement { Attempt, Ballot, Proposal }
 import ../flush { Ending }
@@ -46,6 +46,8 @@ pub type Group {
 pub fn Group.new(view: View, sender: Seat) -> Group {
   require sender < view.members.size
   proved require are_distinct(view.members)
+  claim result.view == view and result.sender() == sender and result.sent().is_empty()
+  claim every seat in 0..view.members.size { result.is_untouched(seat) }
 
   size = view.members.size
   Group {
@@ -56,16 +58,25 @@ pub fn Group.new(view: View, sender: Seat) -> Group {
 }
 
 pub fn Group.multicast(edit self, seat: Seat, text: Str) {
-  spec before = @state
+  spec own = if seat == old @sender() { [Text(text)] } else { [] }
+  claim @extends(old self, seat)
+  claim @sent() == (old self).sent() + own
+  claim @delivered_at(seat) == (old self).delivered_at(seat) + own
+  claim (old self).member(seat) is some(member)
+    and @member(seat) == member.multicasting(text).member
+    and @vouches_for_reply(seat, member.multicasting(text).reaction.reply, 0)
+
+  spec before = self
   signal = @state.members[seat].multicast(text)
   if seat == @state.sender {
     @state.sent.push(text)
     @delivered[seat].push(text)
   }
 
-  prove grows(before, @state, seat)
-  proof step(before, @state, seat, @wire, @decided)
+  prove grows(before.state, @state, seat)
+  proof step(before.state, @state, seat, @wire, @decided)
   @wire.push(Transmission { from: seat, to: seat, signal })
+  proof growth_extends(before, self, seat)
 }
 
 pub fn Group.send_heartbeat(edit self, from: Seat, to: Seat) {
@@ -89,48 +100,83 @@ pub fn Group.send_request(edit self, from: Seat, to: Seat) {
 }
 
 pub fn Group.lead(edit self, seat: Seat) {
-  spec before = @state
+  claim @extends(old self, seat) and @has_same_messages(old self, seat)
+  claim (old self).member(seat) is some(member) and @member(seat) == member.leading()
+
+  spec before = self
   @state.members[seat].lead()
-  prove grows(before, @state, seat)
-  proof step(before, @state, seat, @wire, @decided)
+  prove grows(before.state, @state, seat)
+  proof step(before.state, @state, seat, @wire, @decided)
+  proof growth_extends(before, self, seat)
 }
 
 pub fn Group.propose(edit self, seat: Seat, newcomers: [Name]) {
   proved require @view.can_admit(newcomers)
+  claim @extends(old self, seat) and @has_same_messages(old self, seat)
+  claim (old self).member(seat) is some(member) and @member(seat) == member.proposing(newcomers)
 
-  spec before = @state
+  spec before = self
   if @state.members[seat].propose(newcomers) and @state.members[seat].attempt is some(attempt) {
     @state.offers.push(attempt)
   }
 
-  prove grows(before, @state, seat)
-  proof step(before, @state, seat, @wire, @decided)
+  prove grows(before.state, @state, seat)
+  proof step(before.state, @state, seat, @wire, @decided)
+  proof growth_extends(before, self, seat)
 }
 
 // Any member may receive any signal, except that a heartbeat only goes where it was sent.
-pub fn Group.receive(edit self, seat: Seat, index: Size) {
+pub fn Group.receive_from_wire(edit self, seat: Seat, index: Size) {
   Transmission { from, to, signal } = @wire[index]
   if signal is :heartbeat(_) and to != seat { return }
+  @receive(seat, from, signal)
+}
 
-  spec before = @state
+pub fn Group.receive(edit self, seat: Seat, from: Seat, signal: Signal) {
+  proved require @vouches_for(from, seat, signal)
+  claim @extends(old self, seat) and @sent() == (old self).sent()
+  claim (old self).member(seat) is some(member)
+    and @member(seat) == member.receiving(from, signal).member
+    and @vouches_for_reply(seat, member.receiving(from, signal).reaction.reply, from)
+    and @delivered_at(seat)
+      == (old self).delivered_at(seat)
+        + if from == @sender() { member.receiving(from, signal).reaction.delivered } else { [] }
+
+  spec before = self
+  prove is_honest(@state, Transmission { from, to: seat, signal })
   reaction = @state.members[seat].receive(from, signal)
   if from == @state.sender { @delivered[seat].extend(reaction.delivered) }
   if reaction.reply is some(:accept(ballot)) { @state.votes.push(Vote { seat, ballot }) }
-  prove grows(before, @state, seat)
-  proof step(before, @state, seat, @wire, @decided)
+  prove grows(before.state, @state, seat)
+  proof step(before.state, @state, seat, @wire, @decided)
 
   // Taking one part at a time keeps the search short.
   prove has_sound_channel(@state, seat, @state.members[seat])
   prove has_sound_voter(@state, seat, @state.members[seat])
   prove has_sound_attempt(@state, seat, @state.members[seat])
   if reaction.reply is some(reply) {
+    prove is_honest(@state, Transmission { from: seat, to: from, signal: reply })
     @wire.push(Transmission { from: seat, to: from, signal: reply })
   }
+
+  proof growth_extends(before, self, seat)
 }
 
 pub fn Group.decide(edit self, seat: Seat) {
+  claim @extends(old self, seat) and @has_same_messages(old self, seat)
+  claim @member(seat) == (old self).member(seat)
+  claim if @member(seat) is some(member) and member.decision() is some(ending) {
+    @is_closing(ending.closing) and if ending.next_view(@view) returns next { @leads_to(next) }
+  }
+
+  spec before = self
   member = @state.members[seat]
-  if member.decision() is not none and member.attempt is some(attempt) { @decided.push(attempt) }
+  if member.decision() is not none and member.attempt is some(attempt) {
+    @decided.push(attempt)
+    proof agrees_on_one_ending(self, @decided[0], attempt)
+  }
+
+  proof growth_extends(before, self, seat)
 }
 
 // A member delivers the sender's messages in order, with none skipped, repeated or made up.

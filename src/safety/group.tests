@@ -4,15 +4,15 @@
 fn Group.ask(edit self, leader: Seat) {
   for seat in 1..3 {
     @send_request(leader, seat)
-    @receive(seat, @wire.size - 1)
-    @receive(leader, @wire.size - 1)
+    @receive_from_wire(seat, @wire.size - 1)
+    @receive_from_wire(leader, @wire.size - 1)
   }
 }
 
 test "a group can deliver a message and reach a decision" {
   var group = Group(View { number: 1, members: ["ann", "bob", "cy"] }, sender: 0)
   group.multicast(0, "a")
-  group.receive(2, 0)
+  group.receive_from_wire(2, 0)
   group.lead(1)
   group.ask(1)
   group.propose(1, [])

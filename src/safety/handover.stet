@@ -1,14 +1,6 @@
 // What a view's ending means for the next view, and for the members that pass on to it.
 part of group
 
-pub spec fn Group.sender(self) -> Seat { @state.sender }
-
-pub spec fn Group.sent(self) -> [Text] { @state.sent }
-
-pub spec fn Group.member(self, seat: Int) -> Member? { @state.members.get(seat) }
-
-pub spec fn Group.delivered_at(self, seat: Int) -> [Text] { @delivered.get(seat) else [] }
-
 spec fn Group.ending(self) -> Ending? { (try @decided.first()).decision() }
 
 // How many of the sender's messages are in the closing set, once that's decided.
