@@ -29,7 +29,11 @@ pub type Member {
   pub readonly attempt: Attempt? = none,     // while it leads that ballot
 }
 
-pub fn Member.new(seat: Seat, size: Size) -> Member { Member { channel: Channel(seat, size) } }
+pub fn Member.new(seat: Seat, size: Size) -> Member {
+  claim result.is_new(seat, size)
+
+  Member { channel: Channel(seat, size) }
+}
 
 // Returns the signal for the other members. The caller delivers the message here.
 pub fn Member.multicast(edit self, take message: Text) -> Signal {
@@ -134,6 +138,17 @@ pub fn Member.proposing(self, newcomers: [Name]) -> Member {
   var member = self
   _ = member.propose(newcomers)
   member
+}
+
+pub spec fn Member.is_new(self, seat: Int, size: Int) -> Bool {
+  @channel.seat == seat
+    and @channel.runs.size == size
+    and (every run in @channel.runs { run == Run {} })
+    and (every count in @channel.acknowledged { count == 0 })
+    and not @channel.is_paused
+    and @voter == Voter()
+    and @highest == Ballot {}
+    and @attempt is none
 }
 
 pub spec fn Member.is_or_proposed(self, before: Member, newcomers: [Name]) -> Bool {

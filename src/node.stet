@@ -219,13 +219,9 @@ fn Node.send(self, take signals: List<Outgoing>, edit out: List<Effect>) {
 internal fn Node.conclude(edit self, edit out: List<Effect>) {
   claim if (old self).member() is some(member) and member.decision() is some(ending) {
     ending.next_view(old @view) returns _
-      and @has_closed(
-        old self,
-        ending.next_view(old @view),
-        ending.closing,
-        news(old out),
-        news(out),
-      )
+      and @view == ending.next_view(old @view)
+      and @closing_set() == ending.closing
+      and @has_closed(old self, news(old out), news(out))
   } else {
     self == old self and out == old out
   }
@@ -277,11 +273,12 @@ fn Node.learn(edit self, next: View, handover: Handover, edit out: List<Effect>)
 // Ends this node's view with the given closing set.
 fn Node.close(edit self, next: View, take runs: List<Run>, edit out: List<Effect>) {
   require @standing is :inside(_)
-  claim @has_closed(old self, next, old runs, news(old out), news(out))
+  claim @view == next and @closing_set() == old runs
+  claim @has_closed(old self, news(old out), news(out))
   claim every effect in out { (old out).has(effect) or effect is :notify(_) }
 
   if @standing is :inside(session) and next.has(@name) {
-    @deliver_rest(session.member.remaining(runs), edit out)
+    @deliver_rest(session.member, runs, edit out)
   } else {
     out.push(:notify(:excluded(next)))
   }
@@ -289,12 +286,13 @@ fn Node.close(edit self, next: View, take runs: List<Run>, edit out: List<Effect
   @enter(next, :closing(Closing { view: @view, runs }), edit out)
 }
 
-fn Node.deliver_rest(self, remaining: [List<Text>], edit out: List<Effect>) {
-  claim news(out) == news(old out) + flushed(@view.members, remaining, remaining.size)
+fn Node.deliver_rest(self, member: Member, closing: [Run], edit out: List<Effect>) {
+  spec runs = member.channel.runs
+  claim news(out) == news(old out) + flushed(@view.members, runs, closing, runs.size)
   claim every effect in out { (old out).has(effect) or effect is :notify(_) }
 
-  for seat, texts in remaining {
-    invariant news(out) == news(old out) + flushed(@view.members, remaining, seat)
+  for seat, texts in take member.remaining(closing) {
+    invariant news(out) == news(old out) + flushed(@view.members, runs, closing, seat)
 
     deliver(@view.members[seat], texts, is_flushed: true, edit out)
   }

@@ -21,9 +21,15 @@ pub fn Run.since(self, number: Size) -> Run {
   Run { start: number, messages: copy @messages[number - @start..] }
 }
 
+// What `missing` returns, for claims, which can't call code that may panic.
+pub spec fn Run.lacks(self, other: Run) -> [Text] {
+  if other.start <= @end() < other.end() { other.messages[@end() - other.start..] } else { [] }
+}
+
 // Returns the messages of `other` that directly follow this run. There are none if `other` is old,
 // or if it's early and would leave a gap.
 pub fn Run.missing(self, other: Run) -> List<Text> {
+  claim result == @lacks(other)
   claim result.size == if other.start <= @end() { max(other.end() - @end(), 0) } else { 0 }
 
   // No message is skipped, repeated or moved.

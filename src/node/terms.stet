@@ -18,12 +18,16 @@ pub spec fn deliveries(sender: Name, texts: [Text], is_flushed: Bool) -> [Event]
     + [:delivered(Delivery { sender, text, is_flushed })]
 }
 
-// The deliveries of a flush, from the senders in the first `count` seats.
-pub spec fn flushed(senders: [Name], texts: [List<Text>], count: Int) -> [Event] {
+// What a member with these runs delivers of the closing set, from the senders in the first `count`
+// seats.
+pub spec fn flushed(senders: [Name], runs: [Run], closing: [Run], count: Int) -> [Event] {
   if count <= 0 { return [] }
-  earlier = flushed(senders, texts, count - 1)
-  if senders.get(count - 1) is some(sender) and texts.get(count - 1) is some(theirs) {
-    earlier + deliveries(sender, theirs, true)
+  seat = count - 1
+  earlier = flushed(senders, runs, closing, seat)
+  if senders.get(seat) is some(sender)
+      and runs.get(seat) is some(own)
+      and closing.get(seat) is some(run) {
+    earlier + deliveries(sender, own.lacks(run), true)
   } else {
     earlier
   }
@@ -48,35 +52,33 @@ pub spec fn Node.has_stayed(self, before: Node) -> Bool {
 pub spec fn Node.has_just_entered(self) -> Bool {
   @applicants().is_empty()
     and if @view.seat_of(@name) is some(seat) {
-      @member() == Member(seat, @view.members.size)
+      @member() is some(member) and member.is_new(seat, @view.members.size)
     } else {
       @member() is none
     }
 }
 
+// The closing set with which it ended the view before, if it has that.
+pub spec fn Node.closing_set(self) -> List<Run>? {
+  if @handover is :closing(closing) { closing.runs } else { none }
+}
+
 // It has gone on from one view to the very next. If that lists it, it has told its application of
 // all that it lacked of the closing set, and only then of the new view.
-pub spec fn Node.has_closed(
-  self,
-  before: Node,
-  next: View,
-  runs: List<Run>,
-  old_news: [Event],
-  new_news: [Event],
-) -> Bool {
+pub spec fn Node.has_closed(self, before: Node, old_news: [Event], new_news: [Event]) -> Bool {
   @name == before.name
-    and @view == next
-    and @handover == :closing(Closing { view: before.view, runs })
     and @has_just_entered()
+    and @handover is :closing(closing)
+    and closing.view == before.view
     and before.member() is some(member)
-    and if next.has(@name) {
-      member.remaining(runs) returns _
-        and new_news
-          == old_news
-            + flushed(before.view.members, member.remaining(runs), member.channel.runs.size)
-            + [:installed(next)]
+    and if @view.has(@name) {
+      runs = member.channel.runs
+      new_news
+        == old_news
+          + flushed(before.view.members, runs, closing.runs, runs.size)
+          + [:installed(@view)]
     } else {
-      new_news == old_news + [:excluded(next)]
+      new_news == old_news + [:excluded(@view)]
     }
 }
 

@@ -125,6 +125,21 @@ pub fn Group.propose(edit self, seat: Seat, newcomers: [Name]) {
   proof growth_extends(before, self, seat)
 }
 
+// Takes whichever step, if any, a session's timers have had this member take.
+pub fn Group.catch_up(edit self, seat: Seat, member: Member, newcomers: [Name]) {
+  proved require @view.can_admit(newcomers)
+  proved require @member(seat) is some(before)
+    and (member.is_or_proposed(before, newcomers)
+      or (before.leading() returns _ and member == before.leading()))
+  claim @extends(old self, seat) and @has_same_messages(old self, seat) and @member(seat) == member
+
+  if member.highest != @state.members[seat].highest {
+    @lead(seat)
+  } else if member != @state.members[seat] {
+    @propose(seat, newcomers)
+  }
+}
+
 // Any member may receive any signal, except that a heartbeat only goes where it was sent.
 pub fn Group.receive_from_wire(edit self, seat: Seat, index: Size) {
   Transmission { from, to, signal } = @wire[index]
@@ -181,7 +196,9 @@ pub fn Group.decide(edit self, seat: Seat) {
 
 // A member delivers the sender's messages in order, with none skipped, repeated or made up.
 pub proof fn delivers_in_order(group: Group) {
-  claim every texts in group.delivered { texts.is_prefix_of(group.state.sent) }
+  claim every seat in 0..group.view.members.size {
+    group.delivered_at(seat).is_prefix_of(group.sent())
+  }
 }
 
 // However many leaders decide, they decide on the same closing set and the same next members.

@@ -89,11 +89,11 @@ pub proof fn flush_completes(
   runs: List<Run>,
 ) {
   require group.leads_to(next), group.is_closing(runs), group.member(seat) == member
-  require next.members.has(group.view.members[seat]), member.remaining(runs) returns _
+  require next.members.has(group.view.members[seat])
 
-  spec all = group.delivered_at(seat) + member.remaining(runs)[group.sender()]
-  claim member.remaining(runs).size == group.view.members.size
-  claim member.channel.runs.size == group.view.members.size
+  spec all =
+    group.delivered_at(seat) + member.channel.runs[group.sender()].lacks(runs[group.sender()])
+  claim member.channel.runs.size == group.view.members.size and group.sender() < runs.size
   claim all.is_prefix_of(group.sent()) and group.closing_count() == all.size
 
   if group.ending() is some(ending) {

@@ -1,5 +1,6 @@
 // What a node's application makes of the events that it's told, in order.
 import ../node { Event, deliveries, flushed }
+import ../stream { Run }
 import ../view { Name, View, are_distinct }
 
 // The messages that a proof follows: one sender's, in one view. These can be any, so what's proved
@@ -58,28 +59,33 @@ pub proof fn after_deliveries(
 pub proof fn after_flush(
   events: [Event],
   senders: [Name],
-  texts: [List<Text>],
+  runs: [Run],
+  closing: [Run],
   count: Int,
   seat: Int,
   watch: Watch,
 ) {
-  require are_distinct(senders), texts.size == senders.size, 0 <= count <= senders.size
-  require 0 <= seat < senders.size, senders[seat] == watch.sender or not senders.has(watch.sender)
-  claim story(events + flushed(senders, texts, count), watch)
+  require are_distinct(senders), runs.size == senders.size, 0 <= count <= senders.size
+  require 0 <= seat < min(senders.size, closing.size),
+    senders[seat] == watch.sender or not senders.has(watch.sender)
+  claim story(events + flushed(senders, runs, closing, count), watch)
     == if seat < count {
-      story(events, watch).with_messages(senders[seat], texts[seat], watch)
+      story(events, watch).with_messages(senders[seat], runs[seat].lacks(closing[seat]), watch)
     } else {
       story(events, watch)
     }
 
   if count > 0 {
-    after_flush(events, senders, texts, count - 1, seat, watch)
-    after_deliveries(
-      events + flushed(senders, texts, count - 1),
-      senders[count - 1],
-      texts[count - 1],
-      true,
-      watch,
-    )
+    last = count - 1
+    after_flush(events, senders, runs, closing, last, seat, watch)
+    if last < closing.size {
+      after_deliveries(
+        events + flushed(senders, runs, closing, last),
+        senders[last],
+        runs[last].lacks(closing[last]),
+        true,
+        watch,
+      )
+    }
   }
 }

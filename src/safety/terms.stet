@@ -10,8 +10,8 @@ pub spec fn Group.member(self, seat: Int) -> Member? { @state.members.get(seat) 
 pub spec fn Group.delivered_at(self, seat: Int) -> [Text] { @delivered.get(seat) else [] }
 
 pub spec fn Group.is_untouched(self, seat: Seat) -> Bool {
-  seat < @view.members.size
-    and @member(seat) == Member(seat, @view.members.size)
+  @member(seat) is some(member)
+    and member.is_new(seat, @view.members.size)
     and @delivered_at(seat).is_empty()
 }
 

@@ -1,0 +1,86 @@
+// Any number of real `Node`s, from view to view, on a network that may do anything but forge a
+// packet. The program doesn't run this module. It's here to state what holds in every possible run.
+//
+// The public methods are the steps of a run, which may come in any order. Every packet stays on the
+// wire for good, to be received late, repeatedly or never. A node that has crashed, or has yet to
+// start, just takes no steps.
+//
+// The nodes only see each other's packets. Beside them, a `Ledger` keeps a `Group` for each view
+// that has been agreed, and repeats there each step that a node's member takes. So what's proved of
+// a group holds of the nodes.
+part cluster/fit, cluster/steps
+
+import ../member { Signal }
+import ../node { Effect, Event, Handover, Node, Packet, deliveries, news }
+import ../view { Name, Seat, View, are_distinct }
+import ./group {
+  Group, closing_has_its_count, counts_identify_the_closing_set, delivers_in_order, flush_completes,
+  has_one_successor, successor_is_sound, volunteers_only_the_truth,
+}
+import ./story { Story, story, Watch, after_deliveries, after_flush }
+
+data Host {
+  node: Node,
+  past: List<Effect> = [],
+  out: List<Effect> = [],  // the list that the node adds to, until `drain` moves it to `past`
+}
+
+data Ledger {
+  watch: Watch,
+  groups: List<Group>,    // for the views from 1 on
+  sent: List<Text> = [],  // what the watched sender has multicast in the watched view
+}
+
+pub type Cluster { hosts: List<Host>, ledger: Ledger }
+  claim @ledger.is_sound()
+  claim every host in @hosts { @ledger.fits(host) }
+  claim has_distinct_names(@hosts)
+
+spec fn has_distinct_names(hosts: [Host]) -> Bool {
+  every i in 0..hosts.size {
+    every j in 0..i { hosts[j].node.name != hosts[i].node.name }
+  }
+}
+
+// Every node starts as a newcomer, and `found` can then make it a founder.
+pub fn Cluster.new(names: [Name], founders: [Name], watch: Watch) -> Cluster {
+  require not founders.is_empty()
+  proved require are_distinct(names), are_distinct(founders)
+
+  Cluster {
+    hosts: names.map(name => Host { node: Node.newcomer(name) }),
+    ledger: Ledger { watch, groups: [group_for(View { number: 1, members: founders }, watch)] },
+  }
+}
+
+pub fn Cluster.found(edit self, index: Size) {
+  if @hosts[index].node.view.number == 0 { @ledger.found(edit @hosts[index]) }
+}
+
+pub fn Cluster.multicast(edit self, index: Size, text: Str) {
+  spec before = self
+  @ledger.multicast(edit @hosts[index], text)
+  proof others_still_fit(before.ledger, @ledger, before.hosts, index)
+}
+
+pub fn Cluster.tick(edit self, index: Size) {
+  spec before = self
+  @ledger.tick(edit @hosts[index])
+  proof others_still_fit(before.ledger, @ledger, before.hosts, index)
+}
+
+pub fn Cluster.drain(edit self, index: Size) { @ledger.drain(edit @hosts[index]) }
+
+// Hands a node one of the packets that another has ever sent, if it was for that node or for all.
+pub fn Cluster.receive(edit self, index: Size, source: Size, position: Size) {
+  from = @hosts[source].node.name
+  packet = match @hosts[source].past[position] {
+    :send(to, sent) if to == @hosts[index].node.name => sent
+    :broadcast(sent) => sent
+    else => return
+  }
+
+  spec before = self
+  @ledger.receive(edit @hosts[index], from, packet)
+  proof others_still_fit(before.ledger, @ledger, before.hosts, index)
+}
