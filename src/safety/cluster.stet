@@ -7,15 +7,15 @@
 //
 // The nodes only see each other's packets. Beside them, a `Ledger` keeps a `Group` for each view
 // that has been agreed, and repeats there each step that a node's member takes. So what's proved of
-// a group holds of the nodes.
-part cluster/fit, cluster/steps
+// a group holds of the nodes. cluster/rules.stet says what that comes to.
+part cluster/fit, cluster/rules, cluster/steps
 
 import ../member { Signal }
 import ../node { Effect, Event, Handover, Node, Packet, deliveries, news }
 import ../view { Name, Seat, View, are_distinct }
 import ./group {
   Group, closing_has_its_count, counts_identify_the_closing_set, delivers_in_order, flush_completes,
-  has_one_successor, successor_is_sound, volunteers_only_the_truth,
+  has_one_successor, successor_is_sound, survivor_loses_nothing, volunteers_only_the_truth,
 }
 import ./story { Story, story, Watch, after_deliveries, after_flush }
 

@@ -4,6 +4,9 @@
 //
 // The methods are the steps of a run, which may come in any order. Every signal stays on the wire
 // for good, to be received late, repeatedly or never. A crashed member just takes no more steps.
+//
+// cluster.stet has a wire of its own, so it calls `receive` with signals that the group vouches
+// for.
 part handover, invariant, quorums, stability, terms
 
 import ../agreement { Attempt, Ballot, Proposal }

@@ -23,6 +23,13 @@ pub spec fn Group.leads_to(self, next: View) -> Bool {
     and next == ending.next_view(@view)
 }
 
+// Whether most of the members have accepted the ballot on which that was decided.
+pub spec fn Group.has_majority_vote(self) -> Bool {
+  size = @view.members.size
+  @decided.first() is some(attempt)
+    and 2 * range_list(0, size).count(seat => has_voted(@state, seat, attempt.ballot)) > size
+}
+
 proof fn admits_only_outsiders(group: Group, ending: Ending) {
   require group.ending() == ending
   claim group.view.can_admit(ending.newcomers) and is_fair(group.state, ending)
@@ -33,15 +40,17 @@ pub proof fn has_one_successor(group: Group, a: View, b: View) {
   claim a == b
 }
 
-// The next view lists nobody twice, and has most of this one in it.
+// The next view lists nobody twice. Most of this one voted for it, and most are in it.
 pub proof fn successor_is_sound(group: Group, next: View) {
   require group.leads_to(next)
   claim next.number == group.view.number + 1 and are_distinct(next.members)
   claim 2 * group.view.members.count(name => next.members.has(name)) > group.view.members.size
+  claim group.has_majority_vote()
   claim next.members.size > 0 and group.closing_count() is not none
 
   if group.ending() is some(ending) {
     admits_only_outsiders(group, ending)
+    needs_a_majority(group, group.decided[0], ending)
     count_names(ending.survivors, group.view.members, next.members)
   }
 }
