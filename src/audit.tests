@@ -87,3 +87,31 @@ test "two lists for one view are caught, and so is a view that's installed twice
   expect broken(dee: [install(2, "ann cy dee")]) == [:agreement]
   expect broken(dee: [two, two]) == [:membership]
 }
+
+test "a node that goes back to an earlier view is caught" {
+  expect broken(bob: good_bob + [one]) == [:membership]
+}
+
+test "a view that leaves out its installer, or lists a name twice, is caught" {
+  expect Audit([history_of("ann", [install(1, each("bob", "ann bob ann"))])]).violations
+    == [Violation { name: "ann", view_number: 1, rule: :membership }]
+}
+
+test "a delivery by a node that was left out, or has crashed, is caught" {
+  gone = each(Happening.event(:excluded(View { number: 3, members: ["ann"] })), :crashed(none))
+  expect broken(bob: [one, x, vote, gone]).is_empty()
+  expect broken(bob: [one, x, vote, gone, y]) == [:membership]
+}
+
+test "half of a view is too few, as voters or as survivors" {
+  four = install(1, "ann bob cy dee")
+  voters = each(2, 3)
+  survivors = each("ann bob", "ann bob cy")
+  histories = [
+    history_of("ann", [four, vote, install(2, survivors)]),
+    history_of("bob", [four, vote]),
+    history_of("cy", if voters == 3 { [four, vote] } else { [four] }),
+  ]
+  expect Audit(histories).violations.map(violation => violation.rule)
+    == if voters == 3 and survivors == "ann bob cy" { [] } else { [:majority] }
+}
