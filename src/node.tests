@@ -85,7 +85,8 @@ test "a message is only delivered in the view that it was sent in" {
 test "a member that's behind is sent the closing set, and a newcomer isn't" {
   var bob = founder("bob")
   _ = bob.effects_of("cy", :install(second, closed))
-  expect bob.effects_of("ann", :signal(1, :probe)) == [:send("ann", :install(second, closed))]
+  signal = each(Signal.probe, :heartbeat(Member(0, 3).channel.heartbeat(1)))
+  expect bob.effects_of("ann", :signal(1, signal)) == [:send("ann", :install(second, closed))]
 
   var out = List<Effect>()
   bob.announce("dee", edit out)

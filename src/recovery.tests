@@ -2,7 +2,7 @@
 // histories alone.
 import random
 import ./audit { Audit, Stay, deciding_ballot }
-import ./history { Outcome }
+import ./history { History, Outcome }
 import ./network { Delay }
 import ./script { Phase, Script, Step, Trap }
 import ./simulation
@@ -48,7 +48,35 @@ pub fn check_recovery(script: Script, seed: u64) -> (Outcome, Excuse?) {
   reason = excuse(outcome, audit)
   expect audit.violations == []
   expect outcome.is_settled == (reason is none)
+  if outcome.is_settled { check_settled(outcome, audit) }
+  for history in outcome.histories { check_sends(script, history) }
   (outcome, reason)
+}
+
+// The running nodes make up the last view, and have each delivered all that was sent in it.
+fn check_settled(outcome: Outcome, audit: Audit) {
+  running = outcome.histories.filter(history => history.fate != :crashed)
+  if running.is_empty() { return }
+
+  stays = audit.views[audit.views.size]
+  expect running.all(history => history.fate == :running and history.unsent.is_empty())
+  expect stays.map(stay => stay.name) == running.map(history => history.name)
+  for stay in stays {
+    expect stay.view.members.size == running.size
+    for sender in stays {
+      expect (stay.delivered.get(sender.name) else []) == sender.sent
+    }
+  }
+}
+
+// A node multicasts its messages in the script's order, and still holds any that it hasn't.
+fn check_sends(script: Script, history: History) {
+  asked = script.steps.filter_map(step => {
+    if step is :send(name, text) and name == history.name { text } else { none }
+  })
+
+  sent = history.entries.filter_map(it => if it.happening is :sent(text) { text } else { none })
+  expect sent + history.unsent == asked
 }
 
 fn stuck_for(founders: [Name], steps: [Step]) -> Excuse? {

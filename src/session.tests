@@ -43,3 +43,24 @@ test "a later seat leads when the first sees nothing wrong" {
   group = run(100, (from, to) => (from, to) != (2, 1))
   expect group[1].member.decision()?.survivors == [true, true, false]
 }
+
+test "a leader stops waiting for a member that it hears, but that never reports" {
+  var leader = Session(0, 3), out = List<Outgoing>()
+  leader.add_applicant("dee")
+  leader.tick(edit out)
+  for seat in 0..2 {
+    report = Member(seat, 3).receiving(0, :pause(leader.member.highest)).reaction.reply
+    _ = leader.receive(seat, report else panic("a pause is answered"), edit out)
+  }
+
+  for _ in 0..timeout_ticks {
+    expect leader.member.attempt?.proposal is none
+    for seat in 1..3 {
+      _ = leader.receive(seat, :heartbeat(Member(seat, 3).channel.heartbeat(0)), edit out)
+    }
+
+    leader.tick(edit out)
+  }
+
+  expect leader.member.attempt?.proposal?.ending.survivors == [true, true, false]
+}

@@ -1,3 +1,4 @@
+import ./agreement { Ballot }
 import ./audit { Audit }
 import ./network { Delay }
 
@@ -208,4 +209,53 @@ test "a member that was cut off finds a group in which it knows nobody" {
   for name in ["dee", "eve", "fay"] { steps.push(:join(name)) }
   steps.extend([:wait(500), :crash("ann"), :crash("bob"), :wait(500), :network(:heal)])
   expect stories(five[..3], steps)[2].starts_with("[ann bob cy] excluded [")
+}
+
+test "a later crash during a phase replaces one that's still waiting" {
+  steps: List<Step> = [
+    :crash_during("ann", Trap { phase: :multicast }),
+    :crash_during("ann", Trap { phase: :install }),
+    :send("ann", "x"),
+  ]
+  ann = run(Script { founders: five[..3], steps }, 1).histories[0]
+  expect ann.fate == :running and ann.unreached_phase == :install
+}
+
+test "a node crashes only once" {
+  expect stories(five[..3], [:crash("ann"), :crash("ann")])[0] == "[ann bob cy] crashed"
+}
+
+test "a packet that's on its way outlasts a crash, a cut or a partition" {
+  fault = each(Step.crash("ann"), :network(:cut("ann", "bob")), :network(:partition(["ann"])))
+  expect stories(five[..2], [:send("ann", "x"), fault, :wait(10)])[1] == "[ann bob] x"
+}
+
+test "a member that was left out sends what it held, in order, once it's back" {
+  steps: List<Step> = [
+    :network(:partition(["ann"])),
+    :wait(500),
+    :send("ann", "x"),
+    :send("ann", "y"),
+    :network(:heal),
+  ]
+  expect stories(five[..3], steps)[..2]
+    == ["[ann bob cy] excluded [bob cy ann] x y", "[ann bob cy] [bob cy] [bob cy ann] x y"]
+}
+
+// ann suspects cy at her tenth tick, at 92 ms. The link is back in time for cy's report.
+test "a false alarm installs a view with the same members" {
+  steps: List<Step> = [:network(:cut("cy", "ann")), :wait(93), :network(:heal)]
+  expect stories(five[..3], steps).all(story => story == "[ann bob cy] [ann bob cy]")
+}
+
+test "a paused member keeps the group from settling, until it has led a flush of its own" {
+  var simulation = Simulation(five[..3], 1)
+  var lost = List<Effect>()
+  simulation.hosts[1].node.receive("ann", :signal(1, :pause(Ballot { round: 1 })), edit lost)
+  expect simulation.hosts.map(host => host.fate()) == [:running, :paused, :running]
+  expect not simulation.is_settled()
+
+  // Nobody leads that ballot, and nobody has failed, but a pause can't be undone.
+  simulation.wait(500)
+  expect simulation.is_settled() and simulation.hosts.all(host => host.node.view.number == 2)
 }
