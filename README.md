@@ -30,7 +30,8 @@ This is part of the first example, in which eve's last message reached only dee:
         292 ms  view 2: ann bob cy dee
 
 Every run is audited against the rules. It exits with 0 if they held, even if the group is stuck for
-lack of a majority, 1 if one broke, 2 for a bad script or option, and 3 if output was lost.
+lack of a majority, 1 if one broke, 2 for a bad script or option, and 3 if output was lost. A reader
+that closes the pipe early ends it with 141.
 
 ## Scripts
 
@@ -62,29 +63,53 @@ Each layer uses the ones before it, and only `main` does any input or output.
 - `detector` and `session` add timers, and `node` passes from view to view. A host calls a node's
   `tick`, `receive` and `multicast`, and carries out the effects that it gets back.
 - `network`, `simulation`, `audit`, `chaos`, `syntax` and `transcript` make up the command.
-- `safety/group` states what's proved of a whole view.
+- `safety/` is only for the proofs. `group` covers the members of one view, and `cluster` covers nodes
+  from view to view. Start at `safety/cluster/rules.stet`, which states the rules.
 
 ## What's proved
 
-These hold of the real `member` code within one view, for any number of members, with any crashes and
-competing leaders, and with packets lost, repeated or reordered in any way, but not forged:
+Rules 1 to 6 of NOTES.md are proved of what the real `node` code tells its application. They hold for
+any number of nodes and views, with any joins, crashes, timing and competing leaders, and with packets
+lost, repeated or reordered in any way.
 
-- Each sender's messages are delivered in order, with none skipped, repeated or made up.
-- Every decision names the same closing set, survivors and newcomers.
-- A majority voted for that decision, and a majority survives it.
-- After the closing set, every survivor has delivered the same messages. They include all that any
-  survivor sent.
+1. Two nodes that both install a view and the next one deliver the same messages in between. So each
+   has delivered all of the closing set before it installs the next view.
+2. What a node delivers from a sender in a view is the first messages that the sender multicast in
+   that view, in order, with none skipped, repeated or made up.
+3. Everyone who installs a view has the same list for it. A node only installs a view that lists it,
+   and never goes back to an earlier one.
+4. Every view after the first is the one that the view before decided on. A majority of that view
+   accepted it on one ballot, and a majority of that view is in it.
+5. A node delivers nothing while it's outside the group, and nothing from a view that it didn't
+   install. It isn't even sent the messages or the closing set of a view that doesn't list it.
+6. If the next view lists a sender, every node that passes on to it has delivered all that the sender
+   multicast in the last one.
 
-It's also proved that the next view lists just the survivors and the newcomers, and that a packet
-never takes a node back to an earlier view. A node delivers nothing on a packet that it receives as
-an outsider, including the one that admits it, or on a multicast that's marked with another view.
+It's also proved that `run` exits with 1 if the audit finds a broken rule and with 0 if it finds none,
+unless it exits with 3.
+
+## Where the proofs stop
+
+- They assume that no packet is forged or altered, that no two nodes have the same name, and that the
+  founders are given the same first view, with nobody in it twice.
+- They end at the effects that a node returns. Its host has to carry those out in order.
+- They're about calls that return, so they don't rule out a panic. That includes one in `safety/`,
+  whose records of each view could hide a run from the proofs by panicking on it.
+- They say that nothing wrong happens, and not that anything happens. A node that ignored every packet
+  would keep rules 1 to 6.
+
+## What's checked on every run
+
+The audit checks rules 1 to 5 against the run's histories, with none of the nodes' logic. Rule 6
+follows there for a sender that installs the next view, since it must deliver its own messages.
 
 ## What's only tested
 
-- That `session` and `node` use those rules correctly from view to view: marking packets with their
-  view, matching names to seats, installing only what was decided, and handing over the deliveries.
-  So the rules for a whole run are tested, on generated scripts and with crashes set for each pair of
-  phases, and are checked by the audit on every run.
-- That the group gets going again after a failure, and that a newcomer isn't even sent old messages.
-- That nothing panics. The proofs are about calls that return.
-- The simulator, the audit, the script reader and the output.
+- Rule 7, that the group gets going again, and has then delivered all that was sent in its last view.
+  Generated scripts, including ones that crash most of a growing group, have to settle exactly when
+  the rule gives them no excuse.
+- The timers, and the "other rules" of NOTES.md.
+- That nothing panics, in the program or in `safety/`, and that the nodes of the proofs really do get
+  through flushes and joins.
+- The simulator, including whom a crash reaches in each phase; that the audit catches each kind of
+  broken rule; the script reader; the output; and the exit codes 2, 3 and 141.
