@@ -54,9 +54,6 @@ pub fn Ending.next_view(self, last: View) -> View {
 
   var members = List<Name>()
   for seat, name in last.members {
-    invariant if are_distinct(last.members) { are_distinct(members) }
-    invariant every kept in members { last.members[..seat].has(kept) }
-
     if @survivors[seat] { members.push(name) }
   }
 

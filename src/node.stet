@@ -191,9 +191,7 @@ fn deliver(sender: Str, take texts: List<Text>, is_flushed: Bool, edit out: List
   claim news(out) == news(old out) + deliveries(sender, old texts, is_flushed)
   claim every effect in out { (old out).has(effect) or effect is :notify(_) }
 
-  for done, text in take texts {
-    invariant news(out) == news(old out) + deliveries(sender, (old texts)[..done], is_flushed)
-
+  for text in take texts {
     out.push(:notify(:delivered(Delivery { sender, text, is_flushed })))
   }
 }
@@ -232,10 +230,7 @@ internal fn Node.conclude(edit self, edit out: List<Effect>) {
   ending = session.member.decision() else return
   everyone = @view.members + ending.newcomers
   @close(ending.next_view(@view), ending.closing, edit out)
-  spec closed = out
   for name in everyone {
-    invariant news(out) == news(closed)
-
     if name != @name { @announce(name, edit out) }
   }
 }

@@ -14,8 +14,8 @@ import ../member { Signal }
 import ../node { Effect, Event, Handover, Node, Packet, deliveries, news }
 import ../view { Name, Seat, View, are_distinct }
 import ./group {
-  Group, closing_has_its_count, counts_identify_the_closing_set, delivers_in_order, flush_completes,
-  has_one_successor, successor_is_sound, survivor_loses_nothing, volunteers_only_the_truth,
+  Group, counts_identify_the_closing_set, delivers_in_order, flush_completes, has_one_successor,
+  successor_is_sound, survivor_loses_nothing, volunteers_only_the_truth,
 }
 import ./story { Story, story, Watch, after_deliveries, after_flush }
 

@@ -60,6 +60,8 @@ pub fn Group.new(view: View, sender: Seat) -> Group {
   }
 }
 
+// Each step that changes a member is proved in the same way. The state has only grown, so `step`
+// shows that what was true stays true, and `growth_extends` says so in other modules' terms.
 pub fn Group.multicast(edit self, seat: Seat, text: Str) {
   spec own = if seat == old @sender() { [Text(text)] } else { [] }
   claim @extends(old self, seat)

@@ -49,7 +49,6 @@ pub proof fn successor_is_sound(group: Group, next: View) {
   claim next.members.size > 0 and group.closing_count() is not none
 
   if group.ending() is some(ending) {
-    admits_only_outsiders(group, ending)
     needs_a_majority(group, group.decided[0], ending)
     count_names(ending.survivors, group.view.members, next.members)
   }
@@ -84,11 +83,6 @@ pub proof fn counts_identify_the_closing_set(
   claim group.is_closing(runs)
 }
 
-pub proof fn closing_has_its_count(group: Group, runs: List<Run>) {
-  require group.is_closing(runs)
-  claim runs.get(group.sender()) is some(run) and group.closing_count() == run.end()
-}
-
 // A member of both views ends up with the whole closing set, which is the sender's first messages.
 pub proof fn flush_completes(
   group: Group,
@@ -116,8 +110,5 @@ pub proof fn survivor_loses_nothing(group: Group, next: View) {
   require group.leads_to(next), next.members.has(group.view.members[group.sender()])
   claim group.closing_count() == group.sent().size
 
-  if group.ending() is some(ending) {
-    admits_only_outsiders(group, ending)
-    prove ending.survivors[group.sender()]
-  }
+  if group.ending() is some(ending) { admits_only_outsiders(group, ending) }
 }

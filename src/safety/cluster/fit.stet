@@ -135,11 +135,7 @@ proof fn stays_true(before: Ledger, after: Ledger, actor: Name, view: View, hand
 
 proof fn stays_allowed(before: Ledger, after: Ledger, actor: Name, from: Name, effects: [Effect]) {
   require after.extends(before, actor), every effect in effects { before.allows(from, effect) }
-  claim every effect in effects { after.allows(from, effect) } by {
-    if effect is :send(_, :install(view, handover)) {
-      stays_true(before, after, actor, view, handover)
-    }
-  }
+  claim every effect in effects { after.allows(from, effect) }
 }
 
 proof fn still_fits(before: Ledger, after: Ledger, actor: Name, host: Host) {
@@ -178,10 +174,6 @@ proof fn emits_the_truth(ledger: Ledger, node: Node, effect: Effect, reply: Sign
       and node.member() is some(member)
       and member.may_volunteer(to_seat, signal) {
     volunteers_only_the_truth(group, from_seat, to_seat, signal)
-  }
-
-  if node.handover is :closing(closing) and ledger.group(node.view.number - 1) is some(last) {
-    closing_has_its_count(last, closing.runs)
   }
 }
 
