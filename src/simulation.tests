@@ -259,3 +259,9 @@ test "a paused member keeps the group from settling, until it has led a flush of
   simulation.wait(500)
   expect simulation.is_settled() and simulation.hosts.all(host => host.node.view.number == 2)
 }
+
+test "a partition at the very end of a script still takes effect" {
+  steps: List<Step> = [:network(:partition(["ann"]))]
+  expect stories(five[..3], steps)[1] == "[ann bob cy] [bob cy]"
+  expect not run(Script { founders: five[..3], steps }, 1).is_settled
+}
