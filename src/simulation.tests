@@ -265,3 +265,35 @@ test "a partition at the very end of a script still takes effect" {
   expect stories(five[..3], steps)[1] == "[ann bob cy] [bob cy]"
   expect not run(Script { founders: five[..3], steps }, 1).is_settled
 }
+
+// A few faults in quick succession, which the script doesn't repair or wait for.
+fn abrupt_steps(seed: u64) -> List<Step> {
+  var rng = random.stream(seed, 4), steps: List<Step> = [:join("dee")]
+  if rng.below(2) == 0 { steps.push(:wait(200)) }
+  for _ in 0..rng.between(1, 4) {
+    [one, other] = rng.sample(five[..4], 2) else panic("there are four nodes")
+    ms = u32(rng.below(400))
+    steps.push(:wait(u32(rng.below(100))))
+    steps.push(match rng.below(7) {
+      0 => :crash(one)
+      1 => :send(one, "x")
+      2 => :network(:partition([one]))
+      3 => :network(:cut(one, other))
+      4 => :network(:loss(100))
+      5 => :network(:delay(Delay { low: ms, high: ms }))
+      else => :network(:heal)
+    })
+  }
+
+  steps
+}
+
+test "nothing more would have happened to a group that's called settled" (seed: u64) {
+  set_time_limit(120s)
+  steps = abrupt_steps(seed)
+  outcome = run(Script { founders: five[..3], steps }, seed)
+  if not outcome.is_settled { return }
+
+  longer = run(Script { founders: five[..3], steps: steps + [:wait(u32(outcome.ms + 2000))] }, seed)
+  expect longer.is_settled and longer.histories == outcome.histories
+}
