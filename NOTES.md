@@ -48,5 +48,7 @@
 - Nodes keep nothing on disk, so a crashed node's name can't be used again. A group that's stuck
   under rule 7 is stuck for good.
 - Survivors keep their order in the next view, and newcomers come after them.
+- A run has *settled* once the running nodes, if there are any, make up one view with nothing left to
+  do. They must stay so until the packets on their way have arrived and any silence would be noticed.
 - Packets that are already on their way still arrive after a crash, a cut or a partition.
 - A later `crash NAME during` replaces one that's still waiting for that node.

@@ -25,6 +25,6 @@ pub data History {
 
 pub data Outcome {
   histories: List<History>,
-  ms: Int,
+  ms: Int,           // when the group settled, or else when the simulation gave up
   is_settled: Bool,  // the running nodes are all in one view, with nothing left to do
 }

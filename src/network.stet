@@ -76,6 +76,11 @@ fn Network.schedule(edit self, arrival: Int, take envelope: Envelope) {
   @flight_count += 1
 }
 
+// Returns when the last of the packets that are on their way will arrive.
+pub fn Network.last_arrival(self) -> Int? {
+  @flights.unordered().max_by(flight => flight.arrival)?.arrival
+}
+
 // Returns the next packet that has arrived by now.
 pub fn Network.take_arrival(edit self, now: Int) -> Envelope? {
   if (try @flights.peek()).arrival > now { return none }

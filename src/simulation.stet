@@ -1,5 +1,6 @@
 // Runs a script on simulated nodes. The same script and seed always give the same outcome.
 import random
+import ./detector { timeout_ticks }
 import ./history { Entry, Fate, Happening, History, Outcome }
 import ./network { Envelope, Network }
 import ./node { Effect, Node }
@@ -10,6 +11,9 @@ const tick_ms = 10
 
 // How long the group is given to settle after the script's last step.
 const settling_ms = 10_000
+
+// How long it may take a member to notice that packets have stopped coming.
+const noticing_ms = timeout_ticks * tick_ms
 
 // A machine, with its node and the application that uses it.
 type Host {
@@ -34,12 +38,11 @@ pub fn run(script: Script, seed: u64) -> Outcome {
   for step in script.steps { simulation.perform(step) }
 
   deadline = simulation.now + settling_ms
-  while not simulation.is_settled() and simulation.now < deadline { simulation.wait(tick_ms) }
-
+  settled_at = simulation.settle(deadline)
   Outcome {
     histories: simulation.hosts.map(host => host.history()),
-    ms: simulation.now,
-    is_settled: simulation.is_settled(),
+    ms: settled_at else simulation.now,
+    is_settled: settled_at is not none,
   }
 }
 
@@ -164,7 +167,35 @@ fn phase_of(effect: Effect, name: Str) -> Phase? {
   }
 }
 
-fn Simulation.is_settled(self) -> Bool {
+// Runs until the group has come to rest for good, and returns when that was.
+fn Simulation.settle(edit self, deadline: Int) -> Int? {
+  loop {
+    start = @now
+    if @stays_at_rest(deadline) { return start }
+    if @now >= deadline { return none }
+    if @now == start { @wait(tick_ms) }
+  }
+}
+
+// A group also looks at rest just after a fault. So this lets the packets that are on their way
+// arrive, and then gives the members time to notice any silence. It stops as soon as one stirs.
+fn Simulation.stays_at_rest(edit self, deadline: Int) -> Bool {
+  if not @is_at_rest() { return false }
+
+  end = min(@network.last_arrival() else @now, deadline) + noticing_ms
+  count = @entry_count()
+  while @now < end {
+    @wait(tick_ms)
+    if not @is_at_rest() or @entry_count() != count { return false }
+  }
+
+  true
+}
+
+fn Simulation.entry_count(self) -> Int { @hosts.sum(host => host.entries.size) }
+
+// Whether the running nodes make up one view, and none knows of anything to do.
+fn Simulation.is_at_rest(self) -> Bool {
   running = @hosts.count(host => not host.is_crashed)
   some(witness) = @hosts.first_where(host => not host.is_crashed) else return true
   view = witness.node.view

@@ -253,11 +253,11 @@ test "a paused member keeps the group from settling, until it has led a flush of
   var lost = List<Effect>()
   simulation.hosts[1].node.receive("ann", :signal(1, :pause(Ballot { round: 1 })), edit lost)
   expect simulation.hosts.map(host => host.fate()) == [:running, :paused, :running]
-  expect not simulation.is_settled()
+  expect not simulation.is_at_rest()
 
   // Nobody leads that ballot, and nobody has failed, but a pause can't be undone.
   simulation.wait(500)
-  expect simulation.is_settled() and simulation.hosts.all(host => host.node.view.number == 2)
+  expect simulation.is_at_rest() and simulation.hosts.all(host => host.node.view.number == 2)
 }
 
 test "a partition at the very end of a script still takes effect" {
