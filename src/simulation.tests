@@ -297,3 +297,8 @@ test "nothing more would have happened to a group that's called settled" (seed: 
   longer = run(Script { founders: five[..3], steps: steps + [:wait(u32(outcome.ms + 2000))] }, seed)
   expect longer.is_settled and longer.histories == outcome.histories
 }
+
+test "a crash costs nobody else their place when packets take 50 ms" {
+  steps: List<Step> = [:network(:delay(Delay { low: 50, high: 50 })), :wait(1000), :crash("eve")]
+  for story in stories(five, steps)[..4] { expect story == "[ann bob cy dee eve] [ann bob cy dee]" }
+}
