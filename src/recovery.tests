@@ -156,3 +156,34 @@ test "many of those groups get going again, and many are stuck" {
 
   expect 60 < settled < 140
 }
+
+type SoundDelay = u32 where it <= 80
+
+// Up to two of five members crash, at any point, and up to two nodes join. No packet is lost.
+fn slow_script(seed: u64, high: SoundDelay) -> Script {
+  var rng = random.stream(seed, 4)
+  founders = List.filled_by(5, seat => "f{seat}")
+  low = if rng.below(2) == 0 { high } else { u32(rng.between(0, high)) }
+  var steps: List<Step> = [:network(:delay(Delay { low, high }))]
+  for index, name in rng.sample(founders, 2) {
+    if rng.below(2) == 0 { steps.push(:join("n{index}")) }
+    phase = rng.choice(Phase.all[1..]) else never
+    trap = Trap { phase, reaching: founders.filter(_ => rng.below(2) == 0) }
+    steps.push(:wait(u32(rng.below(600))))
+    steps.push(if rng.below(2) == 0 { :crash(name) } else { :crash_during(name, trap) })
+  }
+
+  Script { founders, steps }
+}
+
+test "on a sound network, however slow, only a crash costs a member its place" (
+  seed: u64,
+  high: SoundDelay,
+) {
+  set_time_limit(120s)
+  (outcome, _) = check_recovery(slow_script(seed, high), seed)
+  expect outcome.is_settled
+  for history in outcome.histories {
+    expect not history.entries.any(entry => entry.happening is :event(:excluded(_)))
+  }
+}
