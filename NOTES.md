@@ -31,8 +31,9 @@
      it or delivered all of it.
 
 ## Other rules
-- A member that's silent for 100 ms is suspected. So delays near that, or heavy loss, cost healthy
-  members their places and may keep the group from settling, though rules 1 to 6 still hold.
+- A member that's silent for 100 ms is suspected. After a view change it has 200 ms to be heard first.
+- A *sound* network loses nothing, and takes at most 80 ms. Longer delays, or heavy loss, may cost
+  healthy members their places and keep the group from settling, though rules 1 to 6 still hold.
 - Only members whose reports reach the leader pass to the next view. One that crashes after its report
   may still be listed, and a second flush then removes it.
 - A flush that was set off by a false alarm installs a new view with the same members.

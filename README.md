@@ -26,8 +26,8 @@ This is part of the first example, in which eve's last message reached only dee:
           0 ms  view 1: ann bob cy dee eve
           0 ms    from bob: hello
         125 ms    paused
-        292 ms    from eve, in the flush: last words
-        292 ms  view 2: ann bob cy dee
+        392 ms    from eve, in the flush: last words
+        392 ms  view 2: ann bob cy dee
 
 Every run is audited against the rules. It exits with 0 if they held, even if the group is stuck for
 lack of a majority, 1 if one broke, 2 for a bad script or option, and 3 if output was lost. A reader

@@ -4,12 +4,16 @@ import ./view { Seat, is_majority }
 
 pub const timeout_ticks = 10
 
+// The timeout allows for packets that go one way. Where an answer depends on a packet going the
+// other way first, it may take twice as long.
+pub const round_trip_ticks = 2 * timeout_ticks
+
 pub type Detector {
   patience: List<Size>,  // by seat, the ticks of silence left before it's suspected
 }
 
-pub fn Detector.trusting(size: Size) -> Detector {
-  Detector { patience: List.filled(size, timeout_ticks) }
+pub fn Detector.trusting(size: Size, ticks: Size) -> Detector {
+  Detector { patience: List.filled(size, ticks) }
 }
 
 pub fn Detector.doubting(size: Size) -> Detector { Detector { patience: List.filled(size, 0) } }

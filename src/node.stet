@@ -3,7 +3,7 @@
 // effects in order.
 part node/terms
 
-import ./detector { Detector }
+import ./detector { Detector, round_trip_ticks, timeout_ticks }
 import ./flush
 import ./member { Member, Signal }
 import ./session { Outgoing, Session }
@@ -300,7 +300,9 @@ fn Node.enter(edit self, next: View, take handover: Handover, edit out: List<Eff
   @view = next
   @handover = handover
   if @view.seat_of(@name) is some(seat) {
-    @standing = :inside(Session(seat, @view.members.size))
+    // The founders start together. In a later view, the others may have yet to get the news.
+    patience = if @view.number == 1 { timeout_ticks } else { round_trip_ticks }
+    @standing = :inside(Session(seat, @view.members.size, patience))
     out.push(:notify(:installed(@view)))
   } else {
     @standing = :outside(Detector.doubting(@view.members.size))

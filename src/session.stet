@@ -1,11 +1,11 @@
 // A member with its timers, which choose when it sends heartbeats, leads a flush, stops waiting for
 // reports and asks again. They only decide whether the group makes progress.
-import ./detector { Detector, timeout_ticks }
+import ./detector { Detector, round_trip_ticks, timeout_ticks }
 import ./member { Member, Signal }
 import ./view { Name, Seat }
 
 // How long a leader is left alone. It's longer than the leader itself waits for reports.
-const turn_ticks = timeout_ticks + 5
+const turn_ticks = round_trip_ticks + 5
 
 pub data Outgoing { to: Seat, signal: Signal }
 
@@ -16,8 +16,9 @@ pub type Session {
   waited: Size = 0,  // ticks for which a flush has been due, with no new ballot
 }
 
-pub fn Session.new(seat: Seat, size: Size) -> Session {
-  Session { member: Member(seat, size), detector: Detector.trusting(size) }
+// `patience` is how many ticks it gives the others to be heard for the first time.
+pub fn Session.new(seat: Seat, size: Size, patience: Size = timeout_ticks) -> Session {
+  Session { member: Member(seat, size), detector: Detector.trusting(size, patience) }
 }
 
 fn Session.seat(self) -> Seat { @member.channel.seat }
@@ -137,7 +138,7 @@ fn Session.try_to_propose(edit self) -> Bool {
 
   some(attempt) = @member.attempt else return false
   for seat in 0..@size() {
-    if @waited < timeout_ticks and @detector.hears(seat) and not attempt.has_answer(seat) {
+    if @waited < round_trip_ticks and @detector.hears(seat) and not attempt.has_answer(seat) {
       return false
     }
   }

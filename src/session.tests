@@ -1,4 +1,5 @@
-// Runs a view of three for some ticks, in which signals arrive at once if `carries` lets them.
+// Runs a view of three for some ticks, in which signals arrive at once if `carries` lets them. It
+// stops at the first decision, which is where a node would leave the view.
 fn run(ticks: Size, carries: fn(Seat, Seat) -> Bool) -> List<Session> {
   var group = List.filled_by(3, seat => Session(seat, 3))
   for _ in 0..ticks {
@@ -12,6 +13,8 @@ fn run(ticks: Size, carries: fn(Seat, Seat) -> Bool) -> List<Session> {
         _ = group[outgoing.to].receive(from, outgoing.signal, edit replies)
         for reply in replies { queue.push_back((outgoing.to, reply)) }
       }
+
+      if group[seat].member.decision() is not none { return group }
     }
   }
 
@@ -53,7 +56,7 @@ test "a leader stops waiting for a member that it hears, but that never reports"
     _ = leader.receive(seat, report else panic("a pause is answered"), edit out)
   }
 
-  for _ in 0..timeout_ticks {
+  for _ in 0..round_trip_ticks {
     expect leader.member.attempt?.proposal is none
     for seat in 1..3 {
       _ = leader.receive(seat, :heartbeat(Member(seat, 3).channel.heartbeat(0)), edit out)

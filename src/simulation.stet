@@ -1,6 +1,6 @@
 // Runs a script on simulated nodes. The same script and seed always give the same outcome.
 import random
-import ./detector { timeout_ticks }
+import ./detector { round_trip_ticks }
 import ./history { Entry, Fate, Happening, History, Outcome }
 import ./network { Envelope, Network }
 import ./node { Effect, Node }
@@ -13,7 +13,7 @@ const tick_ms = 10
 const settling_ms = 10_000
 
 // How long it may take a member to notice that packets have stopped coming.
-const noticing_ms = timeout_ticks * tick_ms
+const noticing_ms = round_trip_ticks * tick_ms
 
 // A machine, with its node and the application that uses it.
 type Host {

@@ -255,8 +255,9 @@ test "a paused member keeps the group from settling, until it has led a flush of
   expect simulation.hosts.map(host => host.fate()) == [:running, :paused, :running]
   expect not simulation.is_at_rest()
 
-  // Nobody leads that ballot, and nobody has failed, but a pause can't be undone.
-  simulation.wait(500)
+  // Nobody leads that ballot, and nobody has failed, but a pause can't be undone. bob's turn comes
+  // after 500 ms.
+  simulation.wait(700)
   expect simulation.is_at_rest() and simulation.hosts.all(host => host.node.view.number == 2)
 }
 
