@@ -303,3 +303,14 @@ test "a crash costs nobody else their place when packets take 50 ms" {
   steps: List<Step> = [:network(:delay(Delay { low: 50, high: 50 })), :wait(1000), :crash("eve")]
   for story in stories(five, steps)[..4] { expect story == "[ann bob cy dee eve] [ann bob cy dee]" }
 }
+
+// ann has just begun the flush that would admit them, when the network goes down.
+test "nodes that asked to join and crashed seconds ago aren't admitted" {
+  joiners: List<Name> = ["dee", "eve", "fay"]
+  steps = joiners.map(name => Step.join(name))
+    + [:wait(38)]
+    + joiners.map(name => Step.crash(name))
+    + [:network(:loss(100)), :wait(5000), :network(:loss(0))]
+  expect not stories(five[..3], steps)[0].contains("dee")
+  expect run(Script { founders: five[..3], steps }, 1).is_settled
+}
