@@ -187,3 +187,35 @@ test "on a sound network, however slow, only a crash costs a member its place" (
     expect not history.entries.any(entry => entry.happening is :event(:excluded(_)))
   }
 }
+
+test "a node that has gone is only admitted if it was proposed while it was still heard" (
+  seed: u64,
+) {
+  set_time_limit(120s)
+  var rng = random.stream(seed, 5)
+  founders = List.filled_by(rng.between(2, 5), seat => "f{seat}")
+  joiners = List.filled_by(rng.between(1, 5), index => "n{index}")
+
+  // The joiners go away at about the time of their flush, and a fault holds that up.
+  gone_ms = rng.between(20, 50)
+  var steps = joiners.map(name => Step.join(name)) + [:wait(u32(gone_ms))]
+  is_crash = rng.below(2) == 0
+  leaving =
+    joiners.map(name => if is_crash { Step.crash(name) } else { :network(:partition([name])) })
+  steps.extend(leaving)
+  for name in founders {
+    if rng.below(3) > 0 { steps.push(:network(:partition([name]))) }
+  }
+
+  steps.extend([:wait(u32(rng.between(200, 1000))), :network(:heal)])
+  steps.extend(leaving)
+  steps.push(:wait(1000))
+  steps.extend(joiners.map(name => Step.crash(name)))
+  (outcome, _) = check_recovery(Script { founders, steps }, seed)
+
+  // A leader accepts its own proposal at once. A last knock takes 5 ms, and the timeout is 100.
+  views = Audit(outcome.histories).views
+  if views[1].any(stay => stay.accepted_ms.any((_, ms) => ms <= gone_ms + 105)) { return }
+  expect views.all((_, stays) => stays[0].view.members.all(name => founders.has(name)))
+  expect outcome.is_settled
+}
