@@ -44,6 +44,8 @@
   a newcomer with the same name. Its held messages are sent then.
 - A node only joins once every member of the view answers it. So of two members that can't talk to
   each other, one stays out until they can.
+- A request to join lapses unless it's repeated within 100 ms. But a node that crashes just before
+  the proposal, or after it, is still listed, and counts against that view's majority.
 - A newcomer gets no copy of the application's state. It's told how many messages each sender had in
   the last view's closing set, so that it can bring in a survivor that has those but missed the news.
 - Nodes keep nothing on disk, so a crashed node's name can't be used again. A group that's stuck

@@ -2,7 +2,7 @@
 // reports and asks again. They only decide whether the group makes progress.
 import ./detector { Detector, round_trip_ticks, timeout_ticks }
 import ./member { Member, Signal }
-import ./view { Name, Seat }
+import ./view { Name, Seat, are_distinct }
 
 // How long a leader is left alone. It's longer than the leader itself waits for reports.
 const turn_ticks = round_trip_ticks + 5
@@ -12,7 +12,7 @@ pub data Outgoing { to: Seat, signal: Signal }
 pub type Session {
   pub readonly member: Member,
   detector: Detector,
-  pub readonly applicants: List<Name> = [],
+  applications: Map<Name, Size> = Map(),  // by outsider, the ticks left before it lapses
   waited: Size = 0,  // ticks for which a flush has been due, with no new ballot
 }
 
@@ -34,11 +34,23 @@ pub fn Session.can_multicast(self) -> Bool { not @is_paused() and @hears_majorit
 
 // A pause can't be undone, so a paused member needs the view to end even if nobody has failed.
 pub fn Session.needs_flush(self) -> Bool {
-  @is_paused() or not @detector.hears_all() or not @applicants.is_empty()
+  @is_paused() or not @detector.hears_all() or not @applications.is_empty()
 }
 
-// Notes an outsider that wants to be in the next view.
-pub fn Session.add_applicant(edit self, take name: Name) { @applicants.push_unique(name) }
+// The outsiders that want to be in the next view, in the order that they asked.
+pub fn Session.applicants(self) -> List<Name> {
+  claim are_distinct(result)
+
+  @applications.keys()
+}
+
+pub fn Session.add_applicant(edit self, take name: Name) { @applications[name] = timeout_ticks }
+
+// An applicant has to keep asking. One that has gone would count against the next view's majority.
+fn Session.age_applications(edit self) {
+  @applications.retain((_, ticks) => ticks > 1)
+  for _, edit ticks in @applications { ticks -= 1 }
+}
 
 pub fn Session.multicast(edit self, take message: Text, edit out: List<Outgoing>) {
   spec step = (old @member).multicasting(old message)
@@ -62,7 +74,7 @@ pub fn Session.receive(
   spec step = (old @member).receiving(from, signal)
   claim (old @member).receiving(from, signal) returns _
   claim result == step.reaction.delivered
-  claim @member.is_or_proposed(step.member, @applicants)
+  claim @member.is_or_proposed(step.member, @applicants())
   claim every sent in out {
     (old out).has(sent)
       or (sent.to == from and step.reaction.reply == sent.signal)
@@ -79,7 +91,8 @@ pub fn Session.receive(
 }
 
 pub fn Session.tick(edit self, edit out: List<Outgoing>) {
-  claim @member.is_or_proposed(old @member, @applicants)
+  claim every name in @applicants() { (old self).applicants().has(name) }
+  claim @member.is_or_proposed(old @member, @applicants())
     or ((old @member).leading() returns _ and @member == (old @member).leading())
   claim every sent in out {
     (old out).has(sent) or @member.may_volunteer(sent.to, sent.signal)
@@ -87,6 +100,7 @@ pub fn Session.tick(edit self, edit out: List<Outgoing>) {
 
   @detector.tick()
   @detector.hear(@seat())
+  @age_applications()
   @send_heartbeats(edit out)
   if @member.attempt is not none {
     @waited += 1
@@ -133,7 +147,7 @@ fn Session.is_turn_to_lead(self) -> Bool {
 
 // A leader waits for every member that it hears, but not forever, since one might not hear it.
 fn Session.try_to_propose(edit self) -> Bool {
-  claim @member.is_or_proposed(old @member, @applicants)
+  claim @member.is_or_proposed(old @member, @applicants())
   claim @member.channel == old @member.channel
 
   some(attempt) = @member.attempt else return false
@@ -143,7 +157,7 @@ fn Session.try_to_propose(edit self) -> Bool {
     }
   }
 
-  @member.propose(@applicants)
+  @member.propose(@applicants())
 }
 
 fn Session.send_requests(self, edit out: List<Outgoing>) {

@@ -67,3 +67,14 @@ test "a leader stops waiting for a member that it hears, but that never reports"
 
   expect leader.member.attempt?.proposal?.ending.survivors == [true, true, false]
 }
+
+test "a request to join lasts for the timeout from when it was last made" {
+  var session = Session(1, 3), out = List<Outgoing>()
+  for name in ["dee", "eve", "fay"] { session.add_applicant(name) }
+  for _ in 1..timeout_ticks { session.tick(edit out) }
+  expect session.applicants() == ["dee", "eve", "fay"]
+
+  for name in ["fay", "dee"] { session.add_applicant(name) }
+  session.tick(edit out)
+  expect session.applicants() == ["dee", "fay"]
+}

@@ -304,13 +304,25 @@ test "a crash costs nobody else their place when packets take 50 ms" {
   for story in stories(five, steps)[..4] { expect story == "[ann bob cy dee eve] [ann bob cy dee]" }
 }
 
-// ann has just begun the flush that would admit them, when the network goes down.
-test "nodes that asked to join and crashed seconds ago aren't admitted" {
+// Three nodes ask to join, and crash at the given time, as the network goes down for five seconds.
+fn joiners_crash_at(ms: u32) -> List<Step> {
   joiners: List<Name> = ["dee", "eve", "fay"]
-  steps = joiners.map(name => Step.join(name))
-    + [:wait(38)]
+  joiners.map(name => Step.join(name))
+    + [:wait(ms)]
     + joiners.map(name => Step.crash(name))
     + [:network(:loss(100)), :wait(5000), :network(:loss(0))]
+}
+
+// ann begins their flush at 32 ms, and can't propose until the network is back.
+test "nodes that asked to join and crashed seconds ago aren't admitted" {
+  steps = joiners_crash_at(32)
   expect not stories(five[..3], steps)[0].contains("dee")
   expect run(Script { founders: five[..3], steps }, 1).is_settled
+}
+
+// The reports are on their way by then, and ann proposes at 39 ms.
+test "nodes that were proposed before they could be missed are admitted" {
+  steps = joiners_crash_at(38)
+  expect stories(five[..3], steps)[0] == "[ann bob cy] [ann bob cy eve fay dee]"
+  expect not run(Script { founders: five[..3], steps }, 1).is_settled
 }

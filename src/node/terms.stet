@@ -38,14 +38,14 @@ pub spec fn Node.member(self) -> Member? {
 }
 
 pub spec fn Node.applicants(self) -> [Name] {
-  if @standing is :inside(session) { session.applicants } else { [] }
+  if @standing is :inside(session) { session.applicants() } else { [] }
 }
 
 pub spec fn Node.has_stayed(self, before: Node) -> Bool {
   @name == before.name
     and @view == before.view
     and @handover == before.handover
-    and @applicants() == before.applicants()
+    and if @view.can_admit(before.applicants()) { @view.can_admit(@applicants()) }
 }
 
 // It has a new member if its view lists it, and is an outsider if not.

@@ -81,7 +81,7 @@ fn Ledger.tick(edit self, edit host: Host) {
   host.node.tick(edit host.out)
   if host.node.standing is :inside(session) {
     seat = seat_in(host.node.view, host.node.name)
-    @groups[host.node.view.number - 1].catch_up(seat, session.member, session.applicants)
+    @groups[host.node.view.number - 1].catch_up(seat, session.member, session.applicants())
   }
 
   proof staying_fits(before, self, was, host, host.node.name, [], none, 0)
@@ -100,7 +100,7 @@ fn Ledger.receive_signal(edit self, edit host: Host, from: Str, signal: Signal) 
   from_seat = seat_in(host.node.view, from)
   edit group = @groups[host.node.view.number - 1]
   group.receive(seat, from_seat, signal)
-  group.catch_up(seat, session.member, session.applicants)
+  group.catch_up(seat, session.member, session.applicants())
 
   proof {
     if was.node.member() is some(member) {
