@@ -100,8 +100,8 @@ unless it exits with 3.
 
 ## What's checked on every run
 
-The audit checks rules 1 to 5 against the run's histories, with none of the nodes' logic. Rule 6
-follows there for a sender that installs the next view, since it must deliver its own messages.
+The audit checks rules 1 to 6 against the run's histories, with none of the nodes' logic. "every rule
+held" means those six. It doesn't judge whether a group that's "still not settled" should have been.
 
 ## What's only tested
 

@@ -22,6 +22,7 @@ pub table Rule | breach: Str {
   sender_order | "delivered something other than a sender's first messages of the view, in order"
   own_messages | "didn't deliver its own messages"
   same_set     | "delivered other messages than a member that passed on with it"
+  lost_message | "passed on without a message from a member of the next view"
 }
 
 pub data Violation { name: Name, view_number: Int, rule: Rule }
@@ -39,9 +40,10 @@ pub fn Audit.new(histories: [History]) -> Audit {
 
   for number, stays in audit.views {
     last: read List<Stay>? = audit.views.get(number - 1)
+    next: read List<Stay>? = audit.views.get(number + 1)
     for stay in stays {
       for rule in Rule.all {
-        if not keeps(rule, stay, stays, last) {
+        if not keeps(rule, stay, stays, last, next) {
           audit.violations.push(Violation { name: stay.name, view_number: number, rule })
         }
       }
@@ -92,8 +94,14 @@ fn Stay.note(edit self, entry: history.Entry) {
   }
 }
 
-// `peers` are all the stays in this view, and `last` are those in the view before.
-fn keeps(rule: Rule, stay: Stay, peers: [Stay], last: read List<Stay>?) -> Bool {
+// `peers` are all the stays in this view, and `last` and `next` are those in the views around it.
+fn keeps(
+  rule: Rule,
+  stay: Stay,
+  peers: [Stay],
+  last: read List<Stay>?,
+  next: read List<Stay>?,
+) -> Bool {
   members = stay.view.members
   match rule {
     :membership => members.has(stay.name) and Set.of(members).size == members.size
@@ -107,7 +115,18 @@ fn keeps(rule: Rule, stay: Stay, peers: [Stay], last: read List<Stay>?) -> Bool 
     :own_messages => stay.sent.is_empty() or stay.delivered.get(stay.name) == stay.sent
     :same_set =>
       not stay.passes_on or peers.first_where(peer => peer.passes_on)?.delivered == stay.delivered
+    :lost_message =>
+      not stay.passes_on or (next is some(stays) and heard_in_full(stay, peers, stays[0].view))
   }
+}
+
+// The senders only have to be listed in the next view, and may have crashed before they got there.
+fn heard_in_full(stay: Stay, senders: [Stay], next: View) -> Bool {
+  senders.all(sender => {
+    sender.sent.is_empty()
+      or not next.members.has(sender.name)
+      or stay.delivered.get(sender.name) == sender.sent
+  })
 }
 
 // Whether most of the last view had accepted one ballot by the time of this install, and most of it

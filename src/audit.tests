@@ -46,7 +46,26 @@ fn broken(
 test "a sound run passes, though a crashed member missed a message" { expect broken().is_empty() }
 
 test "survivors with different messages are caught" {
-  expect broken(bob: [one, x, vote, two]) == [:same_set]
+  expect broken(bob: [one, x, vote, two]) == [:same_set, :lost_message]
+}
+
+// cy sends a message and crashes. Returns the rules that ann and bob break as they pass on.
+fn broken_without_cy(next: Str, receivers: [Name]) -> List<Rule> {
+  z = deliver("cy", "z")
+  var histories: List<History> = [history_of("cy", [one, :sent("z"), z, :crashed(none)])]
+  for name in ["ann", "bob"] {
+    middle: Happening = if receivers.has(name) { z } else { :event(:paused) }
+    histories.push(history_of(name, [one, middle, vote, install(2, next)]))
+  }
+
+  Audit(histories).violations.map(violation => violation.rule)
+}
+
+test "a lost message is caught if the next view lists its sender, who needn't get there" {
+  expect broken_without_cy("ann bob cy", []) == [:lost_message, :lost_message]
+  expect broken_without_cy("ann bob cy", ["ann", "bob"]).is_empty()
+  expect broken_without_cy("ann bob", []).is_empty()
+  expect broken_without_cy("ann bob", ["ann"]) == [:same_set]
 }
 
 test "a message that's moved, skipped, repeated or made up is caught" {
