@@ -326,3 +326,20 @@ test "nodes that were proposed before they could be missed are admitted" {
   expect stories(five[..3], steps)[0] == "[ann bob cy] [ann bob cy eve fay dee]"
   expect not run(Script { founders: five[..3], steps }, 1).is_settled
 }
+
+test "a knock reaches the running members of a view, and no outsider" {
+  var simulation = Simulation(five[..3], 1), reached = List<Name>()
+  for step in [Step.crash("cy"), :join("dee"), :join("eve")] { simulation.perform(step) }
+  simulation.carry_out(simulation.index_of("dee"), [:broadcast(:knock(0, false))])
+  while simulation.network.take_arrival(5) is some(envelope) { reached.push(envelope.to) }
+  expect reached.sorted() == ["ann", "bob"]
+}
+
+// ann's view has as many members as there are running nodes, and neither node has noticed a thing.
+test "nodes in different views aren't at rest" {
+  var simulation = Simulation(five[..3], 1), lost = List<Effect>()
+  simulation.perform(:crash("bob"))
+  second = View { number: 2, members: five[..2] }
+  simulation.hosts[0].node.receive("bob", :install(second, :counts([0, 0, 0])), edit lost)
+  expect simulation.hosts.all(host => host.is_idle()) and not simulation.is_at_rest()
+}
