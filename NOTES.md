@@ -8,12 +8,19 @@
   pass together, so no. A message that reached no survivor is lost with the members that had it.
 - **When is a message "from before" a join?** Here a message belongs to the view in which it's
   multicast. A paused member can't multicast, so a message that waits out a flush belongs to the next
-  view, and a newcomer to that view receives it.
+  view, and a newcomer to that view receives it. That's so even if a member that was cut off has held
+  the message since before the `join` step.
 - **A majority of what?** Of the view that's closing, and not of the first view or the next one. So
   five members can shrink to three and then to two, but a view of two can't outlive either of them.
 - **Should a newcomer hold the last closing set, to pass on?** That would remove rule 7's second
   exception, which needs most of the old view to crash during a flush. But the spec says that a
   newcomer receives nothing from before it joined, so it isn't even sent those messages.
+- **Should one view admit any number of newcomers?** It does. So if three members admit three nodes
+  that crash just then, the group is stuck for good. Admitting fewer than there are survivors would
+  prevent that, but would take more views to grow.
+- **Should the timers adapt to the network?** They don't, so a group whose packets take well over 80 ms
+  may change views without end. Nor does a node ever slow down its knocks or its repeated proposals,
+  which makes a stuck group costly to simulate. Backing off would delay its recovery.
 
 ## Rules that must always hold
 1. Members that pass together from one view to the next deliver exactly the same messages in between.
@@ -36,6 +43,8 @@
   healthy members their places and keep the group from settling, though rules 1 to 6 still hold.
 - Only members whose reports reach the leader pass to the next view. One that crashes after its report
   may still be listed, and a second flush then removes it.
+- Each failed attempt to end a view adds 250 ms to the wait before the next. After many minutes of a
+  bad network, recovery can take longer than the 10 seconds that a run allows, unless the script waits.
 - A flush that was set off by a false alarm installs a new view with the same members.
 - A node that's cut off just after a majority decided may still install that view.
 - A member that can't hear a majority stops multicasting until it can. What it sent before it noticed
@@ -55,3 +64,4 @@
   do. They must stay so until the packets on their way have arrived and any silence would be noticed.
 - Packets that are already on their way still arrive after a crash, a cut or a partition.
 - A later `crash NAME during` replaces one that's still waiting for that node.
+- A step can't have a control character other than a tab, or a mark that changes the text's direction.

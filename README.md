@@ -35,8 +35,9 @@ that closes the pipe early ends it with 141.
 
 ## Scripts
 
-A script has one step on each line, and a line that starts with `#` is a comment. Only `wait` takes
-time. After the last step, the group gets up to 10 simulated seconds to settle.
+A script has one step on each line, and a line that starts with `#` is a comment. Anywhere else, `#`
+is part of a name or a message. Only `wait` takes time. After the last step, the group gets up to 10
+simulated seconds to settle.
 
 | Step | Meaning |
 |-|-|
@@ -50,10 +51,12 @@ time. After the last step, the group gets up to 10 simulated seconds to settle.
 | `cut FROM TO` | Drops packets in one direction. |
 | `heal` | Ends all partitions and cuts. |
 | `loss PERCENT`, `duplicate PERCENT` | Loses or repeats packets at random. Both start at 0. |
-| `delay LOW_MS HIGH_MS` | Each packet takes a random time in this range, at first 1 to 5 ms. |
+| `delay LOW_MS HIGH_MS` | Each packet takes a random time in this range, at first 1 to 5 ms. The timers allow for up to 80. |
 
 Every member sends every other a heartbeat each 10 ms, so a run's cost grows with the square of the
 group. Five simulated seconds take about a real one with 60 members, and half a minute with 200.
+Nodes that wait to join a stuck group keep knocking, so a generated script of thousands of incidents
+takes minutes, even if the group was stuck early on.
 
 ## The code
 
@@ -97,6 +100,8 @@ unless it exits with 3.
   whose records of each view could hide a run from the proofs by panicking on it.
 - They say that nothing wrong happens, and not that anything happens. A node that ignored every packet
   would keep rules 1 to 6.
+- They don't say who deserves a place. A view that dropped a healthy minority, with its unfinished
+  messages, or that listed a node that never asked to join, would keep rules 1 to 6 too.
 
 ## What's checked on every run
 
@@ -108,6 +113,10 @@ held" means those six. It doesn't judge whether a group that's "still not settle
 - Rule 7, that the group gets going again, and has then delivered all that was sent in its last view.
   Generated scripts, including ones that crash most of a growing group, have to settle exactly when
   the rule gives them no excuse.
+- That on a sound network only a crash costs a member its place, and that a node that has stopped
+  asking to join isn't proposed.
+- That a run is only called "settled" once its last faults have taken effect. Random loss or long
+  random delays that are left on could still unsettle it later.
 - The timers, and the "other rules" of NOTES.md.
 - That nothing panics, in the program or in `safety/`, and that the nodes of the proofs really do get
   through flushes and joins.
