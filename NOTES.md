@@ -1,28 +1,11 @@
 # Notes
 
 ## Open questions
-- **Do "identical histories" need one order across senders?** The spec's rule is "the same messages,
-  in each sender's order", so that's what members get. Two members may interleave different senders
-  differently within a view.
-- **Must survivors deliver all that a failed member delivered?** The spec only speaks of members that
-  pass together, so no. A message that reached no survivor is lost with the members that had it.
-- **When is a message "from before" a join?** Here a message belongs to the view in which it's
-  multicast. A paused member can't multicast, so a message that waits out a flush belongs to the next
-  view, and a newcomer to that view receives it. That's so even if a member that was cut off has held
-  the message since before the `join` step.
-- **A majority of what?** Of the view that's closing, and not of the first view or the next one. So
-  five members can shrink to three and then to two, but a view of two can't outlive either of them.
-- **Should a newcomer hold the last closing set, to pass on?** That would remove rule 7's second
-  exception, which needs most of the old view to crash during a flush. But the spec says that a
-  newcomer receives nothing from before it joined, so it isn't even sent those messages.
-- **Should one view admit any number of newcomers?** It does. So if three members admit three nodes
-  that crash just then, the group is stuck for good. Admitting fewer than there are survivors would
-  prevent that, but would take more views to grow.
-- **Should the timers adapt to the network?** They don't, so a group whose packets take well over 80 ms
-  may change views without end. Nor does a node ever slow down its knocks or its repeated proposals,
-  which makes a stuck group costly to simulate. Backing off would delay its recovery.
+None.
 
 ## Rules that must always hold
+A *message* is a send or a write, and these rules hold for any mix of the two.
+
 1. Members that pass together from one view to the next deliver exactly the same messages in between.
 2. Each sender's messages are delivered in the order that it sent them, with none skipped, repeated or
    made up.
@@ -36,8 +19,30 @@
    - the closing set of the view before it is lost, and that view's running majority needs a survivor
      that's still waiting for the set. It's lost if no running member of the view before has accepted
      it or delivered all of it.
+8. No two nodes ever deliver different writes at one place, or one write at two places, even nodes
+   that then crash or are left out. A node delivers a view's writes by place, from 1, skipping none.
+9. Once any node has delivered a write, every member that passes on from that view delivers it too.
 
 ## Other rules
+- Only writes have one order across senders. Two members may interleave different senders' sends
+  differently, among themselves and among the writes.
+- Survivors needn't deliver every send that a failed member delivered. A message that reached no
+  survivor is lost with the members that had it.
+- Nobody delivers a write, not even its sender, until every member has it or a flush has settled it. So
+  one silent member holds up all writes until the view changes. A group of one delivers at once.
+- A send waits for its own sender's earlier writes, and for nobody else's.
+- With the default delays and no fault or flush, every member delivers a write within 60 ms, even if
+  the others send nothing.
+- A message that its sender multicast but never delivered itself is *in doubt*: the group may or may
+  not have it. It's never multicast again.
+- A message belongs to the view in which it's multicast. One that waits out a flush belongs to the
+  next view, and a newcomer to that view receives it, even if it has been held since before the `join`.
+- A majority is one of the view that's closing. So five members can shrink to three and then to two,
+  but a view of two can't outlive either of them.
+- A newcomer isn't sent the last closing set, even to pass it on. Hence rule 7's second exception.
+- One view may admit any number of newcomers. So if three members admit three nodes that crash just
+  then, the group is stuck for good.
+- The timers are fixed. They don't adapt to the network, and knocks and proposals never slow down.
 - A member that's silent for 100 ms is suspected. After a view change it has 200 ms to be heard first.
 - A *sound* network loses nothing, and takes at most 80 ms. Longer delays, or heavy loss, may cost
   healthy members their places and keep the group from settling, though rules 1 to 6 still hold.
@@ -47,8 +52,8 @@
   bad network, recovery can take longer than the 10 seconds that a run allows, unless the script waits.
 - A flush that was set off by a false alarm installs a new view with the same members.
 - A node that's cut off just after a majority decided may still install that view.
-- A member that can't hear a majority stops multicasting until it can. What it sent before it noticed
-  may be delivered on its own side only.
+- A member that can't hear a majority stops multicasting until it can. A send from before it noticed
+  may be delivered on its own side only, but a write can't be.
 - A running member that was left out is told so, skips the closing set, and joins again by itself as
   a newcomer with the same name. Its held messages are sent then.
 - A node only joins once every member of the view answers it. So of two members that can't talk to
@@ -61,7 +66,8 @@
   under rule 7 is stuck for good.
 - Survivors keep their order in the next view, and newcomers come after them.
 - A run has *settled* once the running nodes, if there are any, make up one view with nothing left to
-  do. They must stay so until the packets on their way have arrived and any silence would be noticed.
+  do, and have delivered its writes. They must stay so until the packets on their way have arrived and
+  any silence would be noticed.
 - Packets that are already on their way still arrive after a crash, a cut or a partition.
 - A later `crash NAME during` replaces one that's still waiting for that node.
 - A step can't have a control character other than a tab, or a mark that changes the text's direction.
