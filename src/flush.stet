@@ -1,5 +1,5 @@
 // How a view ends: the closing set of messages, and who goes on to the next view.
-import ./stream { Run }
+import ./stream { Run, Stamped }
 import ./view { Name, Seat, View, are_distinct, is_majority }
 
 // A paused member's unfinished messages, by sender.
@@ -12,7 +12,7 @@ pub data Ending {
 }
 
 // Returns the reported run of this sender's that goes furthest. That one run is enough for every
-// member, since it only leaves out finished messages, which they have all delivered.
+// member, since it only leaves out finished messages, which they have all received.
 fn furthest_run(reports: [Report?], sender: Seat) -> Run {
   claim every report in reports {
     if report is some(runs) { runs[sender].end() <= result.end() }
@@ -30,7 +30,7 @@ fn furthest_run(reports: [Report?], sender: Seat) -> Run {
 }
 
 // Drafts an ending from the reports, which are by seat. Only those who reported survive, since
-// anyone else may have delivered something that the closing set lacks.
+// anyone else may have received something that the closing set lacks.
 pub fn Ending.new(reports: [Report?], take newcomers: List<Name>) -> Ending {
   Ending {
     survivors: reports.map(report => report is not none),
@@ -63,7 +63,7 @@ pub fn Ending.next_view(self, last: View) -> View {
 // Returns how many of each sender's messages the runs go up to.
 pub fn counts(runs: [Run]) -> List<Int> { runs.map(run => run.end()) }
 
-// Returns what a survivor has yet to deliver before the next view, by sender.
-pub fn remaining(report: [Run], closing: [Run]) -> List<List<Text>> {
+// Returns what a survivor has yet to receive before the next view, by sender.
+pub fn remaining(report: [Run], closing: [Run]) -> List<List<Stamped>> {
   List.filled_by(report.size, sender => report[sender].missing(closing[sender]))
 }

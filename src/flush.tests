@@ -1,11 +1,13 @@
+import ./samples { run_of, texts }
+
 // Seat 0 has crashed. Its "x" reached both of the others, and its "y" reached only seat 2.
-const second: Report = [Run { messages: ["x"] }, Run { messages: ["p", "q"] }, Run {}]
-const third: Report = [Run { start: 1, messages: ["y"] }, Run { messages: ["p"] }, Run {}]
+const second: Report = [run_of(["x"]), run_of(["p", "q"]), Run {}]
+const third: Report = [run_of(["y"], start: 1), run_of(["p"]), Run {}]
 
 test "each survivor gets just what it lacks, even from a sender that has crashed" {
   ending = Ending([none, second, third], [])
-  expect remaining(second, ending.closing) == [["y"], [], []]
-  expect remaining(third, ending.closing) == [[], ["q"], []]
+  expect remaining(second, ending.closing).map(texts) == [["y"], [], []]
+  expect remaining(third, ending.closing).map(texts) == [[], ["q"], []]
 }
 
 test "the next view has those who reported, and then the newcomers" {

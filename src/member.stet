@@ -3,7 +3,8 @@
 import ./agreement { Attempt, Ballot, Promise, Proposal, Voter }
 import ./channel { Channel, Heartbeat }
 import ./flush { Ending }
-import ./stream { Run }
+import ./message { Message }
+import ./stream { Run, Stamped }
 import ./view { Name, Seat }
 
 // What the members of a view send to each other.
@@ -18,7 +19,7 @@ pub type Signal =
   | refuse(Ballot)     // the answer to either, with the ballot that outranks it
 
 pub data Reaction {
-  delivered: List<Text> = [],  // messages from the signal's sender
+  delivered: List<Stamped> = [],  // messages from the signal's sender
   reply: Signal? = none,
 }
 
@@ -37,7 +38,7 @@ pub fn Member.new(seat: Seat, size: Size) -> Member {
 
 // Returns the signal for the other members. The caller delivers the message here.
 pub fn Member.multicast(edit self, take message: Text) -> Signal {
-  :messages(@channel.multicast(message))
+  :messages(@channel.multicast(Message { kind: :send, text: message }))
 }
 
 pub fn Member.receive(edit self, from: Seat, signal: Signal) -> Reaction {
@@ -107,7 +108,7 @@ pub fn Member.closing_set(self, counts: [Int]) -> List<Run>? {
 }
 
 // Returns what this member has yet to deliver, by sender, if it survives the view.
-pub fn Member.remaining(self, closing: [Run]) -> List<List<Text>> {
+pub fn Member.remaining(self, closing: [Run]) -> List<List<Stamped>> {
   flush.remaining(@channel.runs, closing)
 }
 
@@ -145,6 +146,7 @@ pub spec fn Member.is_new(self, seat: Int, size: Int) -> Bool {
     and @channel.runs.size == size
     and (every run in @channel.runs { run == Run {} })
     and (every count in @channel.acknowledged { count == 0 })
+    and (every horizon in @channel.horizons { horizon == 0 })
     and not @channel.is_paused
     and @voter == Voter()
     and @highest == Ballot {}

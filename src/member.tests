@@ -1,3 +1,5 @@
+import ./samples { texts }
+
 fn members(size: Size) -> List<Member> { List.filled_by(size, seat => Member(seat, size)) }
 
 // Has the leader put its current request to these members, and hear their answers.
@@ -17,15 +19,15 @@ fn gather(edit group: [Member], leader: Seat, seats: [Seat]) {
 test "a message that reached one survivor reaches the other in the flush" {
   var group = members(3)
   signal = group[0].multicast("last words")
-  expect group[2].receive(0, signal).delivered == ["last words"]
+  expect texts(group[2].receive(0, signal).delivered) == ["last words"]
 
   gather(edit group, leader: 1, seats: [1, 2])
   expect group[1].propose([])
   ask(edit group, leader: 1, seats: [1, 2])
   ending = group[1].decision() else panic("a majority has accepted")
   expect ending.survivors == [false, true, true]
-  expect group[1].remaining(ending.closing) == [["last words"], [], []]
-  expect group[2].remaining(ending.closing) == [[], [], []]
+  expect group[1].remaining(ending.closing).map(texts) == [["last words"], [], []]
+  expect group[2].remaining(ending.closing).map(texts) == [[], [], []]
 }
 
 test "a message that arrives after the report isn't delivered" {

@@ -7,7 +7,7 @@ import ./detector { Detector, round_trip_ticks, timeout_ticks }
 import ./flush
 import ./member { Member, Signal }
 import ./session { Outgoing, Session }
-import ./stream { Run }
+import ./stream { Run, Stamped, texts_of }
 import ./view { Name, Seat, View }
 
 // The closing set of a view that has ended.
@@ -168,7 +168,7 @@ internal fn Node.receive_signal(edit self, from: Str, signal: Signal, edit out: 
       and member.is_or_proposed(before.receiving(seat, signal).member, @applicants())
       and news(out)
         == news(old out)
-          + deliveries(from, before.receiving(seat, signal).reaction.delivered, false)
+          + deliveries(from, texts_of(before.receiving(seat, signal).reaction.delivered), false)
       and every effect in out {
         (old out).has(effect)
           or @may_emit(effect, before.receiving(seat, signal).reaction.reply, seat)
@@ -187,12 +187,12 @@ internal fn Node.receive_signal(edit self, from: Str, signal: Signal, edit out: 
   @send(signals, edit out)
 }
 
-fn deliver(sender: Str, take texts: List<Text>, is_flushed: Bool, edit out: List<Effect>) {
-  claim news(out) == news(old out) + deliveries(sender, old texts, is_flushed)
+fn deliver(sender: Str, take texts: List<Stamped>, is_flushed: Bool, edit out: List<Effect>) {
+  claim news(out) == news(old out) + deliveries(sender, texts_of(old texts), is_flushed)
   claim every effect in out { (old out).has(effect) or effect is :notify(_) }
 
-  for text in take texts {
-    out.push(:notify(:delivered(Delivery { sender, text, is_flushed })))
+  for stamped in take texts {
+    out.push(:notify(:delivered(Delivery { sender, text: stamped.message.text, is_flushed })))
   }
 }
 

@@ -1,9 +1,10 @@
 import ./agreement { Ballot, Proposal }
 import ./flush { Ending }
+import ./samples { run_of }
 
 const first = View { number: 1, members: ["ann", "bob", "cy"] }
 const second = View { number: 2, members: ["bob", "cy", "dee"] }
-const closing: List<Run> = [Run { messages: ["a1", "a2"] }, Run {}, Run {}]
+const closing: List<Run> = [run_of(["a1", "a2"]), Run {}, Run {}]
 const closed: Handover = :closing(Closing { view: first, runs: closing })
 const counted: Handover = :counts([2, 0, 0])
 
@@ -20,7 +21,7 @@ fn Node.effects_of(edit self, from: Str, packet: Packet) -> List<Effect> {
 
 test "a survivor delivers the rest of the closing set, and then installs the view once" {
   var bob = founder("bob")
-  _ = bob.effects_of("ann", :signal(1, :messages(Run { messages: ["a1"] })))
+  _ = bob.effects_of("ann", :signal(1, :messages(run_of(["a1"]))))
   expect bob.effects_of("cy", :install(second, closed)) == [
     :notify(:delivered(Delivery { sender: "ann", text: "a2", is_flushed: true })),
     :notify(:installed(second)),
@@ -57,7 +58,7 @@ test "a survivor that has accepted the closing set delivers it, given its counts
 
 test "a survivor doesn't use a closing set that it accepted, if another was agreed" {
   var bob = founder("bob")
-  bob.accept([Run { messages: each(["a1"], ["a1", "a2", "a3"]) }, Run {}, Run {}])
+  bob.accept([run_of(["a1", "a2", "a3"][..each(1, 3)]), Run {}, Run {}])
   expect bob.effects_of("dee", :install(second, counted)).is_empty() and bob.view == first
 }
 
@@ -76,7 +77,7 @@ test "a member that was left out delivers no more" {
 
 test "a message is only delivered in the view that it was sent in" {
   var bob = founder("bob")
-  run = Run { messages: ["c1"] }
+  run = run_of(["c1"])
   expect bob.effects_of("cy", :signal(2, :messages(run))).is_empty()
   _ = bob.effects_of("cy", :install(second, closed))
   expect bob.effects_of("cy", :signal(1, :messages(run))).is_empty()

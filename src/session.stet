@@ -2,6 +2,7 @@
 // reports and asks again. They only decide whether the group makes progress.
 import ./detector { Detector, round_trip_ticks, timeout_ticks }
 import ./member { Member, Signal }
+import ./stream { Stamped }
 import ./view { Name, Seat, are_distinct }
 
 // How long a leader is left alone. It's longer than the leader itself waits for reports.
@@ -70,7 +71,7 @@ pub fn Session.receive(
   from: Seat,
   signal: Signal,
   edit out: List<Outgoing>,
-) -> List<Text> {
+) -> List<Stamped> {
   spec step = (old @member).receiving(from, signal)
   claim (old @member).receiving(from, signal) returns _
   claim result == step.reaction.delivered

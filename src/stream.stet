@@ -1,15 +1,19 @@
 // One sender's messages in one view, which are numbered from 0 in the order that it sent them.
+import ./message { Message }
+
+// A message with the time on its sender's logical clock. One sender's stamps only go up.
+pub data Stamped { stamp: Size, message: Message }
 
 // Consecutive messages, of which the first has the number `start`. A member keeps a run for each
-// sender. It has delivered all that come before the run's end, and has forgotten those before its
+// sender. It has received all that come before the run's end, and has forgotten those before its
 // start. Runs are also what members send to each other.
-pub data Run { start: Size = 0, messages: List<Text> = [] }
+pub data Run { start: Size = 0, messages: List<Stamped> = [] }
 
 // Returns the number of the message that would come next.
 pub fn Run.end(self) -> Int { @start + @messages.size }
 
 // Whether the run is a true excerpt of `sent`, which is all that its sender has multicast.
-pub spec fn is_excerpt(run: Run, sent: [Text]) -> Bool {
+pub spec fn is_excerpt(run: Run, sent: [Stamped]) -> Bool {
   run.end() <= sent.size and run.messages == sent[run.start..run.end()]
 }
 
@@ -22,18 +26,18 @@ pub fn Run.since(self, number: Size) -> Run {
 }
 
 // What `missing` returns, for claims, which can't call code that may panic.
-pub spec fn Run.lacks(self, other: Run) -> [Text] {
+pub spec fn Run.lacks(self, other: Run) -> [Stamped] {
   if other.start <= @end() < other.end() { other.messages[@end() - other.start..] } else { [] }
 }
 
 // Returns the messages of `other` that directly follow this run. There are none if `other` is old,
 // or if it's early and would leave a gap.
-pub fn Run.missing(self, other: Run) -> List<Text> {
+pub fn Run.missing(self, other: Run) -> List<Stamped> {
   claim result == @lacks(other)
   claim result.size == if other.start <= @end() { max(other.end() - @end(), 0) } else { 0 }
 
   // No message is skipped, repeated or moved.
-  claim every sent: List<Text> {
+  claim every sent: List<Stamped> {
     if is_excerpt(self, sent) and is_excerpt(other, sent) {
       sent[..@end()] + result == sent[..@end() + result.size]
     }
@@ -50,4 +54,8 @@ pub fn Run.forget(edit self, number: Size) {
   if number <= @start { return }
   @messages.remove_range(0, number - @start)
   @start = number
+}
+
+pub spec fn texts_of(messages: [Stamped]) -> [Text] {
+  messages.map(stamped => stamped.message.text)
 }

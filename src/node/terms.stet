@@ -27,7 +27,7 @@ pub spec fn flushed(senders: [Name], runs: [Run], closing: [Run], count: Int) ->
   if senders.get(seat) is some(sender)
       and runs.get(seat) is some(own)
       and closing.get(seat) is some(run) {
-    earlier + deliveries(sender, own.lacks(run), true)
+    earlier + deliveries(sender, texts_of(own.lacks(run)), true)
   } else {
     earlier
   }

@@ -12,6 +12,7 @@ part cluster/fit, cluster/rules, cluster/steps
 
 import ../member { Signal }
 import ../node { Effect, Event, Handover, Node, Packet, deliveries, news }
+import ../stream { texts_of }
 import ../view { Name, Seat, View, are_distinct }
 import ./group {
   Group, counts_identify_the_closing_set, delivers_in_order, flush_completes, has_one_successor,

@@ -12,7 +12,7 @@ part handover, invariant, quorums, stability, terms
 import ../agreement { Attempt, Ballot, Proposal }
 import ../flush { Ending }
 import ../member { Member, Signal }
-import ../stream { Run, is_excerpt }
+import ../stream { Run, Stamped, is_excerpt, texts_of }
 import ../view { Name, Seat, View, are_distinct, is_majority }
 
 data Transmission { from: Seat, to: Seat, signal: Signal }
@@ -24,7 +24,7 @@ data Vote { seat: Seat, ballot: Ballot }
 data State {
   members: List<Member>,
   sender: Seat,
-  sent: List<Text> = [],
+  sent: List<Stamped> = [],
   votes: List<Vote> = [],
   offers: List<Attempt> = [],  // each attempt, as it stood when its leader proposed
 }
@@ -33,7 +33,7 @@ pub type Group {
   pub readonly view: View,
   state: State,
   wire: List<Transmission> = [],
-  delivered: List<List<Text>>,  // the sender's messages, by the seat that delivered them
+  delivered: List<List<Stamped>>,  // the sender's messages, by the seat that delivered them
   decided: List<Attempt> = [],
 }
   claim is_sound(@state)
@@ -56,7 +56,7 @@ pub fn Group.new(view: View, sender: Seat) -> Group {
   Group {
     view,
     state: State { members: List.filled_by(size, seat => Member(seat, size)), sender },
-    delivered: List.filled(size, List<Text>()),
+    delivered: List.filled(size, List<Stamped>()),
   }
 }
 
@@ -73,9 +73,9 @@ pub fn Group.multicast(edit self, seat: Seat, text: Str) {
 
   spec before = self
   signal = @state.members[seat].multicast(text)
-  if seat == @state.sender {
-    @state.sent.push(text)
-    @delivered[seat].push(text)
+  if seat == @state.sender and signal is :messages(run) {
+    @state.sent.extend(run.messages)
+    @delivered[seat].extend(run.messages)
   }
 
   prove grows(before.state, @state, seat)
@@ -160,7 +160,11 @@ pub fn Group.receive(edit self, seat: Seat, from: Seat, signal: Signal) {
     and @vouches_for_reply(seat, member.receiving(from, signal).reaction.reply, from)
     and @delivered_at(seat)
       == (old self).delivered_at(seat)
-        + if from == @sender() { member.receiving(from, signal).reaction.delivered } else { [] }
+        + if from == @sender() {
+          texts_of(member.receiving(from, signal).reaction.delivered)
+        } else {
+          []
+        }
 
   spec before = self
   prove is_honest(@state, Transmission { from, to: seat, signal })

@@ -1,4 +1,5 @@
 // The proofs would hold of a group that could do nothing, so this takes one through a flush.
+import ../samples { run_of, texts }
 
 // Has the leader put its request to seats 1 and 2, and hear their answers.
 fn Group.ask(edit self, leader: Seat) {
@@ -18,6 +19,6 @@ test "a group can deliver a message and reach a decision" {
   group.propose(1, [])
   group.ask(1)
   group.decide(1)
-  expect group.delivered == [["a"], [], ["a"]]
-  expect group.decided[0].decision()?.closing[0].messages == ["a"]
+  expect group.delivered.map(texts) == [["a"], [], ["a"]]
+  expect group.decided[0].decision()?.closing[0] == run_of(["a"])
 }

@@ -85,7 +85,7 @@ spec fn is_honest(state: State, transmission: Transmission) -> Bool {
   from < state.members.size and match transmission.signal {
     :messages(run) => if from == state.sender { is_excerpt(run, state.sent) }
     :heartbeat(heartbeat) => (if transmission.to == state.sender {
-      heartbeat.delivered <= count(state, from)
+      heartbeat.received <= count(state, from)
     }) and (if from == state.sender { is_finished(state, heartbeat.finished) })
     :report(promise) => is_last_word(state, from, promise.report)
       and is_bound(state, from, promise.ballot, promise.accepted)
@@ -153,7 +153,7 @@ spec fn is_sound(state: State) -> Bool {
     }
 }
 
-spec fn is_record(state: State, delivered: [List<Text>]) -> Bool {
+spec fn is_record(state: State, delivered: [List<Stamped>]) -> Bool {
   delivered.size == state.members.size and every seat, texts in delivered {
     count(state, seat) <= state.sent.size and texts == state.sent[..count(state, seat)]
   }

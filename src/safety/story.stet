@@ -1,6 +1,6 @@
 // What a node's application makes of the events that it's told, in order.
 import ../node { Event, deliveries, flushed }
-import ../stream { Run }
+import ../stream { Run, texts_of }
 import ../view { Name, View, are_distinct }
 
 // The messages that a proof follows: one sender's, in one view. These can be any, so what's proved
@@ -70,7 +70,8 @@ pub proof fn after_flush(
     senders[seat] == watch.sender or not senders.has(watch.sender)
   claim story(events + flushed(senders, runs, closing, count), watch)
     == if seat < count {
-      story(events, watch).with_messages(senders[seat], runs[seat].lacks(closing[seat]), watch)
+      story(events, watch)
+        .with_messages(senders[seat], texts_of(runs[seat].lacks(closing[seat])), watch)
     } else {
       story(events, watch)
     }
@@ -82,7 +83,7 @@ pub proof fn after_flush(
       after_deliveries(
         events + flushed(senders, runs, closing, last),
         senders[last],
-        runs[last].lacks(closing[last]),
+        texts_of(runs[last].lacks(closing[last])),
         true,
         watch,
       )

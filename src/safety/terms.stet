@@ -3,11 +3,11 @@ part of group
 
 pub spec fn Group.sender(self) -> Seat { @state.sender }
 
-pub spec fn Group.sent(self) -> [Text] { @state.sent }
+pub spec fn Group.sent(self) -> [Text] { texts_of(@state.sent) }
 
 pub spec fn Group.member(self, seat: Int) -> Member? { @state.members.get(seat) }
 
-pub spec fn Group.delivered_at(self, seat: Int) -> [Text] { @delivered.get(seat) else [] }
+pub spec fn Group.delivered_at(self, seat: Int) -> [Text] { texts_of(@delivered.get(seat) else []) }
 
 pub spec fn Group.is_untouched(self, seat: Seat) -> Bool {
   @member(seat) is some(member)

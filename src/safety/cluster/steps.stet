@@ -105,7 +105,16 @@ fn Ledger.receive_signal(edit self, edit host: Host, from: Str, signal: Signal) 
   proof {
     if was.node.member() is some(member) {
       reaction = member.receiving(from_seat, signal).reaction
-      staying_fits(before, self, was, host, from, reaction.delivered, reaction.reply, from_seat)
+      staying_fits(
+        before,
+        self,
+        was,
+        host,
+        from,
+        texts_of(reaction.delivered),
+        reaction.reply,
+        from_seat,
+      )
     }
   }
 }
