@@ -1,8 +1,11 @@
 // Messages for other tests to use.
 import ./message { Message }
+import ./order { Turn }
 import ./stream { Run, Stamped }
 
 pub fn send(text: Str) -> Message { Message { kind: :send, text } }
+
+pub fn write(text: Str) -> Message { Message { kind: :write, text } }
 
 // A run of sends, whose stamps are their numbers.
 pub fn run_of(texts: [Str], start: Size = 0) -> Run {
@@ -16,3 +19,11 @@ pub fn run_of(texts: [Str], start: Size = 0) -> Run {
 }
 
 pub fn texts(messages: [Stamped]) -> List<Text> { messages.map(stamped => stamped.message.text) }
+
+// Gives a send as its text, and a write as in "2:text".
+pub fn words(turns: [Turn]) -> List<Text> {
+  turns.map(turn => {
+    text = turn.stamped.message.text
+    if turn.place is some(place) { "{place}:{text}" } else { text }
+  })
+}
