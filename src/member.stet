@@ -4,7 +4,8 @@ import ./agreement { Attempt, Ballot, Promise, Proposal, Voter }
 import ./channel { Channel, Heartbeat }
 import ./flush { Ending }
 import ./message { Message }
-import ./stream { Run, Stamped }
+import ./order { Order, Turn, final_horizon }
+import ./stream { Run }
 import ./view { Name, Seat }
 
 // What the members of a view send to each other.
@@ -18,13 +19,11 @@ pub type Signal =
   | accept(Ballot)     // the answer to `propose`
   | refuse(Ballot)     // the answer to either, with the ballot that outranks it
 
-pub data Reaction {
-  delivered: List<Stamped> = [],  // messages from the signal's sender
-  reply: Signal? = none,
-}
+pub data Reaction { delivered: List<Turn> = [], reply: Signal? = none }
 
 pub type Member {
   pub readonly channel: Channel,
+  pub readonly order: Order,
   pub readonly voter: Voter = Voter(),
   pub readonly highest: Ballot = Ballot {},  // the highest that it has seen or led
   pub readonly attempt: Attempt? = none,     // while it leads that ballot
@@ -33,19 +32,27 @@ pub type Member {
 pub fn Member.new(seat: Seat, size: Size) -> Member {
   claim result.is_new(seat, size)
 
-  Member { channel: Channel(seat, size) }
+  Member { channel: Channel(seat, size), order: Order(size) }
 }
 
-// Returns the signal for the other members. The caller delivers the message here.
-pub fn Member.multicast(edit self, take message: Text) -> Signal {
-  :messages(@channel.multicast(Message { kind: :send, text: message }))
+// The reply is the signal for all the other members.
+pub fn Member.multicast(edit self, take message: Message) -> Reaction {
+  run = @channel.multicast(message)
+  @order.hold(@channel.seat, run.messages)
+  Reaction { delivered: @release(), reply: :messages(run) }
 }
+
+fn Member.release(edit self) -> List<Turn> { @order.release(@channel.horizon()) }
 
 pub fn Member.receive(edit self, from: Seat, signal: Signal) -> Reaction {
   match signal {
-    :messages(run) => return Reaction { delivered: @channel.receive(from, run) }
-    :heartbeat(heartbeat) => if @channel.hear(from, heartbeat) is some(lacking) {
-      return Reaction { reply: :messages(lacking) }
+    :messages(run) => {
+      @order.hold(from, @channel.receive(from, run))
+      return Reaction { delivered: @release() }
+    }
+    :heartbeat(heartbeat) => {
+      lacking = @channel.hear(from, heartbeat)
+      return Reaction { delivered: @release(), reply: lacking.map(run => Signal.messages(run)) }
     }
     :probe => return Reaction { reply: :heartbeat(@channel.heartbeat(from)) }
     :pause(ballot) => return Reaction { reply: @answer_pause(ballot) }
@@ -107,9 +114,14 @@ pub fn Member.closing_set(self, counts: [Int]) -> List<Run>? {
   if flush.counts(accepted.ending.closing) == counts { accepted.ending.closing } else { none }
 }
 
-// Returns what this member has yet to deliver, by sender, if it survives the view.
-pub fn Member.remaining(self, closing: [Run]) -> List<List<Stamped>> {
-  flush.remaining(@channel.runs, closing)
+// Returns what this member has yet to deliver, if it survives the view.
+pub fn Member.remaining(self, closing: [Run]) -> List<Turn> {
+  var rest = copy @order
+  for sender, messages in take flush.remaining(@channel.runs, closing) {
+    rest.hold(sender, messages)
+  }
+
+  rest.release(final_horizon)
 }
 
 // The rest is for claims. They can't edit a member, so these take each step on a copy.
@@ -122,11 +134,10 @@ pub fn Member.receiving(self, from: Seat, signal: Signal) -> Step {
   Step { member, reaction }
 }
 
-// The reply is the signal for the other members.
-pub fn Member.multicasting(self, message: Text) -> Step {
+pub fn Member.multicasting(self, message: Message) -> Step {
   var member = self
-  signal = member.multicast(message)
-  Step { member, reaction: Reaction { reply: signal } }
+  reaction = member.multicast(message)
+  Step { member, reaction }
 }
 
 pub fn Member.leading(self) -> Member {
@@ -148,6 +159,9 @@ pub spec fn Member.is_new(self, seat: Int, size: Int) -> Bool {
     and (every count in @channel.acknowledged { count == 0 })
     and (every horizon in @channel.horizons { horizon == 0 })
     and not @channel.is_paused
+    and @order.held.size == size
+    and @order.is_empty()
+    and @order.placed == 0
     and @voter == Voter()
     and @highest == Ballot {}
     and @attempt is none

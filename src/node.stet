@@ -6,8 +6,10 @@ part node/terms
 import ./detector { Detector, round_trip_ticks, timeout_ticks }
 import ./flush
 import ./member { Member, Signal }
+import ./message { Message }
+import ./order { Turn }
 import ./session { Outgoing, Session }
-import ./stream { Run, Stamped, texts_of }
+import ./stream { Run }
 import ./view { Name, Seat, View }
 
 // The closing set of a view that has ended.
@@ -23,7 +25,11 @@ pub type Packet =
   | knock(view_number: Size, is_ready: Bool)  // from a node that's looking for the group
   | present(view_number: Size)                // a member's answer to an outsider
 
-pub data Delivery { sender: Name, text: Text, is_flushed: Bool = false }
+// Where a write comes in the order that all the members share. Each view's numbers count from 1.
+pub data Place { view_number: Size, number: Size }
+
+// Only a write has a place.
+pub data Delivery { sender: Name, text: Text, place: Place? = none, is_flushed: Bool = false }
 
 // What a node tells its application.
 pub type Event =
@@ -68,20 +74,21 @@ pub fn Node.can_multicast(self) -> Bool {
 }
 
 // The application holds on to a message until `can_multicast` is true.
-pub fn Node.multicast(edit self, text: Str, edit out: List<Effect>) {
+pub fn Node.multicast(edit self, message: Message, edit out: List<Effect>) {
   require @can_multicast()
   claim @has_stayed(old self)
-  claim news(out) == news(old out) + deliveries(@name, [text], false)
   claim (old self).member() is some(member)
-    and member.multicasting(text) returns _
-    and @member() == member.multicasting(text).member
+    and member.multicasting(message) returns _
+    and @member() == member.multicasting(message).member
+    and news(out)
+      == news(old out) + deliveries(@view, member.multicasting(message).reaction.delivered, false)
     and every effect in out {
-      (old out).has(effect) or @may_emit(effect, member.multicasting(text).reaction.reply, 0)
+      (old out).has(effect) or @may_emit(effect, member.multicasting(message).reaction.reply, 0)
     }
 
   var signals = List<Outgoing>()
-  if edit @standing is :inside(session) { session.multicast(text, edit signals) }
-  out.push(:notify(:delivered(Delivery { sender: @name, text })))
+  :inside(session) = edit @standing else panic("only a member can multicast")
+  deliver(@view, session.multicast(message, edit signals), is_flushed: false, edit out)
   @send(signals, edit out)
 }
 
@@ -168,7 +175,7 @@ internal fn Node.receive_signal(edit self, from: Str, signal: Signal, edit out: 
       and member.is_or_proposed(before.receiving(seat, signal).member, @applicants())
       and news(out)
         == news(old out)
-          + deliveries(from, texts_of(before.receiving(seat, signal).reaction.delivered), false)
+          + deliveries(@view, before.receiving(seat, signal).reaction.delivered, false)
       and every effect in out {
         (old out).has(effect)
           or @may_emit(effect, before.receiving(seat, signal).reaction.reply, seat)
@@ -181,18 +188,22 @@ internal fn Node.receive_signal(edit self, from: Str, signal: Signal, edit out: 
   :inside(session) = edit @standing else return
   was_paused = session.is_paused()
   var signals = List<Outgoing>()
-  texts = session.receive(seat, signal, edit signals)
-  deliver(from, texts, is_flushed: false, edit out)
+  deliver(@view, session.receive(seat, signal, edit signals), is_flushed: false, edit out)
   if session.is_paused() and not was_paused { out.push(:notify(:paused)) }
   @send(signals, edit out)
 }
 
-fn deliver(sender: Str, take texts: List<Stamped>, is_flushed: Bool, edit out: List<Effect>) {
-  claim news(out) == news(old out) + deliveries(sender, texts_of(old texts), is_flushed)
+fn deliver(view: View, take turns: List<Turn>, is_flushed: Bool, edit out: List<Effect>) {
+  claim news(out) == news(old out) + deliveries(view, old turns, is_flushed)
   claim every effect in out { (old out).has(effect) or effect is :notify(_) }
 
-  for stamped in take texts {
-    out.push(:notify(:delivered(Delivery { sender, text: stamped.message.text, is_flushed })))
+  for turn in take turns {
+    out.push(:notify(:delivered(Delivery {
+      sender: view.members[turn.sender],
+      text: take turn.stamped.message.text,
+      place: turn.place.map(number => Place { view_number: view.number, number }),
+      is_flushed,
+    })))
   }
 }
 
@@ -273,24 +284,12 @@ fn Node.close(edit self, next: View, take runs: List<Run>, edit out: List<Effect
   claim every effect in out { (old out).has(effect) or effect is :notify(_) }
 
   if @standing is :inside(session) and next.has(@name) {
-    @deliver_rest(session.member, runs, edit out)
+    deliver(@view, session.member.remaining(runs), is_flushed: true, edit out)
   } else {
     out.push(:notify(:excluded(next)))
   }
 
   @enter(next, :closing(Closing { view: @view, runs }), edit out)
-}
-
-fn Node.deliver_rest(self, member: Member, closing: [Run], edit out: List<Effect>) {
-  spec runs = member.channel.runs
-  claim news(out) == news(old out) + flushed(@view.members, runs, closing, runs.size)
-  claim every effect in out { (old out).has(effect) or effect is :notify(_) }
-
-  for seat, texts in take member.remaining(closing) {
-    invariant news(out) == news(old out) + flushed(@view.members, runs, closing, seat)
-
-    deliver(@view.members[seat], texts, is_flushed: true, edit out)
-  }
 }
 
 fn Node.enter(edit self, next: View, take handover: Handover, edit out: List<Effect>) {

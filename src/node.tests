@@ -1,6 +1,6 @@
 import ./agreement { Ballot, Proposal }
 import ./flush { Ending }
-import ./samples { run_of }
+import ./samples { run_of, write }
 
 const first = View { number: 1, members: ["ann", "bob", "cy"] }
 const second = View { number: 2, members: ["bob", "cy", "dee"] }
@@ -131,4 +131,29 @@ test "a member that has missed a view comes back as a newcomer" {
   third = View { number: 3, members: ["bob", "cy", "ann"] }
   expect ann.effects_of("bob", :install(third, :counts([0, 0, 0])))
     == [:notify(:excluded(third)), :notify(:installed(third))]
+}
+
+test "a group of one delivers a write at once, with its place in the view" {
+  var ann = Node.newcomer("ann"), out = List<Effect>()
+  _ = ann.effects_of("bob", :install(View { number: 4, members: ["ann"] }, counted))
+  for number in 1..3 {
+    ann.multicast(write("x"), edit out)
+    place = Place { view_number: 4, number }
+    expect replace(edit out, [])
+      == [:notify(:delivered(Delivery { sender: "ann", text: "x", place }))]
+  }
+}
+
+test "a write that's delivered in the flush has a place in the view that's closing" {
+  var ann = founder("ann"), bob = founder("bob"), out = List<Effect>()
+  ann.multicast(write("x"), edit out)
+  [:send("bob", :signal(1, :messages(run))), :send("cy", _)] = out else panic("it's only sent")
+
+  handover: Handover = :closing(Closing { view: first, runs: [run, Run {}, Run {}] })
+  place = Place { view_number: 1, number: 1 }
+  expect bob.effects_of("cy", :install(second, handover)) == [
+    :notify(:delivered(Delivery { sender: "ann", text: "x", place, is_flushed: true })),
+    :notify(:installed(second)),
+  ]
+  expect ann.effects_of("cy", :install(second, handover)) == [:notify(:excluded(second))]
 }

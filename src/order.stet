@@ -54,3 +54,10 @@ fn Order.take_turn(edit self, sender: Seat) -> Turn {
 }
 
 pub fn Order.is_empty(self) -> Bool { @held.all(queue => queue.is_empty()) }
+
+// The messages of one sender among these turns.
+pub spec fn from_sender(turns: [Turn], sender: Int) -> [Stamped] {
+  turn = turns.last() else return []
+  from_sender(turns[..turns.size - 1], sender)
+    + if turn.sender == sender { [turn.stamped] } else { [] }
+}

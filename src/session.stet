@@ -2,7 +2,8 @@
 // reports and asks again. They only decide whether the group makes progress.
 import ./detector { Detector, round_trip_ticks, timeout_ticks }
 import ./member { Member, Signal }
-import ./stream { Stamped }
+import ./message { Message }
+import ./order { Turn }
 import ./view { Name, Seat, are_distinct }
 
 // How long a leader is left alone. It's longer than the leader itself waits for reports.
@@ -53,25 +54,28 @@ fn Session.age_applications(edit self) {
   for _, edit ticks in @applications { ticks -= 1 }
 }
 
-pub fn Session.multicast(edit self, take message: Text, edit out: List<Outgoing>) {
+// Returns the messages to deliver, which needn't include this one yet.
+pub fn Session.multicast(edit self, take message: Message, edit out: List<Outgoing>) -> List<Turn> {
   spec step = (old @member).multicasting(old message)
   claim (old @member).multicasting(old message) returns _
-  claim @member == step.member
+  claim @member == step.member and result == step.reaction.delivered
   claim every sent in out { (old out).has(sent) or step.reaction.reply == sent.signal }
 
-  signal = @member.multicast(message)
+  reaction = @member.multicast(message)
   for to in 0..@size() {
-    if to != @seat() { out.push(Outgoing { to, signal }) }
+    if to != @seat() and reaction.reply is some(signal) { out.push(Outgoing { to, signal }) }
   }
+
+  reaction.delivered
 }
 
-// Returns the messages of this sender's to deliver.
+// Returns the messages to deliver.
 pub fn Session.receive(
   edit self,
   from: Seat,
   signal: Signal,
   edit out: List<Outgoing>,
-) -> List<Stamped> {
+) -> List<Turn> {
   spec step = (old @member).receiving(from, signal)
   claim (old @member).receiving(from, signal) returns _
   claim result == step.reaction.delivered

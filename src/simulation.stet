@@ -2,6 +2,7 @@
 import random
 import ./detector { round_trip_ticks }
 import ./history { Entry, Fate, Happening, History, Outcome }
+import ./message { Message }
 import ./network { Envelope, Network }
 import ./node { Effect, Node }
 import ./script { Phase, Script, Step, Trap }
@@ -116,7 +117,7 @@ fn Simulation.send_waiting(edit self, index: Size) {
     if host.is_crashed or not host.node.can_multicast() { return }
     text = host.waiting.pop_front() else return
     var effects = List<Effect>()
-    host.node.multicast(text, edit effects)
+    host.node.multicast(Message { kind: :send, text }, edit effects)
     host.record(@now, :sent(text))
     @carry_out(index, effects)
   }

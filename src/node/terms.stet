@@ -12,25 +12,24 @@ pub spec fn news(effects: [Effect]) -> [Event] {
   if last is :notify(event) and event is not :paused { earlier + [event] } else { earlier }
 }
 
-pub spec fn deliveries(sender: Name, texts: [Text], is_flushed: Bool) -> [Event] {
-  text = texts.last() else return []
-  deliveries(sender, texts[..texts.size - 1], is_flushed)
-    + [:delivered(Delivery { sender, text, is_flushed })]
+// How the application is told of a turn in this view.
+pub spec fn delivery(view: View, turn: Turn, is_flushed: Bool) -> Delivery {
+  Delivery {
+    sender: view.members.get(turn.sender) else "",
+    text: turn.stamped.message.text,
+    place: if turn.place is some(number) {
+      Place { view_number: view.number, number }
+    } else {
+      none
+    },
+    is_flushed,
+  }
 }
 
-// What a member with these runs delivers of the closing set, from the senders in the first `count`
-// seats.
-pub spec fn flushed(senders: [Name], runs: [Run], closing: [Run], count: Int) -> [Event] {
-  if count <= 0 { return [] }
-  seat = count - 1
-  earlier = flushed(senders, runs, closing, seat)
-  if senders.get(seat) is some(sender)
-      and runs.get(seat) is some(own)
-      and closing.get(seat) is some(run) {
-    earlier + deliveries(sender, texts_of(own.lacks(run)), true)
-  } else {
-    earlier
-  }
+pub spec fn deliveries(view: View, turns: [Turn], is_flushed: Bool) -> [Event] {
+  turn = turns.last() else return []
+  deliveries(view, turns[..turns.size - 1], is_flushed)
+    + [:delivered(delivery(view, turn, is_flushed))]
 }
 
 pub spec fn Node.member(self) -> Member? {
@@ -72,11 +71,11 @@ pub spec fn Node.has_closed(self, before: Node, old_news: [Event], new_news: [Ev
     and closing.view == before.view
     and before.member() is some(member)
     and if @view.has(@name) {
-      runs = member.channel.runs
-      new_news
-        == old_news
-          + flushed(before.view.members, runs, closing.runs, runs.size)
-          + [:installed(@view)]
+      member.remaining(closing.runs) returns _
+        and new_news
+          == old_news
+            + deliveries(before.view, member.remaining(closing.runs), true)
+            + [:installed(@view)]
     } else {
       new_news == old_news + [:excluded(@view)]
     }

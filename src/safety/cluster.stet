@@ -11,14 +11,16 @@
 part cluster/fit, cluster/rules, cluster/steps
 
 import ../member { Signal }
+import ../message { Message }
 import ../node { Effect, Event, Handover, Node, Packet, deliveries, news }
+import ../order { Turn, from_sender }
 import ../stream { texts_of }
 import ../view { Name, Seat, View, are_distinct }
 import ./group {
   Group, counts_identify_the_closing_set, delivers_in_order, flush_completes, has_one_successor,
   successor_is_sound, survivor_loses_nothing, volunteers_only_the_truth,
 }
-import ./story { Story, story, Watch, after_deliveries, after_flush }
+import ./story { Story, story, Watch, after_deliveries }
 
 data Host {
   node: Node,
@@ -58,9 +60,9 @@ pub fn Cluster.found(edit self, index: Size) {
   if @hosts[index].node.view.number == 0 { @ledger.found(edit @hosts[index]) }
 }
 
-pub fn Cluster.multicast(edit self, index: Size, text: Str) {
+pub fn Cluster.multicast(edit self, index: Size, message: Message) {
   spec before = self
-  @ledger.multicast(edit @hosts[index], text)
+  @ledger.multicast(edit @hosts[index], message)
   proof others_still_fit(before.ledger, @ledger, before.hosts, index)
 }
 

@@ -1,6 +1,7 @@
 // The proofs are about steps that return, so they'd hold of a cluster that could do nothing, or
 // whose ledger panicked. These take one from view to view.
 import random
+import ../samples { send }
 
 const names: List<Name> = ["ann", "bob", "cy", "dee"]
 
@@ -26,7 +27,7 @@ fn Cluster.run(edit self, running: [Size], ticks: Size) {
 
 test "a cluster can flush a crashed member's message, and admit a newcomer" {
   var cluster = three_founders(Watch { view_number: 1, sender: "ann" })
-  cluster.multicast(0, "a")
+  cluster.multicast(0, send("a"))
   cluster.drain(0)
   for position in 0..cluster.hosts[0].past.size { cluster.receive(2, 0, position) }
   cluster.run([1, 2, 3], ticks: 20)
@@ -44,7 +45,7 @@ fn churn(seed: u64) -> Cluster {
   var cluster = three_founders(Watch { view_number: rng.below(4), sender: names[rng.below(4)] })
   for _ in 0..8 {
     index = rng.below(4)
-    if cluster.hosts[index].node.can_multicast() { cluster.multicast(index, "m") }
+    if cluster.hosts[index].node.can_multicast() { cluster.multicast(index, send("m")) }
     cluster.run(rng.sample([0, 1, 2, 3], rng.between(3, 4)), ticks: rng.below(16))
     for _ in 0..20 {
       source = rng.below(4)

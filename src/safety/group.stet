@@ -12,6 +12,8 @@ part handover, invariant, quorums, stability, terms
 import ../agreement { Attempt, Ballot, Proposal }
 import ../flush { Ending }
 import ../member { Member, Signal }
+import ../message { Message }
+import ../order { Turn, from_sender }
 import ../stream { Run, Stamped, is_excerpt, texts_of }
 import ../view { Name, Seat, View, are_distinct, is_majority }
 
@@ -33,7 +35,7 @@ pub type Group {
   pub readonly view: View,
   state: State,
   wire: List<Transmission> = [],
-  delivered: List<List<Stamped>>,  // the sender's messages, by the seat that delivered them
+  delivered: List<List<Turn>>,  // by the seat that delivered them
   decided: List<Attempt> = [],
 }
   claim is_sound(@state)
@@ -56,31 +58,31 @@ pub fn Group.new(view: View, sender: Seat) -> Group {
   Group {
     view,
     state: State { members: List.filled_by(size, seat => Member(seat, size)), sender },
-    delivered: List.filled(size, List<Stamped>()),
+    delivered: List.filled(size, List<Turn>()),
   }
 }
 
 // Each step that changes a member is proved in the same way. The state has only grown, so `step`
 // shows that what was true stays true, and `growth_extends` says so in other modules' terms.
-pub fn Group.multicast(edit self, seat: Seat, text: Str) {
-  spec own = if seat == old @sender() { [Text(text)] } else { [] }
+pub fn Group.multicast(edit self, seat: Seat, message: Message) {
+  spec own = if seat == old @sender() { [message.text] } else { [] }
   claim @extends(old self, seat)
   claim @sent() == (old self).sent() + own
-  claim @delivered_at(seat) == (old self).delivered_at(seat) + own
   claim (old self).member(seat) is some(member)
-    and @member(seat) == member.multicasting(text).member
-    and @vouches_for_reply(seat, member.multicasting(text).reaction.reply, 0)
+    and @member(seat) == member.multicasting(message).member
+    and @vouches_for_reply(seat, member.multicasting(message).reaction.reply, 0)
+    and @delivered_at(seat)
+      == (old self).delivered_at(seat) + member.multicasting(message).reaction.delivered
 
   spec before = self
-  signal = @state.members[seat].multicast(text)
-  if seat == @state.sender and signal is :messages(run) {
-    @state.sent.extend(run.messages)
-    @delivered[seat].extend(run.messages)
-  }
+  reaction = @state.members[seat].multicast(message)
+  some(:messages(run)) = reaction.reply else never
+  if seat == @state.sender { @state.sent.extend(run.messages) }
+  @delivered[seat].extend(reaction.delivered)
 
   prove grows(before.state, @state, seat)
   proof step(before.state, @state, seat, @wire, @decided)
-  @wire.push(Transmission { from: seat, to: seat, signal })
+  @wire.push(Transmission { from: seat, to: seat, signal: :messages(run) })
   proof growth_extends(before, self, seat)
 }
 
@@ -159,17 +161,12 @@ pub fn Group.receive(edit self, seat: Seat, from: Seat, signal: Signal) {
     and @member(seat) == member.receiving(from, signal).member
     and @vouches_for_reply(seat, member.receiving(from, signal).reaction.reply, from)
     and @delivered_at(seat)
-      == (old self).delivered_at(seat)
-        + if from == @sender() {
-          texts_of(member.receiving(from, signal).reaction.delivered)
-        } else {
-          []
-        }
+      == (old self).delivered_at(seat) + member.receiving(from, signal).reaction.delivered
 
   spec before = self
   prove is_honest(@state, Transmission { from, to: seat, signal })
   reaction = @state.members[seat].receive(from, signal)
-  if from == @state.sender { @delivered[seat].extend(reaction.delivered) }
+  @delivered[seat].extend(reaction.delivered)
   if reaction.reply is some(:accept(ballot)) { @state.votes.push(Vote { seat, ballot }) }
   prove grows(before.state, @state, seat)
   proof step(before.state, @state, seat, @wire, @decided)
@@ -206,7 +203,7 @@ pub fn Group.decide(edit self, seat: Seat) {
 // A member delivers the sender's messages in order, with none skipped, repeated or made up.
 pub proof fn delivers_in_order(group: Group) {
   claim every seat in 0..group.view.members.size {
-    group.delivered_at(seat).is_prefix_of(group.sent())
+    texts_of(from_sender(group.delivered_at(seat), group.sender())).is_prefix_of(group.sent())
   }
 }
 
@@ -253,7 +250,8 @@ pub proof fn survivors_deliver_the_same(
 
   spec sender = group.state.sender
   claim if group.state.members[seat].remaining(ending.closing) returns flushed {
-    group.delivered[seat] + flushed[sender] == group.state.sent[..ending.closing[sender].end()]
+    from_sender(group.delivered[seat] + flushed, sender)
+      == group.state.sent[..ending.closing[sender].end()]
   }
 
   claim if ending.survivors[sender] { ending.closing[sender].end() == group.state.sent.size }

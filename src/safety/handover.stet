@@ -94,10 +94,10 @@ pub proof fn flush_completes(
   require group.leads_to(next), group.is_closing(runs), group.member(seat) == member
   require next.members.has(group.view.members[seat])
 
-  spec all = group.delivered_at(seat)
-    + texts_of(member.channel.runs[group.sender()].lacks(runs[group.sender()]))
-  claim member.channel.runs.size == group.view.members.size and group.sender() < runs.size
-  claim all.is_prefix_of(group.sent()) and group.closing_count() == all.size
+  claim if member.remaining(runs) returns rest {
+    all = texts_of(from_sender(group.delivered_at(seat) + rest, group.sender()))
+    all.is_prefix_of(group.sent()) and group.closing_count() == all.size
+  }
 
   if group.ending() is some(ending) {
     admits_only_outsiders(group, ending)

@@ -153,8 +153,10 @@ spec fn is_sound(state: State) -> Bool {
     }
 }
 
-spec fn is_record(state: State, delivered: [List<Stamped>]) -> Bool {
-  delivered.size == state.members.size and every seat, texts in delivered {
-    count(state, seat) <= state.sent.size and texts == state.sent[..count(state, seat)]
+spec fn is_record(state: State, delivered: [List<Turn>]) -> Bool {
+  delivered.size == state.members.size and every seat, turns in delivered {
+    count(state, seat) <= state.sent.size
+      and state.members[seat].order.held.get(state.sender) is some(held)
+      and from_sender(turns, state.sender) + held.items() == state.sent[..count(state, seat)]
   }
 }

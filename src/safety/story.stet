@@ -1,6 +1,7 @@
 // What a node's application makes of the events that it's told, in order.
-import ../node { Event, deliveries, flushed }
-import ../stream { Run, texts_of }
+import ../node { Event, deliveries }
+import ../order { Turn, from_sender }
+import ../stream { texts_of }
 import ../view { Name, View, are_distinct }
 
 // The messages that a proof follows: one sender's, in one view. These can be any, so what's proved
@@ -40,53 +41,23 @@ pub spec fn Story.has_installed(self, number: Int) -> Bool {
   any view in @installed { view.number == number }
 }
 
+// `seat` is the watched sender's, if it has one.
 pub proof fn after_deliveries(
   events: [Event],
-  sender: Name,
-  texts: [Text],
+  view: View,
+  turns: [Turn],
   is_flushed: Bool,
-  watch: Watch,
-) {
-  claim story(events + deliveries(sender, texts, is_flushed), watch)
-    == story(events, watch).with_messages(sender, texts, watch)
-
-  if texts.size > 0 {
-    after_deliveries(events, sender, texts[..texts.size - 1], is_flushed, watch)
-  }
-}
-
-// `seat` is the watched sender's, if it has one.
-pub proof fn after_flush(
-  events: [Event],
-  senders: [Name],
-  runs: [Run],
-  closing: [Run],
-  count: Int,
   seat: Int,
   watch: Watch,
 ) {
-  require are_distinct(senders), runs.size == senders.size, 0 <= count <= senders.size
-  require 0 <= seat < min(senders.size, closing.size),
-    senders[seat] == watch.sender or not senders.has(watch.sender)
-  claim story(events + flushed(senders, runs, closing, count), watch)
-    == if seat < count {
-      story(events, watch)
-        .with_messages(senders[seat], texts_of(runs[seat].lacks(closing[seat])), watch)
-    } else {
-      story(events, watch)
-    }
+  require are_distinct(view.members), every turn in turns { turn.sender < view.members.size }
+  require 0 <= seat < view.members.size,
+    view.members[seat] == watch.sender or not view.members.has(watch.sender)
+  claim story(events + deliveries(view, turns, is_flushed), watch)
+    == story(events, watch)
+      .with_messages(view.members[seat], texts_of(from_sender(turns, seat)), watch)
 
-  if count > 0 {
-    last = count - 1
-    after_flush(events, senders, runs, closing, last, seat, watch)
-    if last < closing.size {
-      after_deliveries(
-        events + flushed(senders, runs, closing, last),
-        senders[last],
-        texts_of(runs[last].lacks(closing[last])),
-        true,
-        watch,
-      )
-    }
+  if turns.size > 0 {
+    after_deliveries(events, view, turns[..turns.size - 1], is_flushed, seat, watch)
   }
 }

@@ -7,7 +7,7 @@ pub spec fn Group.sent(self) -> [Text] { texts_of(@state.sent) }
 
 pub spec fn Group.member(self, seat: Int) -> Member? { @state.members.get(seat) }
 
-pub spec fn Group.delivered_at(self, seat: Int) -> [Text] { texts_of(@delivered.get(seat) else []) }
+pub spec fn Group.delivered_at(self, seat: Int) -> [Turn] { @delivered.get(seat) else [] }
 
 pub spec fn Group.is_untouched(self, seat: Seat) -> Bool {
   @member(seat) is some(member)

@@ -97,7 +97,7 @@ spec fn Ledger.fits_messages(self, node: Node, told: Story) -> Bool {
     and (told.has_installed(number) or told.delivered.is_empty())
     and if @watched() is some(group) {
       (if told.view_number == number and group.view.seat_of(node.name) is some(seat) {
-        told.delivered == group.delivered_at(seat)
+        told.delivered == texts_of(from_sender(group.delivered_at(seat), group.sender()))
       })
         and if told.has_installed(number) and told.has_installed(number + 1) {
           group.closing_count() == told.delivered.size

@@ -42,7 +42,7 @@ fn Ledger.found(self, edit host: Host) {
   proof entering_fits(self, was, host)
 }
 
-fn Ledger.multicast(edit self, edit host: Host, text: Str) {
+fn Ledger.multicast(edit self, edit host: Host, message: Message) {
   proved require @is_sound(), @fits(host)
   claim @has_stepped(host, old self, old host.node.name)
 
@@ -50,24 +50,16 @@ fn Ledger.multicast(edit self, edit host: Host, text: Str) {
   spec was = host
 
   // allow(slow-guard): the program doesn't run this module.
-  host.node.multicast(text, edit host.out)
+  host.node.multicast(message, edit host.out)
   number = host.node.view.number
   seat = seat_in(host.node.view, host.node.name)
-  @groups[number - 1].multicast(seat, text)
-  if number == @watch.view_number and host.node.name == @watch.sender { @sent.push(text) }
+  @groups[number - 1].multicast(seat, message)
+  if number == @watch.view_number and host.node.name == @watch.sender { @sent.push(message.text) }
 
   proof {
     if was.node.member() is some(member) {
-      staying_fits(
-        before,
-        self,
-        was,
-        host,
-        host.node.name,
-        [text],
-        member.multicasting(text).reaction.reply,
-        0,
-      )
+      reaction = member.multicasting(message).reaction
+      staying_fits(before, self, was, host, reaction.delivered, reaction.reply, 0)
     }
   }
 }
@@ -84,7 +76,7 @@ fn Ledger.tick(edit self, edit host: Host) {
     @groups[host.node.view.number - 1].catch_up(seat, session.member, session.applicants())
   }
 
-  proof staying_fits(before, self, was, host, host.node.name, [], none, 0)
+  proof staying_fits(before, self, was, host, [], none, 0)
 }
 
 fn Ledger.receive_signal(edit self, edit host: Host, from: Str, signal: Signal) {
@@ -105,16 +97,7 @@ fn Ledger.receive_signal(edit self, edit host: Host, from: Str, signal: Signal) 
   proof {
     if was.node.member() is some(member) {
       reaction = member.receiving(from_seat, signal).reaction
-      staying_fits(
-        before,
-        self,
-        was,
-        host,
-        from,
-        texts_of(reaction.delivered),
-        reaction.reply,
-        from_seat,
-      )
+      staying_fits(before, self, was, host, reaction.delivered, reaction.reply, from_seat)
     }
   }
 }
@@ -125,8 +108,7 @@ proof fn staying_fits(
   after: Ledger,
   was: Host,
   host: Host,
-  sender: Name,
-  texts: [Text],
+  turns: [Turn],
   reply: Signal?,
   asker: Int,
 ) {
@@ -135,25 +117,31 @@ proof fn staying_fits(
   require before.is_sound(), before.fits(was), after.is_sound(), after.extends(before, node.name)
   require after.fits_node(node), after.groups.size == before.groups.size
   require node.name == was.node.name, node.view == was.node.view, host.past == was.past
-  require news(host.out) == news(was.out) + deliveries(sender, texts, false)
+  require news(host.out) == news(was.out) + deliveries(node.view, turns, false)
   require every effect in host.out { was.out.has(effect) or node.may_emit(effect, reply, asker) }
   require if after.group(node.view.number) is some(group)
       and node.view.seat_of(node.name) is some(seat) {
     group.vouches_for_reply(seat, reply, asker)
-      and node.view.members.has(sender)
       and before.group(node.view.number) is some(earlier)
-      and group.delivered_at(seat)
-        == earlier.delivered_at(seat)
-          + if node.view.seat_of(sender) == group.sender() { texts } else { [] }
+      and group.delivered_at(seat) == earlier.delivered_at(seat) + turns
   } else {
-    texts.is_empty()
+    turns.is_empty()
   }
 
   claim after.fits(host)
 
   effects_are_allowed(before, after, was, host, reply, asker)
-  after_deliveries(news(was.past) + news(was.out), sender, texts, false, after.watch)
-  prove host.story(after.watch) == was.story(after.watch).with_messages(sender, texts, after.watch)
+  if after.group(node.view.number) is some(group) {
+    after_deliveries(
+      news(was.past) + news(was.out),
+      node.view,
+      turns,
+      false,
+      group.sender(),
+      after.watch,
+    )
+  }
+
   prove after.fits_views(node, host.story(after.watch))
   if after.watched() is some(group) { delivers_in_order(group) }
 }
@@ -202,13 +190,11 @@ proof fn closing_fits(ledger: Ledger, was: Host, host: Host) {
       and node.closing_set() is some(runs)
       and node.view.has(node.name) {
     flush_completes(group, node.view, seat, member, runs)
-    own = member.channel.runs
-    after_flush(
+    after_deliveries(
       news(was.past) + news(was.out),
-      group.view.members,
-      own,
-      runs,
-      own.size,
+      group.view,
+      member.remaining(runs),
+      true,
       group.sender(),
       ledger.watch,
     )
