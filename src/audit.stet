@@ -2,6 +2,7 @@
 // and uses none of the nodes' logic.
 import ./agreement { Ballot }
 import ./history { History }
+import ./message { Message }
 import ./view { Name, View }
 
 // One node's time in one view.
@@ -10,9 +11,9 @@ pub data Stay {
   view: View,
   installed_ms: Int,
   accepted_ms: Map<Ballot, Int> = Map(),  // when it first accepted each ballot
-  sent: List<Text> = [],
-  delivered: Map<Name, List<Text>> = Map(),  // by sender
-  passes_on: Bool = false,                   // it installed the next view too
+  sent: List<Message> = [],
+  delivered: Map<Name, List<Message>> = Map(),  // by sender
+  passes_on: Bool = false,                      // it installed the next view too
 }
 
 pub table Rule | breach: Str {
@@ -86,10 +87,16 @@ fn stays_in(history: History, edit violations: List<Violation>) -> List<Stay> {
 
 fn Stay.note(edit self, entry: history.Entry) {
   match entry.happening {
-    :sent(text) => @sent.push(text)
+    :sent(message) => @sent.push(message)
     :accepted(ballot) => if not @accepted_ms.has(ballot) { @accepted_ms[ballot] = entry.ms }
-    :event(:delivered(delivery)) =>
-      @delivered.get_or_insert(delivery.sender, []).push(delivery.text)
+    :event(:delivered(delivery)) => {
+      message = Message {
+        kind: if delivery.place is none { :send } else { :write },
+        text: delivery.text,
+      }
+
+      @delivered.get_or_insert(delivery.sender, []).push(message)
+    }
     :event(:installed(_) | :paused | :excluded(_)) | :crashed(_) => {}
   }
 }
@@ -109,15 +116,21 @@ fn keeps(
     :majority => stay.view.number == 1 or (last is some(stays) and had_majority(stay, stays))
 
     // This covers newcomers, since a message from before a join was sent in an earlier view.
-    :sender_order => stay.delivered.all((sender, texts) => {
-      peers.any(peer => peer.name == sender and peer.sent.first_items(texts.size) == texts)
+    :sender_order => stay.delivered.all((sender, messages) => {
+      peers.any(peer => peer.name == sender and peer.sent.first_items(messages.size) == messages)
     })
-    :own_messages => stay.sent.is_empty() or stay.delivered.get(stay.name) == stay.sent
+    :own_messages => stay.sent.is_empty() or delivered_own(stay)
     :same_set =>
       not stay.passes_on or peers.first_where(peer => peer.passes_on)?.delivered == stay.delivered
     :lost_message =>
       not stay.passes_on or (next is some(stays) and heard_in_full(stay, peers, stays[0].view))
   }
+}
+
+// A sender delivers its own messages at once, up to any write that's still waiting for its place.
+fn delivered_own(stay: Stay) -> Bool {
+  own = stay.delivered.get(stay.name) else []
+  stay.sent.first_items(own.size) == own and stay.sent.get(own.size)?.kind != :send
 }
 
 // The senders only have to be listed in the next view, and may have crashed before they got there.

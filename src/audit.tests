@@ -1,5 +1,6 @@
 import ./history { Entry, Happening }
-import ./node { Delivery }
+import ./node { Delivery, Place }
+import ./samples { send, write }
 
 fn install(number: Size, members: Str) -> Happening {
   :event(:installed(View { number, members: members.words().map(name => Text(name)) }))
@@ -7,12 +8,16 @@ fn install(number: Size, members: Str) -> Happening {
 
 fn deliver(sender: Str, text: Str) -> Happening { :event(:delivered(Delivery { sender, text })) }
 
+fn deliver_write(number: Size, sender: Str, text: Str, view_number: Size = 1) -> Happening {
+  :event(:delivered(Delivery { sender, text, place: Place { view_number, number } }))
+}
+
 const vote: Happening = :accepted(Ballot { round: 1 })
 const one = install(1, "ann bob cy")
 const two = install(2, "ann bob dee")
 const x = deliver("ann", "x")
 const y = deliver("ann", "y")
-const good_ann: List<Happening> = [one, :sent("x"), x, :sent("y"), y, vote, two]
+const good_ann: List<Happening> = [one, :sent(send("x")), x, :sent(send("y")), y, vote, two]
 const good_bob: List<Happening> = [one, x, y, vote, two]
 
 fn history_of(name: Str, happenings: [Happening]) -> History {
@@ -52,7 +57,7 @@ test "survivors with different messages are caught" {
 // cy sends a message and crashes. Returns the rules that ann and bob break as they pass on.
 fn broken_without_cy(next: Str, receivers: [Name]) -> List<Rule> {
   z = deliver("cy", "z")
-  var histories: List<History> = [history_of("cy", [one, :sent("z"), z, :crashed(none)])]
+  var histories: List<History> = [history_of("cy", [one, :sent(send("z")), z, :crashed(none)])]
   for name in ["ann", "bob"] {
     middle: Happening = if receivers.has(name) { z } else { :event(:paused) }
     histories.push(history_of(name, [one, middle, vote, install(2, next)]))
@@ -81,7 +86,21 @@ test "a newcomer with an old message is caught" {
 }
 
 test "a sender that loses its own message is caught" {
-  expect broken(dee: [two, :sent("z")]) == [:own_messages]
+  expect broken(dee: [two, :sent(send("z"))]) == [:own_messages]
+}
+
+test "a sender may still be waiting for its write, and for what follows that" {
+  expect broken(dee: [two, :sent(write("w")), :sent(send("z"))]).is_empty()
+  expect broken(dee: [two, :sent(send("z")), :sent(write("w"))]) == [:own_messages]
+  expect broken(dee: [two, :sent(write("w")), :sent(send("z")), deliver_write(1, "dee", "w", 2)])
+    == [:own_messages]
+}
+
+test "a message that's delivered as the other kind is caught" {
+  expect broken(dee: [two, :sent(write("w")), deliver("dee", "w")])
+    == [:sender_order, :own_messages]
+  expect broken(dee: [two, :sent(send("z")), deliver_write(1, "dee", "z", 2)])
+    == [:sender_order, :own_messages]
 }
 
 test "a view that a minority agreed to, or that keeps only a minority, is caught" {

@@ -1,12 +1,13 @@
 // What a simulation records of each node.
 import ./agreement { Ballot }
+import ./message { Message }
 import ./node { Event }
 import ./script { Phase }
 import ./view { Name }
 
 pub type Happening =
   | event(Event)      // what the node told its application
-  | sent(Text)        // its application multicast this
+  | sent(Message)     // its application multicast this
   | accepted(Ballot)  // it told this ballot's leader that it accepts its ending
   | crashed(Phase?)
 

@@ -114,6 +114,8 @@ test "bad input exits with 2" with scenarios {
       == CommandResult { exit_code: 2, stderr: "flush: \"x\": no such file or folder\n" }
     expect run_command("run", input: "members ann\ncrash bob")
       == CommandResult { exit_code: 2, stderr: "flush: line 2: nobody is named bob yet\n" }
+    expect run_command("run", input: "members ann bob\nwrite ann x=1\nwrite bob\n")
+      == CommandResult { exit_code: 2, stderr: "flush: line 3: expected: write NAME TEXT\n" }
     expect run_command("generate --members 0").exit_code == 2
   })
 }
@@ -135,5 +137,34 @@ test "the examples settle, and keep the rules" with scenarios {
       output = run_command("run script").stdout
       expect output.contains("\nsettled at") and output.ends_with("every rule held\n")
     }
+  })
+}
+
+test "a group of one delivers its writes at once" with scenarios {
+  with_tool(() => {
+    expect run_command("run", input: "members ann\nwrite ann x=1\nsend ann hello\nwrite ann x=2\n")
+      == CommandResult {
+        stdout: """
+          ann
+                0 ms  view 1: ann
+                0 ms    write 1.1 from ann: x=1
+                0 ms    from ann: hello
+                0 ms    write 1.2 from ann: x=2
+
+          settled at 0 ms
+          every rule held
+
+          """,
+      }
+  })
+}
+
+test "a flush settles writes, and the summary counts both kinds" with scenarios {
+  with_tool(() => {
+    output =
+      run_command("run", input: "members ann bob cy\ncrash cy\nwrite ann x\nsend ann hi").stdout
+    expect output.count(" ms    write 1.1 from ann, in the flush: x\n") == 2
+    expect output.count(" ms    from ann, in the flush: hi\n") == 2
+    expect output.contains("\nview 1 to 2: ann bob passed on with 2 messages\n")
   })
 }

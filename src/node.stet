@@ -28,6 +28,8 @@ pub type Packet =
 // Where a write comes in the order that all the members share. Each view's numbers count from 1.
 pub data Place { view_number: Size, number: Size }
 
+pub fn Place.label(self) -> Text { "{@view_number}.{@number}" }
+
 // Only a write has a place.
 pub data Delivery { sender: Name, text: Text, place: Place? = none, is_flushed: Bool = false }
 

@@ -72,10 +72,19 @@ fn check_settled(outcome: Outcome, audit: Audit) {
 // A node multicasts its messages in the script's order, and still holds any that it hasn't.
 fn check_sends(script: Script, history: History) {
   asked = script.steps.filter_map(step => {
-    if step is :send(name, text) and name == history.name { text } else { none }
+    if step is :send(name, text) | :write(name, text) and name == history.name {
+      text
+    } else {
+      none
+    }
   })
 
-  sent = history.entries.filter_map(it => if it.happening is :sent(text) { text } else { none })
+  sent = history.entries.filter_map(it => if it.happening is :sent(message) {
+    message.text
+  } else {
+    none
+  })
+
   expect sent + history.unsent == asked
 }
 

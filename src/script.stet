@@ -11,6 +11,7 @@ pub data Trap { phase: Phase, reaching: List<Name> = [] }
 
 pub type Step =
   | send(Name, Text)
+  | write(Name, Text)
   | wait(ms: u32)
   | join(Name)
   | crash(Name)

@@ -20,7 +20,7 @@ const noticing_ms = round_trip_ticks * tick_ms
 type Host {
   node: Node,
   tick_offset: Int,
-  waiting: Deque<Text> = Deque(),  // messages to multicast as soon as the node can
+  waiting: Deque<Message> = Deque(),  // messages to multicast as soon as the node can
   trap: Trap? = none,
   is_crashed: Bool = false,
   entries: List<Entry> = [],
@@ -72,17 +72,20 @@ fn Simulation.index_of(self, name: Str) -> Size {
 
 fn Simulation.perform(edit self, step: Step) {
   match step {
-    :send(name, text) => {
-      index = @index_of(name)
-      @hosts[index].waiting.push_back(text)
-      @send_waiting(index)
-    }
+    :send(name, text) => @submit(name, Message { kind: :send, text })
+    :write(name, text) => @submit(name, Message { kind: :write, text })
     :wait(ms) => @wait(ms)
     :join(name) => @add_host(Node.newcomer(name))
     :crash(name) => @hosts[@index_of(name)].crash(@now, none)
     :crash_during(name, trap) => @hosts[@index_of(name)].trap = trap
     :network(condition) => @network.set(condition)
   }
+}
+
+fn Simulation.submit(edit self, name: Str, take message: Message) {
+  index = @index_of(name)
+  @hosts[index].waiting.push_back(message)
+  @send_waiting(index)
 }
 
 fn Simulation.wait(edit self, ms: u32) {
@@ -115,20 +118,24 @@ fn Simulation.send_waiting(edit self, index: Size) {
   loop {
     edit host = @hosts[index]
     if host.is_crashed or not host.node.can_multicast() { return }
-    text = host.waiting.pop_front() else return
+    message = host.waiting.pop_front() else return
     var effects = List<Effect>()
-    host.node.multicast(Message { kind: :send, text }, edit effects)
-    host.record(@now, :sent(text))
-    @carry_out(index, effects)
+    host.node.multicast(message, edit effects)
+    host.record(@now, :sent(message))
+    @carry_out(index, effects, is_multicast: true)
   }
 }
 
 // Carries out a node's effects, or only some of them if it crashes partway.
-fn Simulation.carry_out(edit self, index: Size, take effects: List<Effect>) {
-  var sprung: Trap? = none
+fn Simulation.carry_out(
+  edit self,
+  index: Size,
+  take effects: List<Effect>,
+  is_multicast: Bool = false,
+) {
+  var sprung = if is_multicast { @hosts[index].trap_at(:multicast) } else { none }
   for effect in take effects {
-    host = @hosts[index]
-    if host.trap is some(trap) and phase_of(effect, host.node.name) == trap.phase { sprung = trap }
+    if @hosts[index].trap_at(phase_of(effect)) is some(trap) { sprung = trap }
     match take effect {
       :notify(event) => @hosts[index].record(@now, :event(event))
       :send(to, packet) => @transmit(index, to, packet, sprung)
@@ -155,10 +162,10 @@ fn Simulation.transmit(
   @network.send(@now, Envelope { from: @hosts[index].node.name, to, packet })
 }
 
-// Returns the phase that this effect of the named node's begins.
-fn phase_of(effect: Effect, name: Str) -> Phase? {
+// Returns the phase of a flush that this effect begins. No effect marks a multicast, since a node
+// may deliver its own message later, and sends it again to those that lack it.
+fn phase_of(effect: Effect) -> Phase? {
   match effect {
-    :notify(:delivered(delivery)) if delivery.sender == name => :multicast
     :send(_, :signal(_, :pause(_))) => :pause
     :send(_, :signal(_, :report(_))) => :report
     :send(_, :signal(_, :propose(_))) => :propose
@@ -206,11 +213,18 @@ fn Simulation.is_at_rest(self) -> Bool {
     )
 }
 
+fn Host.trap_at(self, phase: Phase?) -> Trap? {
+  if @trap is some(trap) and phase == trap.phase { trap } else { none }
+}
+
 fn Host.is_listening(self) -> Bool { not @is_crashed and @node.standing is :inside(_) }
 
 fn Host.is_idle(self) -> Bool {
   :inside(session) = @node.standing else return false
-  @waiting.is_empty() and not session.needs_flush() and not session.member.channel.has_unfinished()
+  @waiting.is_empty()
+    and not session.needs_flush()
+    and not session.member.channel.has_unfinished()
+    and session.member.order.is_empty()
 }
 
 fn Host.record(edit self, ms: Int, take happening: Happening) {
@@ -240,7 +254,7 @@ fn Host.history(self) -> History {
     name: @node.name,
     entries: @entries,
     fate: @fate(),
-    unsent: @waiting.map(text => text),
+    unsent: @waiting.map(message => message.text),
     unreached_phase: if @is_crashed { none } else { @trap?.phase },
   }
 }

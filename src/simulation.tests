@@ -4,7 +4,7 @@ import ./network { Delay }
 
 const five: List<Name> = ["ann", "bob", "cy", "dee", "eve"]
 
-// Sums up each node's views and deliveries, as in "[ann bob] hello [bob]".
+// Sums up each node's views and deliveries, as in "[ann bob] hello 1.1:x=1 [bob]".
 fn stories(founders: [Name], steps: [Step], seed: u64 = 1) -> List<Text> {
   run(Script { founders, steps }, seed).histories.map(history => {
     history.entries.filter_map(entry => word_for(entry.happening)).join(" ")
@@ -14,6 +14,8 @@ fn stories(founders: [Name], steps: [Step], seed: u64 = 1) -> List<Text> {
 fn word_for(happening: Happening) -> Text? {
   match happening {
     :event(:installed(view)) => "[{view.members.join(" ")}]"
+    :event(:delivered(delivery)) if delivery.place is some(place) =>
+      "{place.label()}:{delivery.text}"
     :event(:delivered(delivery)) => delivery.text
     :event(:excluded(_)) => "excluded"
     :crashed(_) => "crashed"
@@ -342,4 +344,84 @@ test "nodes in different views aren't at rest" {
   second = View { number: 2, members: five[..2] }
   simulation.hosts[0].node.receive("bob", :install(second, :counts([0, 0, 0])), edit lost)
   expect simulation.hosts.all(host => host.is_idle()) and not simulation.is_at_rest()
+}
+
+test "a crash during a multicast springs on a write, which its sender never delivers" {
+  steps: List<Step> = [
+    :crash_during("ann", Trap { phase: :multicast, reaching: ["cy"] }),
+    :write("ann", "x"),
+  ]
+  expect stories(five[..3], steps, u64(each(0..10)))
+    == ["[ann bob cy] crashed", "[ann bob cy] 1.1:x [bob cy]", "[ann bob cy] 1.1:x [bob cy]"]
+  expect stories(five[..1], [:crash_during("ann", Trap { phase: :multicast }), :write("ann", "x")])
+    == ["[ann] 1.1:x crashed"]
+}
+
+test "it springs on a send that's waiting behind a write" {
+  steps: List<Step> = [
+    :write("ann", "x"),
+    :crash_during("ann", Trap { phase: :multicast }),
+    :send("ann", "y"),
+  ]
+  expect stories(five[..3], steps)[..2] == ["[ann bob cy] crashed", "[ann bob cy] 1.1:x [bob cy]"]
+}
+
+test "it doesn't spring as a node resends its earlier write, or delivers it, even in a flush" {
+  is_flushed = each(false, true)
+  var steps: List<Step> = [:network(:cut("ann", "bob")), :write("ann", "x"), :network(:heal)]
+  if is_flushed { steps.push(:crash("cy")) }
+  steps.push(:crash_during("ann", Trap { phase: :multicast }))
+  expect stories(five[..3], steps)[0]
+    == if is_flushed { "[ann bob cy] 1.1:x [ann bob]" } else { "[ann bob cy] 1.1:x" }
+}
+
+test "a send isn't held up by another sender's write, even one that's stuck" {
+  steps: List<Step> = [
+    :crash("cy"),
+    :write("ann", "x"),
+    :send("ann", "y"),
+    :wait(20),
+    :send("bob", "z"),
+  ]
+  expect stories(five[..3], steps, u64(each(0..10)))[..2]
+    .all(story => story == "[ann bob cy] z 1.1:x y [ann bob]")
+}
+
+test "a write that's held through a flush has a place in the next view" {
+  steps: List<Step> = [
+    :network(:partition(["ann"])),
+    :wait(500),
+    :write("ann", "x"),
+    :network(:heal),
+  ]
+  expect stories(five[..3], steps)[0] == "[ann bob cy] excluded [bob cy ann] 3.1:x"
+}
+
+// Members multicast in bursts, whose packets overtake each other, or else just one does.
+test "on the usual network, every member delivers a write within 60 ms" (seed: u64) {
+  set_time_limit(120s)
+  var rng = random.stream(seed, 5), steps = List<Step>(), written_ms = Map<Text, Int>(), now = 0
+  founders = five[..rng.between(2, 5)]
+  senders = rng.sample(founders, rng.between(1, founders.size))
+  for index in 0..rng.between(1, 150) {
+    sender = rng.choice(senders) else panic("there's a sender")
+    if rng.below(4) == 0 { steps.push(:send(sender, "hi")) }
+    steps.push(:write(sender, "w{index}"))
+    written_ms["w{index}"] = now
+    ms = max(rng.between(-4, 3), 0)
+    steps.push(:wait(u32(ms)))
+    now += ms
+  }
+
+  outcome = run(Script { founders, steps }, seed)
+  expect outcome.is_settled and Audit(outcome.histories).violations == []
+  for history in outcome.histories {
+    delays = history.entries.filter_map(entry => {
+      :event(:delivered(delivery)) = entry.happening else return none
+      entry.ms - try written_ms.get(delivery.text)
+    })
+
+    expect history.entries.all(entry => entry.ms <= outcome.ms)
+    expect delays.size == written_ms.size and delays.all(ms => ms <= 60)
+  }
 }

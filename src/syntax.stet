@@ -18,6 +18,7 @@ const usages: Map<Text, Text> = Map.of_pairs([
   ("loss", "loss PERCENT"),
   ("duplicate", "duplicate PERCENT"),
   ("delay", "delay LOW_MS HIGH_MS"),
+  ("write", "write NAME TEXT"),
 ])
 
 const missing_members = "a script begins with: members NAME..."
@@ -54,6 +55,7 @@ fn Cast.add_line(edit self, line: Str, edit script: Script) {
 fn Cast.step(edit self, line: Str, words: [Str]) -> Step {
   match words {
     ["send", name, _, ..] => :send(@known(name), after_word(after_word(line)))
+    ["write", name, _, ..] => :write(@known(name), after_word(after_word(line)))
     ["wait", ms] => :wait(milliseconds(ms))
     ["join", name] => :join(@introduce(name))
     ["crash", name] => :crash(@known(name))
@@ -123,6 +125,7 @@ pub fn format(script: Script) -> Text {
 fn step_line(step: Step) -> Text {
   match step {
     :send(name, text) => "send {name} {text}"
+    :write(name, text) => "write {name} {text}"
     :wait(ms) => "wait {ms}"
     :join(name) => "join {name}"
     :crash(name) => "crash {name}"

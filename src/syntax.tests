@@ -5,6 +5,15 @@ test "comments, blank lines and extra spaces are skipped" {
     == Script { founders: ["a", "b"], steps: [:send("a", "two  words # and more"), :wait(5)] }
 }
 
+test "a write is read, refused and printed as a send is" {
+  script = parse("members a\nwrite\ta   x = 1 # too ")
+  expect script.steps == [:write("a", "x = 1 # too")]
+  expect format(script) == "members a\nwrite a x = 1 # too\n"
+  expect complaint("members a\nwrite a") == "2: expected: write NAME TEXT"
+  expect complaint("members a\nwrite b x") == "2: nobody is named b yet"
+  expect complaint("members a\nwrite a \u{1b}[2J") == "2: the line has a control character"
+}
+
 test "a crash can wait for a phase" {
   expect parse("members a b c\ncrash a during propose reaching b c\ncrash b during accept").steps
     == [

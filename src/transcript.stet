@@ -1,6 +1,7 @@
 // Puts a simulation's outcome into words.
 import ./audit { Audit, Stay }
 import ./history { Fate, Happening, History, Outcome }
+import ./node { Delivery }
 
 // Gives each node's deliveries view by view, and then how each view ended.
 pub fn format(outcome: Outcome, audit: Audit) -> Text {
@@ -40,15 +41,19 @@ fn format_history(history: History) -> Text {
 fn describe(happening: Happening) -> Text? {
   match happening {
     :event(:installed(view)) => "view {view.number}: {view.members.join(" ")}"
-    :event(:delivered(delivery)) if delivery.is_flushed =>
-      "  from {delivery.sender}, in the flush: {delivery.text}"
-    :event(:delivered(delivery)) => "  from {delivery.sender}: {delivery.text}"
+    :event(:delivered(delivery)) => describe_delivery(delivery)
     :event(:paused) => "  paused"
     :event(:excluded(view)) => "excluded, as the group has gone on to view {view.number}"
     :crashed(some(phase)) => "crashed during {phase.name}"
     :crashed(none) => "crashed"
     :sent(_) | :accepted(_) => none
   }
+}
+
+fn describe_delivery(delivery: Delivery) -> Text {
+  write = if delivery.place is some(place) { "write {place.label()} " } else { "" }
+  when = if delivery.is_flushed { ", in the flush" } else { "" }
+  "  {write}from {delivery.sender}{when}: {delivery.text}"
 }
 
 fn describe_fate(fate: Fate) -> Text? {
@@ -64,7 +69,7 @@ fn describe_fate(fate: Fate) -> Text? {
 fn passage(stays: [Stay]) -> Text? {
   first = try stays.first_where(stay => stay.passes_on)
   names = stays.filter(stay => stay.passes_on).map(stay => stay.name).join(" ")
-  count = first.delivered.values().sum(texts => texts.size)
+  count = first.delivered.values().sum(messages => messages.size)
   number = first.view.number
   "view {number} to {number + 1}: {names} passed on with {count.with_noun("message", "messages")}"
 }
