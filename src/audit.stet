@@ -3,7 +3,12 @@
 import ./agreement { Ballot }
 import ./history { History }
 import ./message { Message }
+import ./node { Place }
 import ./view { Name, View }
+
+// A delivered write. Since each sender's order is checked too, two nodes with the same writes
+// before it mean the same one, even if its text is repeated.
+pub data Write { place: Place, sender: Name, text: Text }
 
 // One node's time in one view.
 pub data Stay {
@@ -13,7 +18,8 @@ pub data Stay {
   accepted_ms: Map<Ballot, Int> = Map(),  // when it first accepted each ballot
   sent: List<Message> = [],
   delivered: Map<Name, List<Message>> = Map(),  // by sender
-  passes_on: Bool = false,                      // it installed the next view too
+  writes: List<Write> = [],
+  passes_on: Bool = false,  // it installed the next view too
 }
 
 pub table Rule | breach: Str {
@@ -24,6 +30,9 @@ pub table Rule | breach: Str {
   own_messages | "didn't deliver its own messages"
   same_set     | "delivered other messages than a member that passed on with it"
   lost_message | "passed on without a message from a member of the next view"
+  write_place  | "delivered a write out of place"
+  write_order  | "disagrees with another node about the write at a place"
+  lost_write   | "passed on without a write that another node delivered"
 }
 
 pub data Violation { name: Name, view_number: Int, rule: Rule }
@@ -96,6 +105,9 @@ fn Stay.note(edit self, entry: history.Entry) {
       }
 
       @delivered.get_or_insert(delivery.sender, []).push(message)
+      if delivery.place is some(place) {
+        @writes.push(Write { place, sender: delivery.sender, text: delivery.text })
+      }
     }
     :event(:installed(_) | :paused | :excluded(_)) | :crashed(_) => {}
   }
@@ -124,7 +136,24 @@ fn keeps(
       not stay.passes_on or peers.first_where(peer => peer.passes_on)?.delivered == stay.delivered
     :lost_message =>
       not stay.passes_on or (next is some(stays) and heard_in_full(stay, peers, stays[0].view))
+    :write_place => counts_from_one(stay)
+    :write_order => most_writes(peers).first_items(stay.writes.size) == stay.writes
+    :lost_write => not stay.passes_on or stay.writes.size == most_writes(peers).size
   }
+}
+
+fn counts_from_one(stay: Stay) -> Bool {
+  for index, write in stay.writes {
+    if write.place != (Place { view_number: stay.view.number, number: index + 1 }) { return false }
+  }
+
+  true
+}
+
+// Returns the writes of the node that got furthest, whatever became of it.
+fn most_writes(stays: [Stay]) -> [Write] {
+  furthest = stays.max_by(stay => stay.writes.size) else panic("someone installed the view")
+  furthest.writes
 }
 
 // A sender delivers its own messages at once, up to any write that's still waiting for its place.

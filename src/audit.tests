@@ -153,3 +153,58 @@ test "half of a view is too few, as voters or as survivors" {
   expect Audit(histories).violations.map(violation => violation.rule)
     == if voters == 3 and survivors == "ann bob cy" { [] } else { [:majority] }
 }
+
+// ann writes "p" and bob writes "q". They pass on, and cy crashes or is left out. Returns the rules
+// that they break with these deliveries.
+fn broken_by_writes(ann: [Happening], bob: [Happening], cy: [Happening]) -> List<Rule> {
+  gone = each(Happening.crashed(none), :event(:excluded(View { number: 2, members: ["ann"] })))
+  next = install(2, "ann bob")
+  histories = [
+    history_of("ann", [one, vote, :sent(write("p"))] + ann + [next]),
+    history_of("bob", [one, vote, :sent(write("q"))] + bob + [next]),
+    history_of("cy", [one, :sent(write("r"))] + cy + [gone]),
+  ]
+  Set.of(Audit(histories).violations.map(violation => violation.rule)).keys()
+}
+
+const p_then_q: List<Happening> = [deliver_write(1, "ann", "p"), deliver_write(2, "bob", "q")]
+const q_then_p: List<Happening> = [deliver_write(1, "bob", "q"), deliver_write(2, "ann", "p")]
+
+test "a node that doesn't pass on may stop at any place" {
+  expect broken_by_writes(p_then_q, p_then_q, p_then_q[..each(0..3)]).is_empty()
+}
+
+test "different writes at one place are caught, even at a node that's gone" {
+  expect broken_by_writes(p_then_q, q_then_p, []) == [:write_order]
+  expect broken_by_writes(p_then_q, p_then_q, q_then_p[..each(1, 2)]) == [:write_order]
+}
+
+test "writes with the same text are told apart by their senders" {
+  by_ann = history_of("ann", [one, :sent(write("p")), deliver_write(1, "ann", "p")])
+  by_bob = history_of("bob", [one, :sent(write("p")), deliver_write(1, "bob", "p")])
+  expect Audit([by_ann, by_bob]).violations.map(violation => violation.rule) == [:write_order]
+}
+
+test "a write at two places is caught, at two nodes or at one" {
+  expect broken_by_writes(p_then_q, p_then_q, [deliver_write(2, "ann", "p")])
+    == [:write_place, :write_order]
+
+  twice = p_then_q + [deliver_write(3, "ann", "p")]
+  expect broken_by_writes(twice, twice, twice).has(:sender_order)
+}
+
+test "a place that's skipped, repeated or in another view is caught, even if all agree on it" {
+  second = each(
+    deliver_write(3, "bob", "q"),
+    deliver_write(1, "bob", "q"),
+    deliver_write(2, "bob", "q", 2),
+  )
+  writes = [p_then_q[0], second]
+  expect broken_by_writes(writes, writes, writes) == [:write_place]
+}
+
+test "a write that only a node that's gone delivered is caught" {
+  all = p_then_q + [deliver_write(3, "cy", "r")]
+  expect broken_by_writes(p_then_q, p_then_q, all) == [:lost_write]
+  expect broken_by_writes(all, all, all).is_empty()
+}
