@@ -68,6 +68,7 @@ fn stays_in(history: History, edit violations: List<Violation>) -> List<Stay> {
   var stays = List<Stay>(), is_inside = false
   name = history.name
   for entry in history.entries {
+    if entry.happening is :in_doubt(_) { continue }
     if entry.happening is :event(:installed(view)) {
       if edit stays.last() is some(last) {
         last.passes_on = view.number == last.view.number + 1
@@ -109,7 +110,7 @@ fn Stay.note(edit self, entry: history.Entry) {
         @writes.push(Write { place, sender: delivery.sender, text: delivery.text })
       }
     }
-    :event(:installed(_) | :paused | :excluded(_)) | :crashed(_) => {}
+    :event(:installed(_) | :paused | :excluded(_)) | :in_doubt(_) | :crashed(_) => {}
   }
 }
 

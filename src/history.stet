@@ -9,6 +9,7 @@ pub type Happening =
   | event(Event)      // what the node told its application
   | sent(Message)     // its application multicast this
   | accepted(Ballot)  // it told this ballot's leader that it accepts its ending
+  | in_doubt(Text)    // it was left out before it had delivered this message of its own
   | crashed(Phase?)
 
 pub data Entry { ms: Int, happening: Happening }
@@ -20,6 +21,7 @@ pub data History {
   name: Name,
   entries: List<Entry>,
   fate: Fate = :running,
+  in_doubt: List<Text> = [],       // its own messages that it had multicast, and had yet to deliver
   unsent: List<Text> = [],         // messages that its application was still holding
   unreached_phase: Phase? = none,  // of a crash that never came
 }

@@ -168,3 +168,27 @@ test "a flush settles writes, and the summary counts both kinds" with scenarios 
     expect output.contains("\nview 1 to 2: ann bob passed on with 2 messages\n")
   })
 }
+
+test "what's in doubt at the end comes before what was never sent" with scenarios {
+  script = "members ann bob\ncrash bob\nwrite ann x=1\nsend ann hello\nwait 200\nwrite ann x=2\n"
+  with_tool(() => {
+    expect run_command("run", input: script) == CommandResult {
+      stdout: """
+        ann
+              0 ms  view 1: ann bob
+            at end  can't hear a majority of its view
+            at end  in doubt: x=1
+            at end  in doubt: hello
+            at end  never sent: x=2
+
+        bob
+              0 ms  view 1: ann bob
+              0 ms  crashed
+
+        still not settled at 10200 ms
+        every rule held
+
+        """,
+    }
+  })
+}

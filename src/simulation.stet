@@ -4,7 +4,7 @@ import ./detector { round_trip_ticks }
 import ./history { Entry, Fate, Happening, History, Outcome }
 import ./message { Message }
 import ./network { Envelope, Network }
-import ./node { Effect, Node }
+import ./node { Effect, Event, Node }
 import ./script { Phase, Script, Step, Trap }
 import ./view { Name, View }
 
@@ -20,7 +20,8 @@ const noticing_ms = round_trip_ticks * tick_ms
 type Host {
   node: Node,
   tick_offset: Int,
-  waiting: Deque<Message> = Deque(),  // messages to multicast as soon as the node can
+  waiting: Deque<Message> = Deque(),   // messages to multicast as soon as the node can
+  undelivered: Deque<Text> = Deque(),  // those that it has multicast, and has yet to deliver
   trap: Trap? = none,
   is_crashed: Bool = false,
   entries: List<Entry> = [],
@@ -121,6 +122,7 @@ fn Simulation.send_waiting(edit self, index: Size) {
     message = host.waiting.pop_front() else return
     var effects = List<Effect>()
     host.node.multicast(message, edit effects)
+    host.undelivered.push_back(message.text)
     host.record(@now, :sent(message))
     @carry_out(index, effects, is_multicast: true)
   }
@@ -137,7 +139,7 @@ fn Simulation.carry_out(
   for effect in take effects {
     if @hosts[index].trap_at(phase_of(effect)) is some(trap) { sprung = trap }
     match take effect {
-      :notify(event) => @hosts[index].record(@now, :event(event))
+      :notify(event) => @hosts[index].notify(@now, event)
       :send(to, packet) => @transmit(index, to, packet, sprung)
       :broadcast(packet) => for other in 0..@hosts.size {
         if other != index and @hosts[other].is_listening() {
@@ -227,6 +229,13 @@ fn Host.is_idle(self) -> Bool {
     and session.member.order.is_empty()
 }
 
+fn Host.notify(edit self, ms: Int, take event: Event) {
+  if event is :delivered(delivery) and delivery.sender == @node.name { @undelivered.pop_front() }
+  is_excluded = event is :excluded(_)
+  @record(ms, :event(event))
+  while is_excluded and @undelivered.pop_front() is some(text) { @record(ms, :in_doubt(text)) }
+}
+
 fn Host.record(edit self, ms: Int, take happening: Happening) {
   @entries.push(Entry { ms, happening })
 }
@@ -254,6 +263,7 @@ fn Host.history(self) -> History {
     name: @node.name,
     entries: @entries,
     fate: @fate(),
+    in_doubt: @undelivered.map(text => text),
     unsent: @waiting.map(message => message.text),
     unreached_phase: if @is_crashed { none } else { @trap?.phase },
   }

@@ -18,6 +18,7 @@ fn word_for(happening: Happening) -> Text? {
       "{place.label()}:{delivery.text}"
     :event(:delivered(delivery)) => delivery.text
     :event(:excluded(_)) => "excluded"
+    :in_doubt(text) => "{text}?"
     :crashed(_) => "crashed"
     else => none
   }
@@ -424,4 +425,33 @@ test "on the usual network, every member delivers a write within 60 ms" (seed: u
     expect history.entries.all(entry => entry.ms <= outcome.ms)
     expect delays.size == written_ms.size and delays.all(ms => ms <= 60)
   }
+}
+
+test "a member that's left out lists what's in doubt, and never multicasts it again" {
+  steps: List<Step> = [
+    :network(:partition(["ann"])),
+    :send("ann", "a"),
+    :write("ann", "b"),
+    :send("ann", "c"),
+    :wait(500),
+    :write("ann", "d"),
+    :network(:heal),
+  ]
+  expect stories(five[..3], steps)[..2] == [
+    "[ann bob cy] a excluded b? c? [bob cy ann] 3.1:d",
+    "[ann bob cy] [bob cy] [bob cy ann] 3.1:d",
+  ]
+  expect run(Script { founders: five[..3], steps }, 1).histories[0].in_doubt.is_empty()
+}
+
+test "a crashed node's undelivered messages are in doubt, and its delivered ones aren't" {
+  steps: List<Step> = [
+    :write("ann", "a"),
+    :wait(60),
+    :write("ann", "b"),
+    :crash("ann"),
+    :write("ann", "c"),
+  ]
+  ann = run(Script { founders: five[..3], steps }, 1).histories[0]
+  expect ann.in_doubt == ["b"] and ann.unsent == ["c"]
 }

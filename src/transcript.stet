@@ -34,6 +34,7 @@ fn format_history(history: History) -> Text {
     text.add("    at end  never reached {phase.name}, so it didn't crash\n")
   }
 
+  for message in history.in_doubt { text.add("    at end  in doubt: {message}\n") }
   for message in history.unsent { text.add("    at end  never sent: {message}\n") }
   text
 }
@@ -44,6 +45,7 @@ fn describe(happening: Happening) -> Text? {
     :event(:delivered(delivery)) => describe_delivery(delivery)
     :event(:paused) => "  paused"
     :event(:excluded(view)) => "excluded, as the group has gone on to view {view.number}"
+    :in_doubt(message) => "  in doubt: {message}"
     :crashed(some(phase)) => "crashed during {phase.name}"
     :crashed(none) => "crashed"
     :sent(_) | :accepted(_) => none
