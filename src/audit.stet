@@ -3,12 +3,16 @@
 import ./agreement { Ballot }
 import ./history { History }
 import ./message { Message }
-import ./node { Place }
+import ./node { Delivery, Place }
 import ./view { Name, View }
 
 // A delivered write. Since each sender's order is checked too, two nodes with the same writes
 // before it mean the same one, even if its text is repeated.
 pub data Write { place: Place, sender: Name, text: Text }
+
+pub fn Write.of(delivery: Delivery) -> Write? {
+  Write { place: try delivery.place, sender: delivery.sender, text: delivery.text }
+}
 
 // One node's time in one view.
 pub data Stay {
@@ -106,9 +110,7 @@ fn Stay.note(edit self, entry: history.Entry) {
       }
 
       @delivered.get_or_insert(delivery.sender, []).push(message)
-      if delivery.place is some(place) {
-        @writes.push(Write { place, sender: delivery.sender, text: delivery.text })
-      }
+      if Write.of(delivery) is some(write) { @writes.push(write) }
     }
     :event(:installed(_) | :paused | :excluded(_)) | :in_doubt(_) | :crashed(_) => {}
   }

@@ -17,6 +17,7 @@ type Command =
 data Run {
   script: cli.File?,
   seed: u64 = 1,  // chooses the network's delays and losses
+  log: Bool,      // print the writes by place, in place of each member's deliveries
 }
 
 data Generate {
@@ -55,7 +56,7 @@ fn run(options: Run) -> u8 {
     return complain(bad_input, "line {e.line_number}: {e.message}")
   }
 
-  report(simulation.run(script, options.seed))
+  report(simulation.run(script, options.seed), options.log)
 }
 
 // The exit code is the audit's verdict, unless output was lost.
@@ -63,12 +64,12 @@ spec fn is_verdict(exit_code: u8, audit: Audit) -> Bool {
   exit_code == 3 or exit_code == if audit.violations.is_empty() { 0 } else { 1 }
 }
 
-fn report(outcome: Outcome) -> u8 {
+fn report(outcome: Outcome, is_log: Bool = false) -> u8 {
   claim is_verdict(result, Audit(outcome.histories))
 
   audit = Audit(outcome.histories)
   print(
-    transcript.format(outcome, audit),
+    if is_log { transcript.format_log(outcome, audit) } else { transcript.format(outcome, audit) },
     if audit.violations.is_empty() { 0 } else { rule_broken },
   )
 }

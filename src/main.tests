@@ -192,3 +192,132 @@ test "what's in doubt at the end comes before what was never sent" with scenario
     }
   })
 }
+
+// Runs a script with each seed, and expects this log.
+fn expect_log(script: Str, log: Str) {
+  with_tool(() => {
+    for seed in 1..6 {
+      expect run_command("run --log --seed {seed}", input: script)
+        == CommandResult { stdout: "{log}\n" }
+    }
+  })
+}
+
+test "the log gives each write's place, and all who delivered it" with scenarios {
+  script = """
+    members ann bob cy
+    write cy x=1
+    send cy hello
+    write cy x=1
+    wait 100
+    write ann x=2
+    wait 100
+    join dee
+    wait 500
+    write dee x=3
+    """
+  log = """
+    1.1 from cy, at ann bob cy: x=1
+    1.2 from cy, at ann bob cy: x=1
+    1.3 from ann, at ann bob cy: x=2
+    2.1 from dee, at ann bob cy dee: x=3
+    settled
+    every rule held
+    """
+  expect_log(script, log)
+}
+
+test "the log has a write that outlived its sender, who is left in doubt" with scenarios {
+  script = """
+    members ann bob cy dee eve
+    write bob x=1
+    wait 100
+    crash ann during multicast reaching eve
+    write ann x=2
+    wait 1000
+    write cy x=3
+    """
+  log = """
+    1.1 from bob, at ann bob cy dee eve: x=1
+    1.2 from ann, at bob cy dee eve: x=2
+    2.1 from cy, at bob cy dee eve: x=3
+    ann in doubt: x=2
+    settled
+    every rule held
+    """
+  expect_log(script, log)
+}
+
+test "the log has none of a minority's writes" with scenarios {
+  script = """
+    members ann bob cy dee eve
+    partition ann bob
+    write ann x=1
+    write bob x=2
+    write dee x=3
+    wait 1000
+    heal
+    """
+  log = """
+    1.1 from dee, at cy dee eve: x=3
+    ann in doubt: x=1
+    bob in doubt: x=2
+    settled
+    every rule held
+    """
+  expect_log(script, log)
+}
+
+test "a write that's in doubt may be in the log, and only once" with scenarios {
+  script = """
+    members ann bob cy
+    cut bob ann
+    cut cy ann
+    write ann x=1
+    wait 1000
+    write ann x=2
+    heal
+    """
+  log = """
+    1.1 from ann, at bob cy: x=1
+    3.1 from ann, at ann bob cy: x=2
+    ann in doubt: x=1
+    settled
+    every rule held
+    """
+  expect_log(script, log)
+}
+
+test "the log of a stuck group goes node by node" with scenarios {
+  script = """
+    members ann bob cy dee
+    write dee x=1
+    wait 100
+    partition ann bob
+    write bob x=2
+    wait 500
+    write ann x=3
+    """
+  log = """
+    1.1 from dee, at ann bob cy dee: x=1
+    ann never sent: x=3
+    bob in doubt: x=2
+    still not settled
+    every rule held
+    """
+  expect_log(script, log)
+}
+
+test "the log has no sends, unless they may be missing" with scenarios {
+  expect_log("members ann bob\nsend ann hi", "settled\nevery rule held")
+  expect_log(
+    "members ann bob\nwrite bob x\nsend bob y\ncrash bob\nsend bob z\ncrash ann",
+    "bob in doubt: x\nbob in doubt: y\nbob never sent: z\nsettled\nevery rule held",
+  )
+}
+
+test "a broken rule exits with 1, after the log" with Stdout = FakeStdout() {
+  expect report(lone_install(2), is_log: true) == 1
+  expect Stdout.out
+    == "settled\nBROKEN in view 2: ann installed a view without a majority of the last one\n"
+}

@@ -1,7 +1,8 @@
 // Puts a simulation's outcome into words.
-import ./audit { Audit, Stay }
+import ./audit { Audit, Stay, Write }
 import ./history { Fate, Happening, History, Outcome }
 import ./node { Delivery }
+import ./view { Name }
 
 // Gives each node's deliveries view by view, and then how each view ended.
 pub fn format(outcome: Outcome, audit: Audit) -> Text {
@@ -11,9 +12,52 @@ pub fn format(outcome: Outcome, audit: Audit) -> Text {
     if passage(audit.views[number]) is some(line) { text.add("{line}\n") }
   }
 
-  state = if outcome.is_settled { "settled" } else { "still not settled" }
-  text.add("{state} at {outcome.ms} ms\n")
-  if audit.violations.is_empty() { text.add("every rule held\n") }
+  text + "{state(outcome)} at {outcome.ms} ms\n" + verdict(audit)
+}
+
+// Gives each write with the nodes that delivered it, and then the messages that may be missing.
+pub fn format_log(outcome: Outcome, audit: Audit) -> Text {
+  var text = ""
+  holders = holders_by_write(outcome.histories)
+  for write in holders.keys().sorted_by(it => (it.place.view_number, it.place.number)) {
+    text.add(
+      "{write.place.label()} from {write.sender}, at {holders[write].join(" ")}: {write.text}\n"
+    )
+  }
+
+  for history in outcome.histories {
+    for entry in history.entries {
+      if entry.happening is :in_doubt(message) { text.add("{history.name} in doubt: {message}\n") }
+    }
+
+    for message in history.in_doubt { text.add("{history.name} in doubt: {message}\n") }
+    for message in history.unsent { text.add("{history.name} never sent: {message}\n") }
+  }
+
+  text + "{state(outcome)}\n" + verdict(audit)
+}
+
+// If a rule broke, one place may have several writes.
+fn holders_by_write(histories: [History]) -> Map<Write, List<Name>> {
+  var holders = Map<Write, List<Name>>()
+  for history in histories {
+    for entry in history.entries {
+      if entry.happening is :event(:delivered(delivery)) and Write.of(delivery) is some(write) {
+        holders.get_or_insert(write, []).push(history.name)
+      }
+    }
+  }
+
+  holders
+}
+
+fn state(outcome: Outcome) -> Str {
+  if outcome.is_settled { "settled" } else { "still not settled" }
+}
+
+fn verdict(audit: Audit) -> Text {
+  if audit.violations.is_empty() { return "every rule held\n" }
+  var text = ""
   for violation in audit.violations {
     text.add("BROKEN in view {violation.view_number}: {violation.name} {violation.rule.breach}\n")
   }

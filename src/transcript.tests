@@ -1,4 +1,5 @@
 import ./history { Entry }
+import ./node { Place }
 import ./view { View }
 
 test "a broken rule is reported in place of the all-clear" {
@@ -36,4 +37,22 @@ test "what's in doubt follows an exclusion, or comes last but for what was never
         at end  never sent: c
 
     """
+}
+
+fn wrote(view_number: Size, number: Size, text: Str) -> Entry {
+  place = Place { view_number, number }
+  Entry { ms: 0, happening: :event(:delivered(Delivery { sender: "cy", text, place })) }
+}
+
+test "the log goes by the places' numbers, and hides no disagreement" {
+  histories: List<History> = [
+    History { name: "cy", entries: [wrote(10, 1, "d"), wrote(9, 10, "b")] },
+    History { name: "ann", entries: [wrote(9, 2, "a"), wrote(9, 10, "c"), wrote(10, 1, "d")] },
+  ]
+  expect format_log(Outcome { histories, ms: 9, is_settled: true }, Audit {}).lines()[..4] == [
+    "9.2 from cy, at ann: a",
+    "9.10 from cy, at cy: b",
+    "9.10 from cy, at ann: c",
+    "10.1 from cy, at cy ann: d",
+  ]
 }
