@@ -39,6 +39,20 @@ pub fn script(seed: u64, members: MemberCount, incidents: Size) -> Script {
   Script { founders, steps: take author.steps }
 }
 
+// Turns half of the script's sends into writes, and changes nothing else.
+pub fn with_writes(take script: Script, seed: u64) -> Script {
+  var rng = random.stream(seed, 6), mixed = script, sends = List<Size>()
+  for index, step in mixed.steps {
+    if step is :send(_, _) { sends.push(index) }
+  }
+
+  for index in rng.sample(sends, sends.size.ceil_div(2)) {
+    if mixed.steps[index] is :send(name, text) { mixed.steps[index] = :write(name, text) }
+  }
+
+  mixed
+}
+
 fn Author.add_node(edit self) -> ignorable Name {
   lap = @node_count / names.size
   name = names[@node_count % names.size] + if lap == 0 { "" } else { "{lap + 1}" }

@@ -33,3 +33,30 @@ test "the scripts reach the hard cases, and most of them settle" {
   expect happenings.any(it => it is :event(:delivered(delivery)) and delivery.is_flushed)
   expect happenings.any(it => it is :event(:excluded(_)))
 }
+
+test "every run with writes keeps the rules, and settles if a majority is left" (
+  seed: u64,
+  members: SmallGroup,
+  incidents: FewIncidents,
+) {
+  set_time_limit(120s)
+  _ = recovery.check_recovery(with_writes(script(seed, members, incidents), seed), seed)
+}
+
+test "the scripts with writes reach the hard cases" {
+  set_time_limit(120s)
+  var happenings = List<Happening>()
+  for seed in 0..30 {
+    mixed = with_writes(script(u64(seed), 5, 8), u64(seed))
+    for history in recovery.check_recovery(mixed, u64(seed)).0.histories {
+      happenings.extend(history.entries.map(entry => entry.happening))
+    }
+  }
+
+  expect happenings.any(it => it is :in_doubt(_))
+  for is_flushed in [false, true] {
+    expect happenings.any(it => {
+      it is :event(:delivered(got)) and got.place is not none and got.is_flushed == is_flushed
+    })
+  }
+}

@@ -24,6 +24,7 @@ data Generate {
   seed: u64 = 1,                   // chooses the script
   members: chaos.MemberCount = 5,  // the size of the first view
   incidents: u32 = 4,              // how many things go wrong or change
+  writes: Bool,                    // turn half of the sends into writes
 }
 
 Command is cli.Cli
@@ -59,6 +60,12 @@ fn run(options: Run) -> u8 {
   report(simulation.run(script, options.seed), options.log)
 }
 
+fn generate(options: Generate) -> u8 {
+  var script = chaos.script(options.seed, options.members, options.incidents)
+  if options.writes { script = chaos.with_writes(script, options.seed) }
+  print(syntax.format(script))
+}
+
 // The exit code is the audit's verdict, unless output was lost.
 spec fn is_verdict(exit_code: u8, audit: Audit) -> Bool {
   exit_code == 3 or exit_code == if audit.violations.is_empty() { 0 } else { 1 }
@@ -81,7 +88,6 @@ fn main() -> u8 {
   command = cli.read<Command>("flush") catch e { return cli.report(e) }
   match command {
     :run(options) => run(options)
-    :generate(options) =>
-      print(syntax.format(chaos.script(options.seed, options.members, options.incidents)))
+    :generate(options) => generate(options)
   }
 }

@@ -321,3 +321,19 @@ test "a broken rule exits with 1, after the log" with Stdout = FakeStdout() {
   expect Stdout.out
     == "settled\nBROKEN in view 2: ann installed a view without a majority of the last one\n"
 }
+
+test "with --writes, a generated script differs only in half of its sends" with scenarios {
+  with_tool(() => {
+    for options in [
+      "",
+      " --seed 3 --members 4 --incidents 30",
+      " --incidents 1",
+      " --incidents 0",
+    ] {
+      plain = run_command("generate{options}").stdout
+      mixed = run_command("generate --writes{options}").stdout
+      expect mixed.replace("\nwrite ", "\nsend ") == plain
+      expect mixed.count("\nwrite ") == plain.count("\nsend ").ceil_div(2)
+    }
+  })
+}

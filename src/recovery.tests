@@ -2,6 +2,7 @@
 // histories alone.
 import random
 import ./audit { Audit, Stay, deciding_ballot }
+import ./chaos
 import ./history { History, Outcome }
 import ./network { Delay }
 import ./script { Phase, Script, Step, Trap }
@@ -59,7 +60,11 @@ fn check_settled(outcome: Outcome, audit: Audit) {
   if running.is_empty() { return }
 
   stays = audit.views[audit.views.size]
-  expect running.all(history => history.fate == :running and history.unsent.is_empty())
+  expect running.all(
+    history => history.fate == :running
+      and history.unsent.is_empty()
+      and history.in_doubt.is_empty()
+  )
   expect stays.map(stay => stay.name) == running.map(history => history.name)
   for stay in stays {
     expect stay.view.members.size == running.size
@@ -86,6 +91,15 @@ fn check_sends(script: Script, history: History) {
   })
 
   expect sent + history.unsent == asked
+
+  // Each one that it multicast is either delivered here or in doubt, once.
+  resolved = history.entries.filter_map(entry => match entry.happening {
+    :event(:delivered(delivery)) if delivery.sender == history.name => delivery.text
+    :in_doubt(text) => text
+    else => none
+  })
+
+  expect resolved + history.in_doubt == sent
 }
 
 fn stuck_for(founders: [Name], steps: [Step]) -> Excuse? {
@@ -154,6 +168,11 @@ fn harsh_script(seed: u64) -> Script {
 test "a group that's hit as it grows is stuck only with an excuse" (seed: u64) {
   set_time_limit(120s)
   _ = check_recovery(harsh_script(seed), seed)
+}
+
+test "so is one that has writes on their way" (seed: u64) {
+  set_time_limit(120s)
+  _ = check_recovery(chaos.with_writes(harsh_script(seed), seed), seed)
 }
 
 test "many of those groups get going again, and many are stuck" {

@@ -4,9 +4,11 @@ set -eu
 
 # The program exits with 1 if its audit finds a broken rule.
 for seed in $(seq 1 200); do
-  "$PROGRAM" generate --seed "$seed" --members $((3 + seed % 5)) --incidents 12 > script
-  "$PROGRAM" run --seed "$seed" script > out || { echo "seed $seed:"; tail out; exit 1; }
-  grep -qx 'every rule held' out
+  for writes in '' --writes; do
+    "$PROGRAM" generate $writes --seed "$seed" --members $((3 + seed % 5)) --incidents 12 > script
+    "$PROGRAM" run --seed "$seed" script > out || { echo "seed $seed $writes:"; tail out; exit 1; }
+    grep -qx 'every rule held' out
+  done
 done
 
 code=0
