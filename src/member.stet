@@ -109,9 +109,23 @@ pub fn Member.decision(self) -> Ending? { (try @attempt).decision() }
 // Given only the size of the agreed closing set, by sender, returns that set if this member has it.
 // Any runs that end in the right places will do, since they're all excerpts of the same streams.
 pub fn Member.closing_set(self, counts: [Int]) -> List<Run>? {
-  if flush.counts(@channel.runs) == counts { return @channel.runs }
+  if @has_reached(counts) {
+    return List.filled_by(counts.size, sender => @channel.runs[sender].until(counts[sender]))
+  }
+
   accepted = try @voter.accepted
   if flush.counts(accepted.ending.closing) == counts { accepted.ending.closing } else { none }
+}
+
+// Whether it has received this many of each sender's messages, and has delivered no more. A member
+// that's left out may be holding others, which the closing set lacks.
+fn Member.has_reached(self, counts: [Int]) -> Bool {
+  if counts.size != @channel.runs.size { return false }
+  for sender, run in @channel.runs {
+    if not (run.end() - @order.held[sender].size <= counts[sender] <= run.end()) { return false }
+  }
+
+  true
 }
 
 // Returns what this member has yet to deliver, if it survives the view.

@@ -1,6 +1,6 @@
 import ./agreement { Ballot, Proposal }
 import ./flush { Ending }
-import ./samples { run_of, write }
+import ./samples { run_of, send, write }
 
 const first = View { number: 1, members: ["ann", "bob", "cy"] }
 const second = View { number: 2, members: ["bob", "cy", "dee"] }
@@ -156,4 +156,11 @@ test "a write that's delivered in the flush has a place in the view that's closi
     :notify(:installed(second)),
   ]
   expect ann.effects_of("cy", :install(second, handover)) == [:notify(:excluded(second))]
+}
+
+test "a member that was left out passes on the closing set without the write that it holds" {
+  var ann = founder("ann"), out = List<Effect>()
+  for message in [send("a1"), send("a2"), write("a3")] { ann.multicast(message, edit out) }
+  expect ann.effects_of("dee", :install(second, counted)) == [:notify(:excluded(second))]
+  expect ann.effects_of("cy", :signal(1, :probe)) == [:send("cy", :install(second, closed))]
 }

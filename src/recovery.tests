@@ -134,6 +134,32 @@ test "a survivor is stuck only if a message of the closing set died with the oth
     == if does_cy_get_it { none } else { :closing_set_lost }
 }
 
+// Again cy reports but never gets the proposal, and lacks bob's "x". All who accept it crash. eve
+// has delivered "x", and is left out with a message that nobody else has.
+fn only_eve_has_the_closing_set(last: Step) -> List<Step> {
+  var steps: List<Step> = [
+    :network(:delay(Delay { low: 1, high: 1 })),
+    :network(:cut("bob", "cy")),
+    :send("bob", "x"),
+    :crash_during("ann", Trap { phase: :install, reaching: ["fay"] }),
+    :network(:cut("ann", "eve")),
+  ]
+  for name in ["bob", "dee"] {
+    steps.push(:crash_during(name, Trap { phase: :accept, reaching: ["ann"] }))
+  }
+
+  for name in ["ann", "bob", "cy", "dee"] { steps.push(:network(:cut("eve", name))) }
+  steps.extend([last, :join("fay"), :join("gus"), :join("hal")])
+  steps + [:wait(60), :network(:cut("ann", "cy")), :wait(60), :network(:heal)]
+}
+
+test "a write that's in doubt doesn't keep its sender from passing on the closing set" {
+  steps = only_eve_has_the_closing_set(:write("eve", "y"))
+  (outcome, reason) =
+    check_recovery(Script { founders: ["ann", "bob", "cy", "dee", "eve"], steps }, 1)
+  expect reason is none and outcome.histories[4].entries.any(it => it.happening == :in_doubt("y"))
+}
+
 // Unlike the scripts of `chaos`, these crash any number of nodes, and pack their faults into the
 // few milliseconds in which a small group admits newcomers.
 fn harsh_script(seed: u64) -> Script {

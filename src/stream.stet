@@ -25,6 +25,14 @@ pub fn Run.since(self, number: Size) -> Run {
   Run { start: number, messages: copy @messages[number - @start..] }
 }
 
+// Returns the messages before the given number.
+pub fn Run.until(self, number: Int) -> Run {
+  require @start <= number <= @end()
+  claim result.start == @start and result.end() == number
+
+  Run { start: @start, messages: copy @messages[..number - @start] }
+}
+
 // What `missing` returns, for claims, which can't call code that may panic.
 pub spec fn Run.lacks(self, other: Run) -> [Stamped] {
   if other.start <= @end() < other.end() { other.messages[@end() - other.start..] } else { [] }
