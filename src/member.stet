@@ -42,7 +42,10 @@ pub fn Member.multicast(edit self, take message: Message) -> Reaction {
   Reaction { delivered: @release(), reply: :messages(run) }
 }
 
-fn Member.release(edit self) -> List<Turn> { @order.release(@channel.horizon()) }
+// Most heartbeats find nothing held, and a large group has very many of them.
+fn Member.release(edit self) -> List<Turn> {
+  if @order.is_empty() { [] } else { @order.release(@channel.horizon()) }
+}
 
 pub fn Member.receive(edit self, from: Seat, signal: Signal) -> Reaction {
   match signal {
@@ -174,7 +177,7 @@ pub spec fn Member.is_new(self, seat: Int, size: Int) -> Bool {
     and (every horizon in @channel.horizons { horizon == 0 })
     and not @channel.is_paused
     and @order.held.size == size
-    and @order.is_empty()
+    and (every queue in @order.held { queue.is_empty() })
     and @order.placed == 0
     and @voter == Voter()
     and @highest == Ballot {}

@@ -15,12 +15,14 @@ pub const final_horizon = Int.max_value()
 pub type Order {
   pub readonly held: List<Deque<Stamped>>,  // by sender
   pub readonly placed: Size = 0,            // how many writes have been delivered
+  held_count: Size = 0,
 }
 
 pub fn Order.new(size: Size) -> Order { Order { held: List.filled(size, Deque()) } }
 
 // Takes the messages that come next from this sender.
 pub fn Order.hold(edit self, sender: Seat, take messages: List<Stamped>) {
+  @held_count += messages.size
   for stamped in take messages { @held[sender].push_back(stamped) }
 }
 
@@ -48,12 +50,13 @@ fn Order.next_sender(self, horizon: Int) -> Seat? {
 
 fn Order.take_turn(edit self, sender: Seat) -> Turn {
   stamped = @held[sender].pop_front() else panic("the next sender has a message")
+  @held_count -= 1
   if stamped.message.kind is :send { return Turn { sender, stamped, place: none } }
   @placed += 1
   Turn { sender, stamped, place: @placed }
 }
 
-pub fn Order.is_empty(self) -> Bool { @held.all(queue => queue.is_empty()) }
+pub fn Order.is_empty(self) -> Bool { @held_count == 0 }
 
 // The messages of one sender among these turns.
 pub spec fn from_sender(turns: [Turn], sender: Int) -> [Stamped] {

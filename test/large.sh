@@ -1,5 +1,5 @@
 #!/bin/sh
-# Runs the built program, $PROGRAM, on a large group and on a large flush.
+# Runs the built program, $PROGRAM, on a large group, a large flush and many writes.
 set -eu
 
 "$PROGRAM" generate --members 60 --incidents 10 | "$PROGRAM" run > out
@@ -14,3 +14,23 @@ grep -q '^settled' out
 "$PROGRAM" run script > out
 test "$(grep -c 'from ann, in the flush' out)" = 200000
 grep -qx 'view 1 to 2: bob cy passed on with 200,000 messages' out
+
+# Five members write 100,000 times: all at once, a few each millisecond, and into a flush.
+writes() {
+  echo 'members n0 n1 n2 n3 n4'
+  echo "$1"
+  seq 1 100000 | awk -v step="$2" '{ print "write n" $1 % 5, "w" $1; if ($1 % 4 == 0) print step }'
+}
+
+check_log() {
+  timeout 60 "$PROGRAM" run --log script > out
+  test "$(grep -c "^1\.[0-9]* from n[0-4], at $1: w" out)" = 100000
+  grep -qx settled out
+}
+
+writes '' '' > script
+check_log 'n0 n1 n2 n3 n4'
+writes '' 'wait 1' > script
+check_log 'n0 n1 n2 n3 n4'
+{ writes 'delay 1 1' ''; echo 'crash n4'; } > script
+check_log 'n0 n1 n2 n3'
