@@ -65,5 +65,10 @@ pub fn counts(runs: [Run]) -> List<Int> { runs.map(run => run.end()) }
 
 // Returns what a survivor has yet to receive before the next view, by sender.
 pub fn remaining(report: [Run], closing: [Run]) -> List<List<Stamped>> {
+  claim result.size == report.size
+  claim every sender, run in report {
+    sender < closing.size and result[sender] == run.lacks(closing[sender])
+  }
+
   List.filled_by(report.size, sender => report[sender].missing(closing[sender]))
 }

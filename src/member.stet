@@ -4,8 +4,8 @@ import ./agreement { Attempt, Ballot, Promise, Proposal, Voter }
 import ./channel { Channel, Heartbeat }
 import ./flush { Ending }
 import ./message { Message }
-import ./order { Order, Turn, final_horizon }
-import ./stream { Run }
+import ./order { Order, Turn, are_in_place, are_well_formed, final_horizon, from_sender, writes_in }
+import ./stream { Run, is_rising }
 import ./view { Name, Seat }
 
 // What the members of a view send to each other.
@@ -133,8 +133,25 @@ fn Member.has_reached(self, counts: [Int]) -> Bool {
 
 // Returns what this member has yet to deliver, if it survives the view.
 pub fn Member.remaining(self, closing: [Run]) -> List<Turn> {
+  claim if @order.held.size == @channel.runs.size {
+    are_well_formed(result, @order.held.size)
+      and (every sender, run in @channel.runs {
+        from_sender(result, sender) == @order.waiting(sender) + run.lacks(closing[sender])
+      })
+      and if every sender in 0..@order.held.size { is_rising(from_sender(result, sender)) } {
+        are_in_place(writes_in(result), @order.placed)
+      }
+  }
+
   var rest = copy @order
   for sender, messages in take flush.remaining(@channel.runs, closing) {
+    invariant rest.held.size == @order.held.size and rest.placed == @order.placed
+    invariant every seat in 0..rest.held.size {
+      rest.waiting(seat)
+        == @order.waiting(seat)
+          + if seat < sender { @channel.runs[seat].lacks(closing[seat]) } else { [] }
+    }
+
     rest.hold(sender, messages)
   }
 
@@ -176,9 +193,7 @@ pub spec fn Member.is_new(self, seat: Int, size: Int) -> Bool {
     and (every count in @channel.acknowledged { count == 0 })
     and (every horizon in @channel.horizons { horizon == 0 })
     and not @channel.is_paused
-    and @order.held.size == size
-    and (every queue in @order.held { queue.is_empty() })
-    and @order.placed == 0
+    and @order.is_new(size)
     and @voter == Voter()
     and @highest == Ballot {}
     and @attempt is none

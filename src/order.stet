@@ -3,7 +3,9 @@
 // Writes take their places by stamp, and the sender's seat breaks ties. A write waits until the
 // horizon has passed it. By then every member has received it and all that come before it, so any
 // closing set has them too, and no other write can get ahead of it.
-import ./stream { Stamped }
+part order/terms
+
+import ./stream { Stamped, is_rising }
 import ./view { Seat }
 
 // A message whose turn has come. A write has a place, which counts from 1.
@@ -18,25 +20,80 @@ pub type Order {
   held_count: Size = 0,
 }
 
-pub fn Order.new(size: Size) -> Order { Order { held: List.filled(size, Deque()) } }
+pub fn Order.new(size: Size) -> Order {
+  claim result.is_new(size)
+
+  Order { held: List.filled(size, Deque()) }
+}
 
 // Takes the messages that come next from this sender.
 pub fn Order.hold(edit self, sender: Seat, take messages: List<Stamped>) {
+  claim @held.size == old @held.size and @placed == old @placed and sender < @held.size
+  claim every seat in 0..@held.size {
+    @waiting(seat) == (old self).waiting(seat) + if seat == sender { old messages } else { [] }
+  }
+
   @held_count += messages.size
-  for stamped in take messages { @held[sender].push_back(stamped) }
+  edit queue = @held[sender]
+  for at, stamped in take messages {
+    invariant queue.items() == (old self).waiting(sender) + (old messages)[..at]
+
+    queue.push_back(stamped)
+  }
 }
 
 // Returns the messages to deliver now, in order.
 pub fn Order.release(edit self, horizon: Int) -> List<Turn> {
+  claim @has_given_up(old self, result)
+  claim if (old self).has_rising_stamps() { @has_placed(old @placed, writes_in(result), horizon) }
+  claim if horizon == final_horizon {
+    every seat in 0..@held.size { @waiting(seat).is_empty() }
+  }
+
   var turns = List<Turn>()
-  while @next_sender(horizon) is some(sender) { turns.push(@take_turn(sender)) }
+  while @next_sender(horizon) is some(sender) {
+    invariant @has_given_up(old self, turns)
+    invariant if (old self).has_rising_stamps() {
+      @has_rising_stamps() and @has_placed(old @placed, writes_in(turns), horizon)
+    }
+
+    spec before = self
+    turn = @take_turn(sender)
+    proof if (old self).has_rising_stamps() {
+      places_one_more(before, self, old @placed, turns, turn, horizon)
+    }
+
+    turns.push(turn)
+  }
+
   turns
 }
 
 // Only each sender's oldest message can go next. A send goes as soon as it's the oldest.
 fn Order.next_sender(self, horizon: Int) -> Seat? {
+  claim if result is some(sender) { @is_next(sender, horizon) }
+  claim if result is none and horizon == final_horizon {
+    every seat in 0..@held.size { @waiting(seat).is_empty() }
+  }
+
   var earliest: Seat? = none, limit = horizon
   for sender, queue in @held {
+    invariant if earliest is some(seat) {
+      seat < sender
+        and @waiting(seat).first() is some(first)
+        and first.stamp == limit
+        and limit < horizon
+    } else {
+      limit == horizon
+    }
+
+    invariant every other in 0..sender {
+      if @waiting(other).first() is some(rival) {
+        limit < rival.stamp
+          or (limit == rival.stamp and if earliest is some(seat) { seat <= other })
+      }
+    }
+
     oldest = queue.first() else continue
     if oldest.message.kind is :send { return sender }
     if oldest.stamp < limit {
@@ -49,6 +106,13 @@ fn Order.next_sender(self, horizon: Int) -> Seat? {
 }
 
 fn Order.take_turn(edit self, sender: Seat) -> Turn {
+  claim result.sender == sender and @has_given_up(old self, [result])
+  claim if result.place is some(place) {
+    place == @placed and @placed == old @placed + 1
+  } else {
+    @placed == old @placed
+  }
+
   stamped = @held[sender].pop_front() else panic("the next sender has a message")
   @held_count -= 1
   if stamped.message.kind is :send { return Turn { sender, stamped, place: none } }
@@ -57,10 +121,3 @@ fn Order.take_turn(edit self, sender: Seat) -> Turn {
 }
 
 pub fn Order.is_empty(self) -> Bool { @held_count == 0 }
-
-// The messages of one sender among these turns.
-pub spec fn from_sender(turns: [Turn], sender: Int) -> [Stamped] {
-  turn = turns.last() else return []
-  from_sender(turns[..turns.size - 1], sender)
-    + if turn.sender == sender { [turn.stamped] } else { [] }
-}

@@ -17,6 +17,12 @@ pub spec fn is_excerpt(run: Run, sent: [Stamped]) -> Bool {
   run.end() <= sent.size and run.messages == sent[run.start..run.end()]
 }
 
+pub spec fn is_rising(messages: [Stamped]) -> Bool {
+  every i in 0..messages.size {
+    every j in 0..i { messages[j].stamp < messages[i].stamp }
+  }
+}
+
 // Returns the messages from the given number on.
 pub fn Run.since(self, number: Size) -> Run {
   require @start <= number <= @end()
