@@ -125,7 +125,7 @@ pub fn Member.closing_set(self, counts: [Int]) -> List<Run>? {
 fn Member.has_reached(self, counts: [Int]) -> Bool {
   if counts.size != @channel.runs.size { return false }
   for sender, run in @channel.runs {
-    if not (run.end() - @order.held[sender].size <= counts[sender] <= run.end()) { return false }
+    if not (run.end() - @order.held[sender].count() <= counts[sender] <= run.end()) { return false }
   }
 
   true

@@ -5,6 +5,7 @@
 // closing set has them too, and no other write can get ahead of it.
 part order/terms
 
+import ./queue { Queue }
 import ./stream { Stamped, is_rising }
 import ./view { Seat }
 
@@ -15,15 +16,15 @@ pub data Turn { sender: Seat, stamped: Stamped, place: Size? }
 pub const final_horizon = Int.max_value()
 
 pub type Order {
-  pub readonly held: List<Deque<Stamped>>,  // by sender
-  pub readonly placed: Size = 0,            // how many writes have been delivered
+  pub readonly held: List<Queue>,  // by sender
+  pub readonly placed: Size = 0,   // how many writes have been delivered
   held_count: Size = 0,
 }
 
 pub fn Order.new(size: Size) -> Order {
   claim result.is_new(size)
 
-  Order { held: List.filled(size, Deque()) }
+  Order { held: List.filled(size, Queue()) }
 }
 
 // Takes the messages that come next from this sender.
@@ -34,12 +35,7 @@ pub fn Order.hold(edit self, sender: Seat, take messages: List<Stamped>) {
   }
 
   @held_count += messages.size
-  edit queue = @held[sender]
-  for at, stamped in take messages {
-    invariant queue.items() == (old self).waiting(sender) + (old messages)[..at]
-
-    queue.push_back(stamped)
-  }
+  @held[sender].append(messages)
 }
 
 // Returns the messages to deliver now, in order.
@@ -113,7 +109,7 @@ fn Order.take_turn(edit self, sender: Seat) -> Turn {
     @placed == old @placed
   }
 
-  stamped = @held[sender].pop_front() else panic("the next sender has a message")
+  stamped = @held[sender].pop() else panic("the next sender has a message")
   @held_count -= 1
   if stamped.message.kind is :send { return Turn { sender, stamped, place: none } }
   @placed += 1

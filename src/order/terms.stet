@@ -7,7 +7,10 @@ pub spec fn Order.waiting(self, sender: Int) -> [Stamped] {
 }
 
 pub spec fn Order.is_new(self, size: Int) -> Bool {
-  @held.size == size and @placed == 0 and every sender in 0..size { @waiting(sender).is_empty() }
+  @held.size == size
+    and @placed == 0
+    and @held_count == 0
+    and every queue in @held { queue == Queue() }
 }
 
 // This sender's messages among the turns.
