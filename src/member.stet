@@ -5,7 +5,7 @@ import ./channel { Channel, Heartbeat }
 import ./flush { Ending }
 import ./message { Message }
 import ./order { Order, Turn, are_in_place, are_well_formed, final_horizon, from_sender, writes_in }
-import ./stream { Run, is_rising }
+import ./stream { Run, Stamped, is_rising }
 import ./view { Name, Seat }
 
 // What the members of a view send to each other.
@@ -37,6 +37,13 @@ pub fn Member.new(seat: Seat, size: Size) -> Member {
 
 // The reply is the signal for all the other members.
 pub fn Member.multicast(edit self, take message: Message) -> Reaction {
+  claim @has_ordered(
+    old self,
+    @channel.seat,
+    [Stamped { stamp: old @channel.clock, message: old message }],
+    result.delivered,
+  )
+
   run = @channel.multicast(message)
   @order.hold(@channel.seat, run.messages)
   Reaction { delivered: @release(), reply: :messages(run) }
@@ -48,6 +55,8 @@ fn Member.release(edit self) -> List<Turn> {
 }
 
 pub fn Member.receive(edit self, from: Seat, signal: Signal) -> Reaction {
+  claim @has_ordered(old self, from, (old self).arrivals(from, signal), result.delivered)
+
   match signal {
     :messages(run) => {
       @order.hold(from, @channel.receive(from, run))
@@ -192,11 +201,36 @@ pub spec fn Member.is_new(self, seat: Int, size: Int) -> Bool {
     and (every run in @channel.runs { run == Run {} })
     and (every count in @channel.acknowledged { count == 0 })
     and (every horizon in @channel.horizons { horizon == 0 })
+    and @channel.clock == 0
     and not @channel.is_paused
     and @order.is_new(size)
     and @voter == Voter()
     and @highest == Ballot {}
     and @attempt is none
+}
+
+// The messages that this signal brings it for the first time.
+pub spec fn Member.arrivals(self, from: Int, signal: Signal) -> [Stamped] {
+  if signal is :messages(run) and not @channel.is_paused and @channel.runs.get(from) is some(own) {
+    own.lacks(run)
+  } else {
+    []
+  }
+}
+
+// It has taken in these messages of one sender's, and has delivered these turns.
+pub spec fn Member.has_ordered(
+  self,
+  before: Member,
+  from: Int,
+  arrivals: [Stamped],
+  turns: [Turn],
+) -> Bool {
+  size = @order.held.size
+  size == before.order.held.size and are_well_formed(turns, size) and every sender in 0..size {
+    from_sender(turns, sender) + @order.waiting(sender)
+      == before.order.waiting(sender) + if sender == from { arrivals } else { [] }
+  }
 }
 
 pub spec fn Member.is_or_proposed(self, before: Member, newcomers: [Name]) -> Bool {

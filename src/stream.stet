@@ -69,7 +69,3 @@ pub fn Run.forget(edit self, number: Size) {
   @messages.remove_range(0, number - @start)
   @start = number
 }
-
-pub spec fn texts_of(messages: [Stamped]) -> [Text] {
-  messages.map(stamped => stamped.message.text)
-}

@@ -13,14 +13,16 @@ part cluster/fit, cluster/rules, cluster/steps
 import ../member { Signal }
 import ../message { Message }
 import ../node { Effect, Event, Handover, Node, Packet, deliveries, news }
-import ../order { Turn, from_sender }
-import ../stream { texts_of }
+import ../order { Turn }
 import ../view { Name, Seat, View, are_distinct }
 import ./group {
-  Group, counts_identify_the_closing_set, delivers_in_order, flush_completes, has_one_successor,
-  successor_is_sound, survivor_loses_nothing, volunteers_only_the_truth,
+  Group, Log, counts_identify_the_closing_set, delivers_in_order, flush_completes,
+  has_one_successor, log_is_in_order, messages_in, successor_is_sound, survivor_loses_nothing,
+  volunteers_only_the_truth, whole_logs_match,
 }
-import ./story { Story, story, Watch, after_deliveries }
+import ./story {
+  Story, story, Watch, after_deliveries, as_told, messages_from, names_stand_for_seats,
+}
 
 data Host {
   node: Node,
@@ -30,8 +32,8 @@ data Host {
 
 data Ledger {
   watch: Watch,
-  groups: List<Group>,    // for the views from 1 on
-  sent: List<Text> = [],  // what the watched sender has multicast in the watched view
+  groups: List<Group>,       // for the views from 1 on
+  sent: List<Message> = [],  // what the watched sender has multicast in the watched view
 }
 
 pub type Cluster { hosts: List<Host>, ledger: Ledger }
@@ -52,7 +54,7 @@ pub fn Cluster.new(names: [Name], founders: [Name], watch: Watch) -> Cluster {
 
   Cluster {
     hosts: names.map(name => Host { node: Node.newcomer(name) }),
-    ledger: Ledger { watch, groups: [group_for(View { number: 1, members: founders }, watch)] },
+    ledger: Ledger { watch, groups: [Group(View { number: 1, members: founders })] },
   }
 }
 

@@ -32,7 +32,7 @@ test "a cluster can flush a crashed member's message, and admit a newcomer" {
   for position in 0..cluster.hosts[0].past.size { cluster.receive(2, 0, position) }
   cluster.run([1, 2, 3], ticks: 20)
 
-  expect cluster.ledger.sent == ["a"]
+  expect cluster.ledger.sent == [send("a")]
   expect cluster.ledger.groups.map(group => group.view.members)
     == [["ann", "bob", "cy"], ["bob", "cy"], ["bob", "cy", "dee"]]
   expect cluster.hosts.map(host => host.node.view.number) == [1, 3, 3, 3]

@@ -13,20 +13,18 @@ import ../agreement { Attempt, Ballot, Proposal }
 import ../flush { Ending }
 import ../member { Member, Signal }
 import ../message { Message }
-import ../order { Turn, from_sender }
-import ../stream { Run, Stamped, is_excerpt, texts_of }
+import ../order { Turn, are_well_formed, from_sender }
+import ../stream { Run, Stamped, is_excerpt }
 import ../view { Name, Seat, View, are_distinct, is_majority }
 
 data Transmission { from: Seat, to: Seat, signal: Signal }
 
 data Vote { seat: Seat, ballot: Ballot }
 
-// The members, and what they have done so far. It follows the messages of one sender. That can be
-// any member, so what's proved of it holds for them all.
+// The members, and what they have done so far.
 data State {
   members: List<Member>,
-  sender: Seat,
-  sent: List<Stamped> = [],
+  sent: List<List<Stamped>>,  // by sender
   votes: List<Vote> = [],
   offers: List<Attempt> = [],  // each attempt, as it stood when its leader proposed
 }
@@ -46,18 +44,22 @@ pub type Group {
   claim every transmission in @wire { is_honest(@state, transmission) }
   claim every attempt in @decided { is_founded(@state, attempt) }
   claim every attempt in @decided { attempt.decision() is not none }
-  claim is_record(@state, @delivered)
+  claim @delivered.size == @state.members.size
+  claim every seat, turns in @delivered { is_record(@state, seat, turns) }
 
-pub fn Group.new(view: View, sender: Seat) -> Group {
-  require sender < view.members.size
+pub fn Group.new(view: View) -> Group {
   proved require are_distinct(view.members)
-  claim result.view == view and result.sender() == sender and result.sent().is_empty()
+  claim result.view == view
+    and every sender in 0..view.members.size { result.sent(sender).is_empty() }
   claim every seat in 0..view.members.size { result.is_untouched(seat) }
 
   size = view.members.size
   Group {
     view,
-    state: State { members: List.filled_by(size, seat => Member(seat, size)), sender },
+    state: State {
+      members: List.filled_by(size, seat => Member(seat, size)),
+      sent: List.filled(size, List<Stamped>()),
+    },
     delivered: List.filled(size, List<Turn>()),
   }
 }
@@ -65,9 +67,11 @@ pub fn Group.new(view: View, sender: Seat) -> Group {
 // Each step that changes a member is proved in the same way. The state has only grown, so `step`
 // shows that what was true stays true, and `growth_extends` says so in other modules' terms.
 pub fn Group.multicast(edit self, seat: Seat, message: Message) {
-  spec own = if seat == old @sender() { [message.text] } else { [] }
   claim @extends(old self, seat)
-  claim @sent() == (old self).sent() + own
+  claim every sender in 0..@view.members.size {
+    @sent(sender) == (old self).sent(sender) + if sender == seat { [message] } else { [] }
+  }
+
   claim (old self).member(seat) is some(member)
     and @member(seat) == member.multicasting(message).member
     and @vouches_for_reply(seat, member.multicasting(message).reaction.reply, 0)
@@ -77,11 +81,21 @@ pub fn Group.multicast(edit self, seat: Seat, message: Message) {
   spec before = self
   reaction = @state.members[seat].multicast(message)
   some(:messages(run)) = reaction.reply else never
-  if seat == @state.sender { @state.sent.extend(run.messages) }
+  @state.sent[seat].extend(run.messages)
   @delivered[seat].extend(reaction.delivered)
 
   prove grows(before.state, @state, seat)
   proof step(before.state, @state, seat, @wire, @decided)
+  proof stay_recorded(before.state, @state, seat, before.delivered)
+  proof record_grows(
+    before.state,
+    @state,
+    seat,
+    before.delivered[seat],
+    seat,
+    run.messages,
+    reaction.delivered,
+  )
   @wire.push(Transmission { from: seat, to: seat, signal: :messages(run) })
   proof growth_extends(before, self, seat)
 }
@@ -114,6 +128,7 @@ pub fn Group.lead(edit self, seat: Seat) {
   @state.members[seat].lead()
   prove grows(before.state, @state, seat)
   proof step(before.state, @state, seat, @wire, @decided)
+  proof stay_recorded(before.state, @state, seat, before.delivered)
   proof growth_extends(before, self, seat)
 }
 
@@ -129,6 +144,7 @@ pub fn Group.propose(edit self, seat: Seat, newcomers: [Name]) {
 
   prove grows(before.state, @state, seat)
   proof step(before.state, @state, seat, @wire, @decided)
+  proof stay_recorded(before.state, @state, seat, before.delivered)
   proof growth_extends(before, self, seat)
 }
 
@@ -156,7 +172,7 @@ pub fn Group.receive_from_wire(edit self, seat: Seat, index: Size) {
 
 pub fn Group.receive(edit self, seat: Seat, from: Seat, signal: Signal) {
   proved require @vouches_for(from, seat, signal)
-  claim @extends(old self, seat) and @sent() == (old self).sent()
+  claim @extends(old self, seat) and @has_sent_the_same(old self)
   claim (old self).member(seat) is some(member)
     and @member(seat) == member.receiving(from, signal).member
     and @vouches_for_reply(seat, member.receiving(from, signal).reaction.reply, from)
@@ -170,6 +186,17 @@ pub fn Group.receive(edit self, seat: Seat, from: Seat, signal: Signal) {
   if reaction.reply is some(:accept(ballot)) { @state.votes.push(Vote { seat, ballot }) }
   prove grows(before.state, @state, seat)
   proof step(before.state, @state, seat, @wire, @decided)
+  proof stay_recorded(before.state, @state, seat, before.delivered)
+  spec arrivals = before.state.members[seat].arrivals(from, signal)
+  proof record_grows(
+    before.state,
+    @state,
+    seat,
+    before.delivered[seat],
+    from,
+    arrivals,
+    reaction.delivered,
+  )
 
   // Taking one part at a time keeps the search short.
   prove has_sound_channel(@state, seat, @state.members[seat])
@@ -200,11 +227,10 @@ pub fn Group.decide(edit self, seat: Seat) {
   proof growth_extends(before, self, seat)
 }
 
-// A member delivers the sender's messages in order, with none skipped, repeated or made up.
-pub proof fn delivers_in_order(group: Group) {
-  claim every seat in 0..group.view.members.size {
-    texts_of(from_sender(group.delivered_at(seat), group.sender())).is_prefix_of(group.sent())
-  }
+// A member delivers each sender's messages in order, with none skipped, repeated or made up.
+pub proof fn delivers_in_order(group: Group, seat: Seat) {
+  require seat < group.view.members.size
+  claim group.is_true_log(Log { turns: group.delivered_at(seat), is_whole: false })
 }
 
 // However many leaders decide, they decide on the same closing set and the same next members.
@@ -237,22 +263,28 @@ spec fn has_voted(state: State, seat: Int, ballot: Ballot) -> Bool {
   any vote in state.votes { vote.seat == seat and vote.ballot == ballot }
 }
 
-// Every survivor delivers the same messages, which are the sender's first ones in order. If the
+// Every survivor delivers the same messages, which are each sender's first ones in order. If the
 // sender survives too, they're all that it sent.
 pub proof fn survivors_deliver_the_same(
   group: Group,
   attempt: Attempt,
   ending: Ending,
   seat: Seat,
+  sender: Seat,
 ) {
   require group.decided.has(attempt), attempt.decision() == ending
-  require seat < ending.survivors.size, ending.survivors[seat]
+  require seat < ending.survivors.size, ending.survivors[seat], sender < ending.survivors.size
 
-  spec sender = group.state.sender
+  spec sent = sent_by(group.state, sender)
   claim if group.state.members[seat].remaining(ending.closing) returns flushed {
-    from_sender(group.delivered[seat] + flushed, sender)
-      == group.state.sent[..ending.closing[sender].end()]
+    from_sender(group.delivered[seat] + flushed, sender) == sent[..ending.closing[sender].end()]
   }
 
-  claim if ending.survivors[sender] { ending.closing[sender].end() == group.state.sent.size }
+  claim if ending.survivors[sender] { ending.closing[sender].end() == sent.size }
+
+  prove is_fair(group.state, ending)
+  prove has_sound_channel(group.state, sender, group.state.members[sender])
+  if group.state.members[seat].remaining(ending.closing) returns flushed {
+    flush_fills_the_record(group.state, seat, group.delivered[seat], ending.closing, flushed)
+  }
 }

@@ -11,7 +11,7 @@ fn Group.ask(edit self, leader: Seat) {
 }
 
 test "a group can deliver a message and reach a decision" {
-  var group = Group(View { number: 1, members: ["ann", "bob", "cy"] }, sender: 0)
+  var group = Group(View { number: 1, members: ["ann", "bob", "cy"] })
   group.multicast(0, send("a"))
   group.receive_from_wire(2, 0)
   group.lead(1)

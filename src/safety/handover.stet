@@ -3,16 +3,16 @@ part of group
 
 spec fn Group.ending(self) -> Ending? { (try @decided.first()).decision() }
 
-// How many of the sender's messages are in the closing set, once that's decided.
-pub spec fn Group.closing_count(self) -> Int? {
+// How many of each sender's messages are in the closing set, once that's decided.
+pub spec fn Group.closing_counts(self) -> [Int]? {
   opaque
-  (try (try @ending()).closing.get(@state.sender)).end()
+  (try @ending()).closing.map(run => run.end())
 }
 
 // Whether these runs will do as the closing set that was decided.
 pub spec fn Group.is_closing(self, runs: [Run]) -> Bool {
   opaque
-  is_complete(@state, runs) and @closing_count() == runs[@state.sender].end()
+  is_complete(@state, runs) and @closing_counts() == runs.map(run => run.end())
 }
 
 // Whether the members have decided on this as the next view.
@@ -46,7 +46,7 @@ pub proof fn successor_is_sound(group: Group, next: View) {
   claim next.number == group.view.number + 1 and are_distinct(next.members)
   claim 2 * group.view.members.count(name => next.members.has(name)) > group.view.members.size
   claim group.has_majority_vote()
-  claim next.members.size > 0 and group.closing_count() is not none
+  claim next.members.size > 0 and group.closing_counts() is not none
 
   if group.ending() is some(ending) {
     needs_a_majority(group, group.decided[0], ending)
@@ -79,11 +79,11 @@ pub proof fn counts_identify_the_closing_set(
   require group.member(seat) == member,
     member.closing_set(counts) returns _,
     member.closing_set(counts) == runs
-  require group.closing_count() is some(count) and counts.get(group.sender()) == count
+  require group.closing_counts() == counts
   claim group.is_closing(runs)
 }
 
-// A member of both views ends up with the whole closing set, which is the sender's first messages.
+// A member of both views ends up with the whole closing set, which is each sender's first messages.
 pub proof fn flush_completes(
   group: Group,
   next: View,
@@ -95,20 +95,61 @@ pub proof fn flush_completes(
   require next.members.has(group.view.members[seat])
 
   claim if member.remaining(runs) returns rest {
-    all = texts_of(from_sender(group.delivered_at(seat) + rest, group.sender()))
-    all.is_prefix_of(group.sent()) and group.closing_count() == all.size
+    group.is_true_log(Log { turns: group.delivered_at(seat) + rest, is_whole: true })
   }
 
   if group.ending() is some(ending) {
     admits_only_outsiders(group, ending)
     prove ending.survivors[seat]
+    prove runs.size == ending.closing.size
+      and every sender, run in runs { run.end() == ending.closing[sender].end() }
+    if member.remaining(runs) returns rest {
+      flush_fills_the_record(group.state, seat, group.delivered[seat], runs, rest)
+    }
   }
 }
 
+proof fn flush_fills_the_record(state: State, seat: Seat, log: [Turn], runs: [Run], rest: [Turn]) {
+  require is_record(state, seat, log), seat < state.members.size, is_complete(state, runs)
+  require has_sound_channel(state, seat, state.members[seat])
+  require every sender, run in runs { count(state, seat, sender) <= run.end() }
+  require state.members[seat].remaining(runs) returns _, state.members[seat].remaining(runs) == rest
+  claim are_well_formed(log + rest, runs.size)
+  claim every sender, run in runs {
+    from_sender(log + rest, sender) == sent_by(state, sender)[..run.end()]
+  } by {
+    own = state.members[seat].channel.runs[sender]
+    sent = sent_by(state, sender)
+    prove own.lacks(run) == sent[own.end()..run.end()]
+    prove from_sender(log + rest, sender) == from_sender(log, sender) + from_sender(rest, sender)
+    prove from_sender(log + rest, sender) == sent[..own.end()] + own.lacks(run)
+  }
+}
+
+// This sender's messages among the turns, as its application gave them.
+pub spec fn messages_in(turns: [Turn], sender: Int) -> [Message] {
+  from_sender(turns, sender).map(stamped => stamped.message)
+}
+
+pub proof fn log_is_in_order(group: Group, log: Log) {
+  require group.is_true_log(log)
+  claim are_well_formed(log.turns, group.view.members.size)
+  claim every sender in 0..group.view.members.size {
+    messages_in(log.turns, sender).is_prefix_of(group.sent(sender))
+  }
+}
+
+pub proof fn whole_logs_match(group: Group, a: Log, b: Log, sender: Seat) {
+  require group.is_true_log(a), a.is_whole, group.is_true_log(b), b.is_whole
+  require sender < group.view.members.size
+  claim messages_in(a.turns, sender) == messages_in(b.turns, sender)
+}
+
 // If the sender is in the next view, the closing set has all that it sent.
-pub proof fn survivor_loses_nothing(group: Group, next: View) {
-  require group.leads_to(next), next.members.has(group.view.members[group.sender()])
-  claim group.closing_count() == group.sent().size
+pub proof fn survivor_loses_nothing(group: Group, next: View, log: Log, sender: Seat) {
+  require group.leads_to(next), next.members.has(group.view.members[sender])
+  require group.is_true_log(log), log.is_whole
+  claim messages_in(log.turns, sender) == group.sent(sender)
 
   if group.ending() is some(ending) { admits_only_outsiders(group, ending) }
 }

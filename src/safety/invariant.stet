@@ -1,42 +1,45 @@
 // What's true after every step of a run.
 part of group
 
-// How many of the sender's messages this member has delivered.
-spec fn count(state: State, seat: Int) -> Int {
+// How many of the sender's messages this member has received.
+spec fn count(state: State, seat: Int, sender: Int) -> Int {
   member = state.members.get(seat) else return 0
-  run = member.channel.runs.get(state.sender) else return 0
+  run = member.channel.runs.get(sender) else return 0
   run.end()
 }
+
+spec fn sent_by(state: State, sender: Int) -> [Stamped] { state.sent.get(sender) else [] }
 
 spec fn is_paused(state: State, seat: Int) -> Bool {
   state.members.get(seat) is some(member) and member.channel.is_paused
 }
 
-spec fn is_finished(state: State, number: Int) -> Bool {
-  every seat in 0..state.members.size { number <= count(state, seat) }
+spec fn is_finished(state: State, sender: Int, number: Int) -> Bool {
+  every seat in 0..state.members.size { number <= count(state, seat, sender) }
 }
 
-// The sender's run among these is true, and leaves out only what every member has delivered.
+// Each sender's run is true, and leaves out only what every member has received.
 spec fn is_complete(state: State, runs: [Run]) -> Bool {
-  state.sender < runs.size
-    and is_excerpt(runs[state.sender], state.sent)
-    and is_finished(state, runs[state.sender].start)
+  runs.size == state.members.size and every sender, run in runs {
+    is_excerpt(run, sent_by(state, sender)) and is_finished(state, sender, run.start)
+  }
 }
 
 spec fn is_last_word(state: State, seat: Int, report: [Run]) -> Bool {
   is_complete(state, report)
     and is_paused(state, seat)
-    and count(state, seat) == report[state.sender].end()
+    and every sender, run in report { count(state, seat, sender) == run.end() }
 }
 
-// A majority survives, and no survivor has delivered, or ever will, beyond the closing set.
+// A majority survives, and no survivor has received, or ever will, beyond the closing set.
 spec fn is_fair(state: State, ending: Ending) -> Bool {
   ending.survivors.size == state.members.size
     and is_majority(ending.survivors)
     and is_complete(state, ending.closing)
     and every seat, survives in ending.survivors {
       if survives {
-        is_paused(state, seat) and count(state, seat) <= ending.closing[state.sender].end()
+        is_paused(state, seat)
+          and every sender, run in ending.closing { count(state, seat, sender) <= run.end() }
       }
     }
 }
@@ -83,10 +86,9 @@ spec fn is_founded(state: State, attempt: Attempt) -> Bool {
 spec fn is_honest(state: State, transmission: Transmission) -> Bool {
   from = transmission.from
   from < state.members.size and match transmission.signal {
-    :messages(run) => if from == state.sender { is_excerpt(run, state.sent) }
-    :heartbeat(heartbeat) => (if transmission.to == state.sender {
-      heartbeat.received <= count(state, from)
-    }) and (if from == state.sender { is_finished(state, heartbeat.finished) })
+    :messages(run) => is_excerpt(run, sent_by(state, from))
+    :heartbeat(heartbeat) => heartbeat.received <= count(state, from, transmission.to)
+      and is_finished(state, from, heartbeat.finished)
     :report(promise) => is_last_word(state, from, promise.report)
       and is_bound(state, from, promise.ballot, promise.accepted)
       and if promise.accepted is some(proposal) {
@@ -101,12 +103,9 @@ spec fn is_honest(state: State, transmission: Transmission) -> Bool {
 spec fn has_sound_channel(state: State, seat: Int, member: Member) -> Bool {
   channel = member.channel
   channel.seat == seat
-    and channel.runs.size == state.members.size
     and is_complete(state, channel.runs)
-    and if seat == state.sender {
-      count(state, seat) == state.sent.size
-        and every peer, number in channel.acknowledged { number <= count(state, peer) }
-    }
+    and count(state, seat, seat) == sent_by(state, seat).size
+    and every peer, number in channel.acknowledged { number <= count(state, peer, seat) }
 }
 
 spec fn has_sound_voter(state: State, seat: Int, member: Member) -> Bool {
@@ -143,7 +142,7 @@ spec fn is_sound_member(state: State, seat: Int, member: Member) -> Bool {
 }
 
 spec fn is_sound(state: State) -> Bool {
-  state.sender < state.members.size
+  state.sent.size == state.members.size
     and (every seat, member in state.members { is_sound_member(state, seat, member) })
     and (every offer in state.offers { offer.proposal is not none and is_founded(state, offer) })
     and every a in state.offers {
@@ -153,10 +152,15 @@ spec fn is_sound(state: State) -> Bool {
     }
 }
 
-spec fn is_record(state: State, delivered: [List<Turn>]) -> Bool {
-  delivered.size == state.members.size and every seat, turns in delivered {
-    count(state, seat) <= state.sent.size
-      and state.members[seat].order.held.get(state.sender) is some(held)
-      and from_sender(turns, state.sender) + held.items() == state.sent[..count(state, seat)]
-  }
+// A member has delivered, or is holding, just what it has received.
+spec fn is_record(state: State, seat: Int, turns: [Turn]) -> Bool {
+  opaque
+  state.members.get(seat) is some(member)
+    and member.order.held.size == state.members.size
+    and are_well_formed(turns, state.members.size)
+    and every sender in 0..state.members.size {
+      count(state, seat, sender) <= sent_by(state, sender).size
+        and from_sender(turns, sender) + member.order.waiting(sender)
+          == sent_by(state, sender)[..count(state, seat, sender)]
+    }
 }

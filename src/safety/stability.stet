@@ -3,17 +3,23 @@ part of group
 
 // All that a step of the actor's can do to the state.
 spec fn grows(before: State, after: State, actor: Seat) -> Bool {
-  after.sender == before.sender
+  after.sent.size == before.sent.size
     and after.members.size == before.members.size
     and actor < before.members.size
     and (every seat, member in before.members { seat == actor or after.members[seat] == member })
-    and count(before, actor) <= count(after, actor)
+    and (every sender in 0..before.members.size {
+      count(before, actor, sender) <= count(after, actor, sender)
+    })
     and (if is_paused(before, actor) {
-      is_paused(after, actor) and count(after, actor) == count(before, actor)
+      is_paused(after, actor) and every sender in 0..before.members.size {
+        count(after, actor, sender) == count(before, actor, sender)
+      }
     })
     and before.members[actor].voter.promised <= after.members[actor].voter.promised
-    and before.sent.is_prefix_of(after.sent)
-    and (actor == before.sender or after.sent == before.sent)
+    and sent_by(before, actor).is_prefix_of(sent_by(after, actor))
+    and (every sender in 0..before.members.size {
+      sender == actor or sent_by(after, sender) == sent_by(before, sender)
+    })
     and (every vote in before.votes { after.votes.has(vote) })
     and (every vote in after.votes {
       before.votes.has(vote)
@@ -43,4 +49,50 @@ proof fn step(before: State, after: State, actor: Seat, wire: [Transmission], de
   claim every transmission in wire { is_honest(after, transmission) }
 
   claim every attempt in decided { is_founded(after, attempt) }
+}
+
+// The other members' records stand.
+proof fn stay_recorded(before: State, after: State, actor: Seat, delivered: [List<Turn>]) {
+  require grows(before, after, actor),
+    every seat, turns in delivered { is_record(before, seat, turns) }
+  claim every seat, turns in delivered {
+    if seat != actor { is_record(after, seat, turns) }
+  }
+}
+
+// The actor's record goes on with the turns that it has just delivered.
+proof fn record_grows(
+  before: State,
+  after: State,
+  actor: Seat,
+  log: [Turn],
+  from: Seat,
+  arrivals: [Stamped],
+  turns: [Turn],
+) {
+  require grows(before, after, actor), is_record(before, actor, log)
+  require after.members[actor].has_ordered(before.members[actor], from, arrivals, turns)
+  require has_received(before, after, actor, from, arrivals)
+  claim is_record(after, actor, log + turns)
+
+  prove every sender in 0..after.members.size {
+    from_sender(log + turns, sender) == from_sender(log, sender) + from_sender(turns, sender)
+  }
+}
+
+// The arrivals are the next that one sender sent, and the actor has received nothing else.
+spec fn has_received(
+  before: State,
+  after: State,
+  actor: Seat,
+  from: Seat,
+  arrivals: [Stamped],
+) -> Bool {
+  first = count(before, actor, from)
+  end = count(after, actor, from)
+  first <= end <= sent_by(after, from).size
+    and arrivals == sent_by(after, from)[first..end]
+    and every sender in 0..after.members.size {
+      sender == from or count(after, actor, sender) == count(before, actor, sender)
+    }
 }

@@ -1,17 +1,19 @@
 // What a node's application makes of the events that it's told, in order.
-import ../node { Event, deliveries }
-import ../order { Turn, from_sender }
-import ../stream { texts_of }
+import ../message { Message }
+import ../node { Delivery, Event, deliveries, delivery }
+import ../order { Turn, are_well_formed }
 import ../view { Name, View, are_distinct }
+import ./group { messages_in }
 
-// The messages that a proof follows: one sender's, in one view. These can be any, so what's proved
-// of them holds for them all. The number 0 stands for the time that a node spends in no view.
+// The view that a proof follows, and the sender whose multicasts it notes. These can be any, so
+// what's proved of them holds for them all. The number 0 stands for the time that a node spends in
+// no view.
 pub data Watch { view_number: Size, sender: Name }
 
 pub spec data Story {
   installed: List<View> = [],
   view_number: Int = 0,
-  delivered: List<Text> = [],  // the watched messages
+  delivered: List<Delivery> = [],  // in the watched view, with none marked as flushed
 }
 
 pub spec fn story(events: [Event], watch: Watch) -> Story {
@@ -24,14 +26,14 @@ pub spec fn story(events: [Event], watch: Watch) -> Story {
       view_number: view.number,
     }
     :excluded(_) => Story { ..earlier, view_number: 0 }
-    :delivered(delivery) => earlier.with_messages(delivery.sender, [delivery.text], watch)
+    :delivered(got) => earlier.with_deliveries([Delivery { ..got, is_flushed: false }], watch)
     :paused => earlier
   }
 }
 
-pub spec fn Story.with_messages(self, sender: Name, texts: [Text], watch: Watch) -> Story {
-  if @view_number == watch.view_number and sender == watch.sender {
-    Story { ..self, delivered: @delivered + texts }
+pub spec fn Story.with_deliveries(self, more: [Delivery], watch: Watch) -> Story {
+  if @view_number == watch.view_number {
+    Story { ..self, delivered: @delivered + more }
   } else {
     self
   }
@@ -41,23 +43,38 @@ pub spec fn Story.has_installed(self, number: Int) -> Bool {
   any view in @installed { view.number == number }
 }
 
-// `seat` is the watched sender's, if it has one.
+// What a story notes of these turns in this view.
+pub spec fn as_told(view: View, turns: [Turn]) -> [Delivery] {
+  turns.map(turn => delivery(view, turn, false))
+}
+
+// This sender's messages among the deliveries.
+pub spec fn messages_from(delivered: [Delivery], sender: Name) -> [Message] {
+  last = delivered.last() else return []
+  message = Message { kind: if last.place is none { :send } else { :write }, text: last.text }
+  messages_from(delivered[..delivered.size - 1], sender)
+    + if last.sender == sender { [message] } else { [] }
+}
+
 pub proof fn after_deliveries(
   events: [Event],
   view: View,
   turns: [Turn],
   is_flushed: Bool,
-  seat: Int,
   watch: Watch,
 ) {
-  require are_distinct(view.members), every turn in turns { turn.sender < view.members.size }
-  require 0 <= seat < view.members.size,
-    view.members[seat] == watch.sender or not view.members.has(watch.sender)
   claim story(events + deliveries(view, turns, is_flushed), watch)
-    == story(events, watch)
-      .with_messages(view.members[seat], texts_of(from_sender(turns, seat)), watch)
+    == story(events, watch).with_deliveries(as_told(view, turns), watch)
 
   if turns.size > 0 {
-    after_deliveries(events, view, turns[..turns.size - 1], is_flushed, seat, watch)
+    after_deliveries(events, view, turns[..turns.size - 1], is_flushed, watch)
   }
+}
+
+pub proof fn names_stand_for_seats(view: View, turns: [Turn], sender: Name) {
+  require are_distinct(view.members), are_well_formed(turns, view.members.size)
+  claim messages_from(as_told(view, turns), sender)
+    == if view.seat_of(sender) is some(seat) { messages_in(turns, seat) } else { [] }
+
+  if turns.size > 0 { names_stand_for_seats(view, turns[..turns.size - 1], sender) }
 }

@@ -1,9 +1,9 @@
 // How other modules speak of a group and its steps, without looking into its invariant.
 part of group
 
-pub spec fn Group.sender(self) -> Seat { @state.sender }
-
-pub spec fn Group.sent(self) -> [Text] { texts_of(@state.sent) }
+pub spec fn Group.sent(self, sender: Int) -> [Message] {
+  sent_by(@state, sender).map(stamped => stamped.message)
+}
 
 pub spec fn Group.member(self, seat: Int) -> Member? { @state.members.get(seat) }
 
@@ -15,8 +15,30 @@ pub spec fn Group.is_untouched(self, seat: Seat) -> Bool {
     and @delivered_at(seat).is_empty()
 }
 
+pub spec fn Group.has_sent_the_same(self, before: Group) -> Bool {
+  @state.sent == before.state.sent
+}
+
 pub spec fn Group.has_same_messages(self, before: Group, seat: Seat) -> Bool {
-  @sent() == before.sent() and @delivered_at(seat) == before.delivered_at(seat)
+  @has_sent_the_same(before) and @delivered_at(seat) == before.delivered_at(seat)
+}
+
+// All that a member has delivered in the view. It's whole if the member has passed on.
+pub spec data Log { turns: List<Turn>, is_whole: Bool }
+
+// Whether a member may have delivered this. That stays so, whatever the group does later.
+pub spec fn Group.is_true_log(self, log: Log) -> Bool {
+  opaque
+  size = @state.members.size
+  are_well_formed(log.turns, size)
+    and (every sender in 0..size {
+      from_sender(log.turns, sender).is_prefix_of(sent_by(@state, sender))
+    })
+    and if log.is_whole {
+      @ending() is some(ending)
+        and ending.closing.size == size
+        and every sender, run in ending.closing { from_sender(log.turns, sender).size == run.end() }
+    }
 }
 
 // Whether all that the signal says is true, so that it does no harm whenever it arrives.
@@ -37,14 +59,15 @@ pub spec fn Group.vouches_for_reply(self, from: Seat, reply: Signal?, asker: Int
 // Only the actor has taken steps since, and nothing that was said or decided has been undone.
 pub spec fn Group.extends(self, before: Group, actor: Seat) -> Bool {
   @view == before.view
-    and @sender() == before.sender()
-    and before.sent().is_prefix_of(@sent())
     and (every seat in 0..@view.members.size {
       seat == actor
         or (@member(seat) == before.member(seat)
           and @delivered_at(seat) == before.delivered_at(seat))
     })
-    and (before.closing_count() is none or @closing_count() == before.closing_count())
+    and (before.closing_counts() is none or @closing_counts() == before.closing_counts())
+    and (every log: Log {
+      if before.is_true_log(log) { @is_true_log(log) }
+    })
     and (every next: View {
       if before.leads_to(next) { @leads_to(next) }
     })

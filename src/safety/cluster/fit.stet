@@ -3,21 +3,18 @@ part of cluster
 
 spec fn Ledger.group(self, number: Int) -> Group? { @groups.get(number - 1) }
 
-// The watched view's group, if the watched sender is in it.
-spec fn Ledger.watched(self) -> Group? {
-  group = try @group(@watch.view_number)
-  if group.view.members.has(@watch.sender) { group } else { none }
-}
+spec fn Ledger.watched(self) -> Group? { @group(@watch.view_number) }
 
 spec fn Ledger.is_sound(self) -> Bool {
   @groups.size > 0
-    and (every index, group in @groups {
-      group.view.number == index + 1
-        and (group.view.members.get(group.sender()) == @watch.sender
-          or not group.view.members.has(@watch.sender))
-    })
+    and (every index, group in @groups { group.view.number == index + 1 })
     and (every index in 1..@groups.size { @groups[index - 1].leads_to(@groups[index].view) })
-    and @sent == if @watched() is some(group) { group.sent() } else { [] }
+    and @sent
+      == if @watched() is some(group) and group.view.seat_of(@watch.sender) is some(seat) {
+        group.sent(seat)
+      } else {
+        []
+      }
 }
 
 spec fn Ledger.is_agreed(self, view: View) -> Bool {
@@ -30,9 +27,7 @@ spec fn Ledger.is_true_news(self, view: View, handover: Handover) -> Bool {
     :closing(closing) => @group(view.number - 1) is some(last)
       and closing.view == last.view
       and last.is_closing(closing.runs)
-    :counts(counts) => if @group(view.number - 1) is some(last) {
-      last.closing_count() is some(count) and counts.get(last.sender()) == count
-    }
+    :counts(counts) => if @group(view.number - 1) is some(last) { last.closing_counts() == counts }
   }
 }
 
@@ -91,18 +86,26 @@ spec fn Ledger.fits_views(self, node: Node, told: Story) -> Bool {
     }
 }
 
+// Whether this log of the watched view's is true, and is what the application was told.
+spec fn Ledger.explains(self, told: Story, log: Log) -> Bool {
+  @watched() is some(group)
+    and group.is_true_log(log)
+    and told.delivered == as_told(group.view, log.turns)
+    and log.is_whole == told.has_installed(@watch.view_number + 1)
+}
+
 spec fn Ledger.fits_messages(self, node: Node, told: Story) -> Bool {
   number = @watch.view_number
-  told.delivered.is_prefix_of(@sent)
-    and (told.has_installed(number) or told.delivered.is_empty())
-    and if @watched() is some(group) {
-      (if told.view_number == number and group.view.seat_of(node.name) is some(seat) {
-        told.delivered == texts_of(from_sender(group.delivered_at(seat), group.sender()))
-      })
-        and if told.has_installed(number) and told.has_installed(number + 1) {
-          group.closing_count() == told.delivered.size
+  (if told.has_installed(number) {
+    any log: Log { @explains(told, log) }
+  } else {
+    told.delivered.is_empty()
+  })
+    and if told.view_number == number
+        and @watched() is some(group)
+        and group.view.seat_of(node.name) is some(seat) {
+          told.delivered == as_told(group.view, group.delivered_at(seat))
         }
-    }
 }
 
 spec fn Ledger.fits(self, host: Host) -> Bool {
@@ -116,16 +119,13 @@ spec fn Ledger.fits(self, host: Host) -> Bool {
 
 // All that the steps of one node can do to the ledger.
 spec fn Ledger.extends(self, before: Ledger, actor: Name) -> Bool {
-  @watch == before.watch
-    and before.sent.is_prefix_of(@sent)
-    and before.groups.size <= @groups.size
-    and every index, group in @groups {
-      if before.groups.get(index) is some(earlier) {
-        group.extends(earlier, earlier.view.seat_of(actor) else earlier.view.members.size)
-      } else {
-        every seat, name in group.view.members { name == actor or group.is_untouched(seat) }
-      }
+  @watch == before.watch and before.groups.size <= @groups.size and every index, group in @groups {
+    if before.groups.get(index) is some(earlier) {
+      group.extends(earlier, earlier.view.seat_of(actor) else earlier.view.members.size)
+    } else {
+      every seat, name in group.view.members { name == actor or group.is_untouched(seat) }
     }
+  }
 }
 
 proof fn stays_true(before: Ledger, after: Ledger, actor: Name, view: View, handover: Handover) {
@@ -205,5 +205,22 @@ proof fn effects_are_allowed(
     if node.may_emit(effect, reply, asker) { after.allows(node.name, effect) }
   } by {
     emits_the_truth(after, node, effect, reply, asker)
+  }
+}
+
+// The messages that a node has told of are the watched sender's in its log.
+proof fn read_from_log(cluster: Cluster, host: Host, log: Log) {
+  spec sender = cluster.ledger.watch.sender
+
+  require cluster.ledger.explains(cluster.told(host), log)
+
+  claim cluster.ledger.watched() is some(group)
+    and cluster.messages(host)
+      == if group.view.seat_of(sender) is some(seat) { messages_in(log.turns, seat) } else { [] }
+  claim cluster.messages(host).is_prefix_of(cluster.ledger.sent)
+
+  if cluster.ledger.watched() is some(group) {
+    log_is_in_order(group, log)
+    names_stand_for_seats(group.view, log.turns, sender)
   }
 }

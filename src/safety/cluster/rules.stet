@@ -4,6 +4,10 @@ part of cluster
 
 spec fn Cluster.told(self, host: Host) -> Story { host.story(@ledger.watch) }
 
+spec fn Cluster.messages(self, host: Host) -> [Message] {
+  messages_from(@told(host).delivered, @ledger.watch.sender)
+}
+
 // It has installed the watched view, and the one after it.
 spec fn Cluster.has_passed_on(self, host: Host) -> Bool {
   number = @ledger.watch.view_number
@@ -14,13 +18,37 @@ spec fn Cluster.has_passed_on(self, host: Host) -> Bool {
 pub proof fn passing_together_means_the_same_messages(cluster: Cluster, a: Host, b: Host) {
   require cluster.hosts.has(a), cluster.hosts.has(b)
   require cluster.has_passed_on(a), cluster.has_passed_on(b)
-  claim cluster.told(a).delivered == cluster.told(b).delivered
+  claim cluster.messages(a) == cluster.messages(b)
+
+  prove every of_a: Log {
+    every of_b: Log {
+      if cluster.ledger.explains(cluster.told(a), of_a)
+          and cluster.ledger.explains(cluster.told(b), of_b) {
+        cluster.messages(a) == cluster.messages(b)
+      }
+    }
+  } by {
+    read_from_log(cluster, a, of_a)
+    read_from_log(cluster, b, of_b)
+    if cluster.ledger.watched() is some(group)
+        and group.view.seat_of(cluster.ledger.watch.sender) is some(seat) {
+      whole_logs_match(group, of_a, of_b, seat)
+    }
+  }
 }
 
 // Rule 2.
 pub proof fn messages_come_in_order(cluster: Cluster, host: Host) {
   require cluster.hosts.has(host)
-  claim cluster.told(host).delivered.is_prefix_of(cluster.ledger.sent)
+  claim cluster.messages(host).is_prefix_of(cluster.ledger.sent)
+
+  prove every log: Log {
+    if cluster.ledger.explains(cluster.told(host), log) {
+      cluster.messages(host).is_prefix_of(cluster.ledger.sent)
+    }
+  } by {
+    read_from_log(cluster, host, log)
+  }
 }
 
 // Rule 3.
@@ -91,7 +119,16 @@ pub proof fn a_survivor_is_heard_in_full(cluster: Cluster, host: Host, next: Vie
   require cluster.told(host).installed.has(next), next.number == watch.view_number + 1
   require next.members.has(watch.sender)
 
-  claim cluster.told(host).delivered == cluster.ledger.sent
+  claim cluster.messages(host) == cluster.ledger.sent
 
-  if cluster.ledger.watched() is some(group) { survivor_loses_nothing(group, next) }
+  prove every log: Log {
+    if cluster.ledger.explains(cluster.told(host), log) {
+      cluster.messages(host) == cluster.ledger.sent
+    }
+  } by {
+    read_from_log(cluster, host, log)
+    if cluster.ledger.watched() is some(group) and group.view.seat_of(watch.sender) is some(seat) {
+      survivor_loses_nothing(group, next, log, seat)
+    }
+  }
 }

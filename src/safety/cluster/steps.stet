@@ -1,12 +1,6 @@
 // Each of these has a real node take a step, and repeats its member's part of that in the ledger.
 part of cluster
 
-fn group_for(view: View, watch: Watch) -> Group {
-  proved require are_distinct(view.members), view.members.size > 0
-
-  Group(view, view.seat_of(watch.sender) else 0)
-}
-
 fn seat_in(view: View, name: Str) -> Seat {
   proved require view.members.has(name)
   claim view.seat_of(name) == result
@@ -54,7 +48,7 @@ fn Ledger.multicast(edit self, edit host: Host, message: Message) {
   number = host.node.view.number
   seat = seat_in(host.node.view, host.node.name)
   @groups[number - 1].multicast(seat, message)
-  if number == @watch.view_number and host.node.name == @watch.sender { @sent.push(message.text) }
+  if number == @watch.view_number and host.node.name == @watch.sender { @sent.push(message) }
 
   proof {
     if was.node.member() is some(member) {
@@ -131,19 +125,18 @@ proof fn staying_fits(
   claim after.fits(host)
 
   effects_are_allowed(before, after, was, host, reply, asker)
-  if after.group(node.view.number) is some(group) {
-    after_deliveries(
-      news(was.past) + news(was.out),
-      node.view,
-      turns,
-      false,
-      group.sender(),
-      after.watch,
-    )
+  after_deliveries(news(was.past) + news(was.out), node.view, turns, false, after.watch)
+  spec told = host.story(after.watch)
+  prove told == was.story(after.watch).with_deliveries(as_told(node.view, turns), after.watch)
+  prove after.fits_views(node, told)
+  if told.view_number == after.watch.view_number
+      and after.watched() is some(group)
+      and node.view.seat_of(node.name) is some(seat) {
+    delivers_in_order(group, seat)
+    prove after.explains(told, Log { turns: group.delivered_at(seat), is_whole: false })
   }
 
-  prove after.fits_views(node, host.story(after.watch))
-  if after.watched() is some(group) { delivers_in_order(group) }
+  prove after.fits_messages(node, told)
 }
 
 // The node has gone straight to a later view, and has left any that it was in without a flush.
@@ -165,6 +158,13 @@ proof fn entering_fits(ledger: Ledger, was: Host, host: Host) {
 
   prove ledger.fits_node(node)
   prove ledger.fits_views(node, host.story(ledger.watch))
+  if node.view.number == ledger.watch.view_number
+      and ledger.watched() is some(group)
+      and node.view.seat_of(node.name) is some(seat) {
+    delivers_in_order(group, seat)
+    prove ledger.explains(host.story(ledger.watch), Log { turns: [], is_whole: false })
+  }
+
   prove ledger.fits_messages(node, host.story(ledger.watch))
 }
 
@@ -190,17 +190,24 @@ proof fn closing_fits(ledger: Ledger, was: Host, host: Host) {
       and node.closing_set() is some(runs)
       and node.view.has(node.name) {
     flush_completes(group, node.view, seat, member, runs)
-    after_deliveries(
-      news(was.past) + news(was.out),
-      group.view,
-      member.remaining(runs),
-      true,
-      group.sender(),
-      ledger.watch,
-    )
+    rest = member.remaining(runs)
+    after_deliveries(news(was.past) + news(was.out), group.view, rest, true, ledger.watch)
+    prove if group.view.number == ledger.watch.view_number {
+      ledger.explains(host.story(ledger.watch), Log {
+        turns: group.delivered_at(seat) + rest,
+        is_whole: true,
+      })
+    }
   }
 
   prove ledger.fits_views(node, host.story(ledger.watch))
+  if node.view.number == ledger.watch.view_number
+      and ledger.watched() is some(group)
+      and node.view.seat_of(node.name) is some(seat) {
+    delivers_in_order(group, seat)
+    prove ledger.explains(host.story(ledger.watch), Log { turns: [], is_whole: false })
+  }
+
   prove ledger.fits_messages(node, host.story(ledger.watch))
 }
 
@@ -222,7 +229,7 @@ fn Ledger.decide(edit self, host: Host) {
   @groups[number - 1].decide(seat_in(host.node.view, host.node.name))
   proof successor_is_sound(@groups[number - 1], next)
   if @groups.size == number {
-    @groups.push(group_for(next, @watch))
+    @groups.push(Group(next))
   } else {
     proof has_one_successor(@groups[number - 1], next, @groups[number].view)
   }
