@@ -14,7 +14,7 @@ import ../flush { Ending }
 import ../member { Member, Signal }
 import ../message { Message }
 import ../order { Turn, are_well_formed, from_sender }
-import ../stream { Run, Stamped, is_excerpt }
+import ../stream { Run, Stamped, is_excerpt, is_rising }
 import ../view { Name, Seat, View, are_distinct, is_majority }
 
 data Transmission { from: Seat, to: Seat, signal: Signal }
@@ -96,6 +96,10 @@ pub fn Group.multicast(edit self, seat: Seat, message: Message) {
     run.messages,
     reaction.delivered,
   )
+  proof horizons_stand(before.state, @state, seat)
+  prove has_sound_channel(@state, seat, @state.members[seat])
+  prove has_sound_stamps(@state, seat, @state.members[seat])
+  prove is_sound_member(@state, seat, @state.members[seat])
   @wire.push(Transmission { from: seat, to: seat, signal: :messages(run) })
   proof growth_extends(before, self, seat)
 }
@@ -145,6 +149,8 @@ pub fn Group.propose(edit self, seat: Seat, newcomers: [Name]) {
   prove grows(before.state, @state, seat)
   proof step(before.state, @state, seat, @wire, @decided)
   proof stay_recorded(before.state, @state, seat, before.delivered)
+  prove has_sound_attempt(@state, seat, @state.members[seat])
+  prove is_sound_member(@state, seat, @state.members[seat])
   proof growth_extends(before, self, seat)
 }
 
@@ -200,6 +206,8 @@ pub fn Group.receive(edit self, seat: Seat, from: Seat, signal: Signal) {
 
   // Taking one part at a time keeps the search short.
   prove has_sound_channel(@state, seat, @state.members[seat])
+  proof horizons_stand(before.state, @state, seat)
+  prove has_sound_stamps(@state, seat, @state.members[seat])
   prove has_sound_voter(@state, seat, @state.members[seat])
   prove has_sound_attempt(@state, seat, @state.members[seat])
   if reaction.reply is some(reply) {

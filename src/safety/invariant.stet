@@ -18,6 +18,18 @@ spec fn is_finished(state: State, sender: Int, number: Int) -> Bool {
   every seat in 0..state.members.size { number <= count(state, seat, sender) }
 }
 
+spec fn clock(state: State, seat: Int) -> Int {
+  if state.members.get(seat) is some(member) { member.channel.clock } else { 0 }
+}
+
+// All that the sender has stamped below this is finished, and it will stamp no more so low.
+spec fn is_horizon(state: State, sender: Int, horizon: Int) -> Bool {
+  opaque
+  horizon <= clock(state, sender) and every number, stamped in sent_by(state, sender) {
+    if stamped.stamp < horizon { is_finished(state, sender, number + 1) }
+  }
+}
+
 // Each sender's run is true, and leaves out only what every member has received.
 spec fn is_complete(state: State, runs: [Run]) -> Bool {
   runs.size == state.members.size and every sender, run in runs {
@@ -89,6 +101,7 @@ spec fn is_honest(state: State, transmission: Transmission) -> Bool {
     :messages(run) => is_excerpt(run, sent_by(state, from))
     :heartbeat(heartbeat) => heartbeat.received <= count(state, from, transmission.to)
       and is_finished(state, from, heartbeat.finished)
+      and is_horizon(state, from, heartbeat.horizon)
     :report(promise) => is_last_word(state, from, promise.report)
       and is_bound(state, from, promise.ballot, promise.accepted)
       and if promise.accepted is some(proposal) {
@@ -106,6 +119,13 @@ spec fn has_sound_channel(state: State, seat: Int, member: Member) -> Bool {
     and is_complete(state, channel.runs)
     and count(state, seat, seat) == sent_by(state, seat).size
     and every peer, number in channel.acknowledged { number <= count(state, peer, seat) }
+}
+
+spec fn has_sound_stamps(state: State, seat: Int, member: Member) -> Bool {
+  opaque
+  is_rising(sent_by(state, seat))
+    and (every stamped in sent_by(state, seat) { stamped.stamp < member.channel.clock })
+    and every sender, horizon in member.channel.horizons { is_horizon(state, sender, horizon) }
 }
 
 spec fn has_sound_voter(state: State, seat: Int, member: Member) -> Bool {
@@ -137,6 +157,7 @@ spec fn has_sound_attempt(state: State, seat: Int, member: Member) -> Bool {
 
 spec fn is_sound_member(state: State, seat: Int, member: Member) -> Bool {
   has_sound_channel(state, seat, member)
+    and has_sound_stamps(state, seat, member)
     and has_sound_voter(state, seat, member)
     and has_sound_attempt(state, seat, member)
 }

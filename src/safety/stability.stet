@@ -17,6 +17,10 @@ spec fn grows(before: State, after: State, actor: Seat) -> Bool {
     })
     and before.members[actor].voter.promised <= after.members[actor].voter.promised
     and sent_by(before, actor).is_prefix_of(sent_by(after, actor))
+    and clock(before, actor) <= clock(after, actor)
+    and (every number, stamped in sent_by(after, actor) {
+      number < sent_by(before, actor).size or clock(before, actor) <= stamped.stamp
+    })
     and (every sender in 0..before.members.size {
       sender == actor or sent_by(after, sender) == sent_by(before, sender)
     })
@@ -27,6 +31,15 @@ spec fn grows(before: State, after: State, actor: Seat) -> Bool {
     })
     and (every offer in before.offers { after.offers.has(offer) })
     and (every offer in after.offers { before.offers.has(offer) or offer.ballot.leader == actor })
+}
+
+proof fn horizons_stand(before: State, after: State, actor: Seat) {
+  require grows(before, after, actor)
+  claim every sender in 0..before.members.size {
+    every horizon: Int {
+      if is_horizon(before, sender, horizon) { is_horizon(after, sender, horizon) }
+    }
+  }
 }
 
 proof fn stays_founded(before: State, after: State, actor: Seat, attempt: Attempt) {
@@ -49,6 +62,20 @@ proof fn step(before: State, after: State, actor: Seat, wire: [Transmission], de
   claim every transmission in wire { is_honest(after, transmission) }
 
   claim every attempt in decided { is_founded(after, attempt) }
+
+  claim if after.members[actor].channel == before.members[actor].channel
+      and after.sent == before.sent {
+    has_sound_channel(after, actor, after.members[actor])
+      and has_sound_stamps(after, actor, after.members[actor])
+  }
+
+  claim if after.members[actor].attempt == before.members[actor].attempt
+      and after.members[actor].attempt is some(attempt) {
+    is_founded(after, attempt)
+  }
+
+  horizons_stand(before, after, actor)
+  if before.members[actor].attempt is some(attempt) { stays_founded(before, after, actor, attempt) }
 }
 
 // The other members' records stand.
