@@ -43,6 +43,7 @@ pub fn Member.multicast(edit self, take message: Message) -> Reaction {
     [Stamped { stamp: old @channel.clock, message: old message }],
     result.delivered,
   )
+  claim @has_placed(old self, result.delivered)
 
   run = @channel.multicast(message)
   @order.hold(@channel.seat, run.messages)
@@ -56,6 +57,7 @@ fn Member.release(edit self) -> List<Turn> {
 
 pub fn Member.receive(edit self, from: Seat, signal: Signal) -> Reaction {
   claim @has_ordered(old self, from, (old self).arrivals(from, signal), result.delivered)
+  claim @has_placed(old self, result.delivered)
 
   match signal {
     :messages(run) => {
@@ -215,6 +217,17 @@ pub spec fn Member.arrivals(self, from: Int, signal: Signal) -> [Stamped] {
     own.lacks(run)
   } else {
     []
+  }
+}
+
+// Given messages with rising stamps, the writes among the turns took the next places.
+pub spec fn Member.has_placed(self, before: Member, turns: [Turn]) -> Bool {
+  opaque
+  if every sender in 0..@order.held.size {
+    is_rising(from_sender(turns, sender) + @order.waiting(sender))
+  } {
+    @channel.horizons.min() is some(horizon)
+      and @order.has_placed(before.order.placed, writes_in(turns), horizon)
   }
 }
 

@@ -7,13 +7,13 @@
 //
 // cluster.stet has a wire of its own, so it calls `receive` with signals that the group vouches
 // for.
-part handover, invariant, quorums, stability, terms
+part handover, invariant, places, quorums, stability, terms
 
 import ../agreement { Attempt, Ballot, Proposal }
 import ../flush { Ending }
 import ../member { Member, Signal }
 import ../message { Message }
-import ../order { Turn, are_well_formed, from_sender }
+import ../order { Turn, are_in_place, are_well_formed, from_sender, precedes, writes_in }
 import ../stream { Run, Stamped, is_excerpt, is_rising }
 import ../view { Name, Seat, View, are_distinct, is_majority }
 
@@ -46,6 +46,7 @@ pub type Group {
   claim every attempt in @decided { attempt.decision() is not none }
   claim @delivered.size == @state.members.size
   claim every seat, turns in @delivered { is_record(@state, seat, turns) }
+  claim every seat, turns in @delivered { is_placed(@state, seat, turns) }
 
 pub fn Group.new(view: View) -> Group {
   proved require are_distinct(view.members)
@@ -101,6 +102,7 @@ pub fn Group.multicast(edit self, seat: Seat, message: Message) {
   prove has_sound_stamps(@state, seat, @state.members[seat])
   prove is_sound_member(@state, seat, @state.members[seat])
   @wire.push(Transmission { from: seat, to: seat, signal: :messages(run) })
+  proof places_grow(before.state, @state, seat, before.delivered[seat], reaction.delivered)
   proof growth_extends(before, self, seat)
 }
 
@@ -215,6 +217,7 @@ pub fn Group.receive(edit self, seat: Seat, from: Seat, signal: Signal) {
     @wire.push(Transmission { from: seat, to: from, signal: reply })
   }
 
+  proof places_grow(before.state, @state, seat, before.delivered[seat], reaction.delivered)
   proof growth_extends(before, self, seat)
 }
 

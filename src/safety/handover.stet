@@ -105,8 +105,25 @@ pub proof fn flush_completes(
       and every sender, run in runs { run.end() == ending.closing[sender].end() }
     if member.remaining(runs) returns rest {
       flush_fills_the_record(group.state, seat, group.delivered[seat], runs, rest)
+      flush_keeps_places(group.state, seat, group.delivered[seat], runs, rest)
     }
   }
+}
+
+proof fn flush_keeps_places(state: State, seat: Seat, log: [Turn], runs: [Run], rest: [Turn]) {
+  require seat < state.members.size, is_sound(state)
+  require is_record(state, seat, log), is_placed(state, seat, log), are_first(state, log + rest)
+  require state.members[seat].remaining(runs) returns _, state.members[seat].remaining(runs) == rest
+  claim are_in_place(writes_in(log + rest), 0)
+
+  stamps_rise(state)
+  prove every sender in 0..state.members.size { is_rising(from_sender(rest, sender)) } by {
+    prove from_sender(log + rest, sender) == from_sender(log, sender) + from_sender(rest, sender)
+    prove from_sender(rest, sender)
+      == sent_by(state, sender)[from_sender(log, sender).size..from_sender(log + rest, sender).size]
+  }
+
+  appends_in_place(state, log, rest)
 }
 
 proof fn flush_fills_the_record(state: State, seat: Seat, log: [Turn], runs: [Run], rest: [Turn]) {

@@ -42,6 +42,13 @@ proof fn horizons_stand(before: State, after: State, actor: Seat) {
   }
 }
 
+proof fn stays_honest(before: State, after: State, actor: Seat, transmission: Transmission) {
+  require grows(before, after, actor), is_honest(before, transmission)
+  claim is_honest(after, transmission) by { cases transmission.signal }
+
+  horizons_stand(before, after, actor)
+}
+
 proof fn stays_founded(before: State, after: State, actor: Seat, attempt: Attempt) {
   require grows(before, after, actor), is_founded(before, attempt)
   claim is_founded(after, attempt)
@@ -59,7 +66,9 @@ proof fn step(before: State, after: State, actor: Seat, wire: [Transmission], de
     stays_founded(before, after, actor, offer)
   }
 
-  claim every transmission in wire { is_honest(after, transmission) }
+  claim every transmission in wire { is_honest(after, transmission) } by {
+    stays_honest(before, after, actor, transmission)
+  }
 
   claim every attempt in decided { is_founded(after, attempt) }
 
@@ -78,12 +87,23 @@ proof fn step(before: State, after: State, actor: Seat, wire: [Transmission], de
   if before.members[actor].attempt is some(attempt) { stays_founded(before, after, actor, attempt) }
 }
 
-// The other members' records stand.
+// A member's record stands, unless it's the actor and has received or delivered something.
 proof fn stay_recorded(before: State, after: State, actor: Seat, delivered: [List<Turn>]) {
-  require grows(before, after, actor),
-    every seat, turns in delivered { is_record(before, seat, turns) }
+  require grows(before, after, actor)
+  require every seat, turns in delivered {
+    is_record(before, seat, turns) and is_placed(before, seat, turns)
+  }
+
   claim every seat, turns in delivered {
     if seat != actor { is_record(after, seat, turns) }
+  }
+
+  claim every seat, turns in delivered {
+    if seat != actor or after.members[actor].order == before.members[actor].order {
+      is_placed(after, seat, turns)
+    }
+  } by {
+    stays_final(before, after, actor, turns)
   }
 }
 

@@ -29,16 +29,17 @@ pub spec data Log { turns: List<Turn>, is_whole: Bool }
 // Whether a member may have delivered this. That stays so, whatever the group does later.
 pub spec fn Group.is_true_log(self, log: Log) -> Bool {
   opaque
-  size = @state.members.size
-  are_well_formed(log.turns, size)
-    and (every sender in 0..size {
-      from_sender(log.turns, sender).is_prefix_of(sent_by(@state, sender))
-    })
+  are_first(@state, log.turns)
+    and are_in_place(writes_in(log.turns), 0)
     and if log.is_whole {
-      @ending() is some(ending)
-        and ending.closing.size == size
-        and every sender, run in ending.closing { from_sender(log.turns, sender).size == run.end() }
+      @ending() is some(ending) and reaches(log.turns, ending.closing)
+    } else {
+      is_final(@state, log.turns)
     }
+}
+
+spec fn reaches(turns: [Turn], closing: [Run]) -> Bool {
+  every sender, run in closing { from_sender(turns, sender).size == run.end() }
 }
 
 // Whether all that the signal says is true, so that it does no harm whenever it arrives.
@@ -90,6 +91,26 @@ proof fn growth_extends(before: Group, after: Group, actor: Seat) {
   claim after.extends(before, actor)
 
   prove before.ending() is none or after.ending() == before.ending()
+  prove every log: Log {
+    if before.is_true_log(log) { after.is_true_log(log) }
+  } by {
+    prove are_first(after.state, log.turns)
+    if not log.is_whole { stays_final(before.state, after.state, actor, log.turns) }
+  }
+
+  prove every runs: List<Run> {
+    if before.is_closing(runs) { after.is_closing(runs) }
+  }
+
+  prove every from: Seat {
+    every to: Seat {
+      every signal: Signal {
+        if before.vouches_for(from, to, signal) { after.vouches_for(from, to, signal) }
+      }
+    }
+  } by {
+    stays_honest(before.state, after.state, actor, Transmission { from, to, signal })
+  }
 }
 
 pub proof fn volunteers_only_the_truth(group: Group, from: Seat, to: Seat, signal: Signal) {
