@@ -1,7 +1,7 @@
 // The proofs are about steps that return, so they'd hold of a cluster that could do nothing, or
 // whose ledger panicked. These take one from view to view.
 import random
-import ../samples { send }
+import ../samples { send, write }
 
 const names: List<Name> = ["ann", "bob", "cy", "dee"]
 
@@ -39,13 +39,35 @@ test "a cluster can flush a crashed member's message, and admit a newcomer" {
   expect cluster.hosts[1].past.any(it => it is :notify(:delivered(got)) and got.is_flushed)
 }
 
+test "a cluster can deliver writes in a view, and in its flush" {
+  var cluster = three_founders(Watch { view_number: 1, sender: "ann" })
+  cluster.multicast(1, write("b"))
+  cluster.multicast(0, write("a"))
+  cluster.run([0, 1, 2], ticks: 3)
+  cluster.multicast(2, write("c"))
+  cluster.run([1, 2], ticks: 20)
+
+  told = cluster.hosts.map(host => host.past.filter_map(effect => {
+    :notify(:delivered(got)) = effect else return none
+    "{(try got.place).label()} {got.text}{if got.is_flushed { " flushed" } else { "" }}"
+  }))
+
+  expect told[0] == ["1.1 a", "1.2 b"]
+  expect told[1] == told[0] + ["1.3 c flushed"] and told[2] == told[1]
+}
+
 // One node at a time is cut off, and packets of any age turn up in between.
 fn churn(seed: u64) -> Cluster {
   var rng = random.stream(seed, 0)
   var cluster = three_founders(Watch { view_number: rng.below(4), sender: names[rng.below(4)] })
   for _ in 0..8 {
     index = rng.below(4)
-    if cluster.hosts[index].node.can_multicast() { cluster.multicast(index, send("m")) }
+    if cluster.hosts[index].node.can_multicast() {
+      for _ in 0..rng.between(1, 2) {
+        cluster.multicast(index, if rng.below(2) == 0 { send("m") } else { write("m") })
+      }
+    }
+
     cluster.run(rng.sample([0, 1, 2, 3], rng.between(3, 4)), ticks: rng.below(16))
     for _ in 0..20 {
       source = rng.below(4)

@@ -7,7 +7,7 @@
 //
 // cluster.stet has a wire of its own, so it calls `receive` with signals that the group vouches
 // for.
-part handover, invariant, places, quorums, stability, terms
+part handover, invariant, one_order, places, quorums, stability, terms
 
 import ../agreement { Attempt, Ballot, Proposal }
 import ../flush { Ending }

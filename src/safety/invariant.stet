@@ -99,7 +99,9 @@ spec fn is_honest(state: State, transmission: Transmission) -> Bool {
   from = transmission.from
   from < state.members.size and match transmission.signal {
     :messages(run) => is_excerpt(run, sent_by(state, from))
-    :heartbeat(heartbeat) => heartbeat.received <= count(state, from, transmission.to)
+    :heartbeat(heartbeat) => (if transmission.to < state.members.size {
+      heartbeat.received <= count(state, from, transmission.to)
+    })
       and is_finished(state, from, heartbeat.finished)
       and is_horizon(state, from, heartbeat.horizon)
     :report(promise) => is_last_word(state, from, promise.report)

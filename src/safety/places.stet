@@ -1,5 +1,4 @@
-// Why the members of a view give their writes the same places. Each delivers them sorted, and
-// passes over none that another member could deliver. Two such lists can only differ in length.
+// Each member delivers a view's writes sorted, and passes over none that another could deliver.
 part of group
 
 // No write that these turns lack can ever come before one that they have, and none that they have

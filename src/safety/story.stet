@@ -1,7 +1,7 @@
 // What a node's application makes of the events that it's told, in order.
 import ../message { Message }
 import ../node { Delivery, Event, deliveries, delivery }
-import ../order { Turn, are_well_formed }
+import ../order { Turn, are_well_formed, writes_in }
 import ../view { Name, View, are_distinct }
 import ./group { messages_in }
 
@@ -56,6 +56,8 @@ pub spec fn messages_from(delivered: [Delivery], sender: Name) -> [Message] {
     + if last.sender == sender { [message] } else { [] }
 }
 
+pub spec fn Story.writes(self) -> [Delivery] { @delivered.filter(got => got.place is not none) }
+
 pub proof fn after_deliveries(
   events: [Event],
   view: View,
@@ -77,4 +79,9 @@ pub proof fn names_stand_for_seats(view: View, turns: [Turn], sender: Name) {
     == if view.seat_of(sender) is some(seat) { messages_in(turns, seat) } else { [] }
 
   if turns.size > 0 { names_stand_for_seats(view, turns[..turns.size - 1], sender) }
+}
+
+pub proof fn writes_are_told(told: Story, view: View, turns: [Turn]) {
+  require told.delivered == as_told(view, turns)
+  claim told.writes() == as_told(view, writes_in(turns))
 }

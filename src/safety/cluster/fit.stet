@@ -224,3 +224,49 @@ proof fn read_from_log(cluster: Cluster, host: Host, log: Log) {
     names_stand_for_seats(group.view, log.turns, sender)
   }
 }
+
+spec fn Cluster.writes_agree(self, a: Host, b: Host) -> Bool {
+  of_a = @told(a).writes()
+  of_b = @told(b).writes()
+  counts_from_one(of_a, @ledger.watch.view_number)
+    and (of_a.is_prefix_of(of_b) or (of_b.is_prefix_of(of_a) and not @has_passed_on(b)))
+}
+
+// What's true of two logs' writes is true of the writes that two nodes have told of.
+proof fn compare_writes(cluster: Cluster, a: Host, b: Host) {
+  spec ledger = cluster.ledger
+
+  require cluster.hosts.has(a), cluster.hosts.has(b)
+
+  claim cluster.writes_agree(a, b)
+
+  prove every of_a: Log {
+    if ledger.explains(cluster.told(a), of_a) {
+      counts_from_one(cluster.told(a).writes(), ledger.watch.view_number)
+    }
+  } by {
+    compare_logs(cluster, a, a, of_a, of_a)
+  }
+
+  prove every of_a: Log {
+    every of_b: Log {
+      if ledger.explains(cluster.told(a), of_a) and ledger.explains(cluster.told(b), of_b) {
+        cluster.writes_agree(a, b)
+      }
+    }
+  } by {
+    compare_logs(cluster, a, b, of_a, of_b)
+  }
+}
+
+proof fn compare_logs(cluster: Cluster, a: Host, b: Host, of_a: Log, of_b: Log) {
+  require cluster.ledger.explains(cluster.told(a), of_a),
+    cluster.ledger.explains(cluster.told(b), of_b)
+  claim cluster.writes_agree(a, b)
+
+  if cluster.ledger.watched() is some(group) {
+    writes_have_one_order(group, of_a, of_b)
+    writes_are_told(cluster.told(a), group.view, of_a.turns)
+    writes_are_told(cluster.told(b), group.view, of_b.turns)
+  }
+}

@@ -1,5 +1,6 @@
-// Rules 1 to 6 in NOTES.md, as they hold after any steps of a cluster. They speak of what each node
-// has told its application. "The messages" are the watched sender's in the watched view.
+// Rules 1 to 6, 8 and 9 in NOTES.md, as they hold after any steps of a cluster. They speak of what
+// each node has told its application. "The messages" are the watched sender's in the watched view,
+// and "the writes" are everyone's in that view.
 part of cluster
 
 spec fn Cluster.told(self, host: Host) -> Story { host.story(@ledger.watch) }
@@ -131,4 +132,39 @@ pub proof fn a_survivor_is_heard_in_full(cluster: Cluster, host: Host, next: Vie
       survivor_loses_nothing(group, next, log, seat)
     }
   }
+}
+
+// Rule 8: a node delivers the writes by place, from 1, skipping none.
+pub proof fn writes_come_by_place(cluster: Cluster, host: Host) {
+  require cluster.hosts.has(host)
+  claim counts_from_one(cluster.told(host).writes(), cluster.ledger.watch.view_number)
+
+  compare_writes(cluster, host, host)
+}
+
+spec fn counts_from_one(writes: [Delivery], view_number: Int) -> Bool {
+  every index, write in writes {
+    write.place is some(place) and place.view_number == view_number and place.number == index + 1
+  }
+}
+
+// Rule 8: any two nodes have the same sender and text at each place that both have reached. By rule
+// 2 that's the very same write, since each has delivered as many of that sender's before it.
+pub proof fn a_place_has_one_write(cluster: Cluster, a: Host, b: Host) {
+  spec of_a = cluster.told(a).writes()
+  spec of_b = cluster.told(b).writes()
+
+  require cluster.hosts.has(a), cluster.hosts.has(b)
+
+  claim of_a.is_prefix_of(of_b) or of_b.is_prefix_of(of_a)
+
+  compare_writes(cluster, a, b)
+}
+
+// Rule 9. The first node may be any, whatever became of it.
+pub proof fn a_delivered_write_is_never_lost(cluster: Cluster, anyone: Host, survivor: Host) {
+  require cluster.hosts.has(anyone), cluster.hosts.has(survivor), cluster.has_passed_on(survivor)
+  claim cluster.told(anyone).writes().is_prefix_of(cluster.told(survivor).writes())
+
+  compare_writes(cluster, anyone, survivor)
 }
