@@ -239,11 +239,15 @@ pub spec fn Member.has_ordered(
   arrivals: [Stamped],
   turns: [Turn],
 ) -> Bool {
+  opaque
   size = @order.held.size
-  size == before.order.held.size and are_well_formed(turns, size) and every sender in 0..size {
-    from_sender(turns, sender) + @order.waiting(sender)
-      == before.order.waiting(sender) + if sender == from { arrivals } else { [] }
-  }
+  size == before.order.held.size
+    and are_well_formed(turns, size)
+    and (if before.order.waits_only_for_writes() { @order.waits_only_for_writes() })
+    and every sender in 0..size {
+      from_sender(turns, sender) + @order.waiting(sender)
+        == before.order.waiting(sender) + if sender == from { arrivals } else { [] }
+    }
 }
 
 pub spec fn Member.is_or_proposed(self, before: Member, newcomers: [Name]) -> Bool {

@@ -20,6 +20,7 @@ pub type Order {
   pub readonly placed: Size = 0,   // how many writes have been delivered
   held_count: Size = 0,
 }
+  claim @held_count == @held.sum(queue => queue.count())
 
 pub fn Order.new(size: Size) -> Order {
   claim result.is_new(size)
@@ -40,7 +41,7 @@ pub fn Order.hold(edit self, sender: Seat, take messages: List<Stamped>) {
 
 // Returns the messages to deliver now, in order.
 pub fn Order.release(edit self, horizon: Int) -> List<Turn> {
-  claim @has_given_up(old self, result)
+  claim @has_given_up(old self, result) and @waits_only_for_writes()
   claim if (old self).has_rising_stamps() { @has_placed(old @placed, writes_in(result), horizon) }
   claim if horizon == final_horizon {
     every seat in 0..@held.size { @waiting(seat).is_empty() }
@@ -68,6 +69,7 @@ pub fn Order.release(edit self, horizon: Int) -> List<Turn> {
 // Only each sender's oldest message can go next. A send goes as soon as it's the oldest.
 fn Order.next_sender(self, horizon: Int) -> Seat? {
   claim if result is some(sender) { @is_next(sender, horizon) }
+  claim if result is none { @waits_only_for_writes() }
   claim if result is none and horizon == final_horizon {
     every seat in 0..@held.size { @waiting(seat).is_empty() }
   }
@@ -85,8 +87,9 @@ fn Order.next_sender(self, horizon: Int) -> Seat? {
 
     invariant every other in 0..sender {
       if @waiting(other).first() is some(rival) {
-        limit < rival.stamp
-          or (limit == rival.stamp and if earliest is some(seat) { seat <= other })
+        rival.message.kind is :write
+          and (limit < rival.stamp
+            or (limit == rival.stamp and if earliest is some(seat) { seat <= other }))
       }
     }
 
@@ -116,4 +119,8 @@ fn Order.take_turn(edit self, sender: Seat) -> Turn {
   Turn { sender, stamped, place: @placed }
 }
 
-pub fn Order.is_empty(self) -> Bool { @held_count == 0 }
+pub fn Order.is_empty(self) -> Bool {
+  claim result == every sender in 0..@held.size { @waiting(sender).is_empty() }
+
+  @held_count == 0
+}

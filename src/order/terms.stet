@@ -13,6 +13,13 @@ pub spec fn Order.is_new(self, size: Int) -> Bool {
     and every queue in @held { queue == Queue() }
 }
 
+// A send is only held behind a write of its own sender's.
+pub spec fn Order.waits_only_for_writes(self) -> Bool {
+  every sender in 0..@held.size {
+    if @waiting(sender).first() is some(oldest) { oldest.message.kind is :write }
+  }
+}
+
 // This sender's messages among the turns.
 pub spec fn from_sender(turns: [Turn], sender: Int) -> [Stamped] {
   turns.filter(turn => turn.sender == sender).map(turn => turn.stamped)

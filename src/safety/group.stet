@@ -207,7 +207,7 @@ pub fn Group.receive(edit self, seat: Seat, from: Seat, signal: Signal) {
   )
 
   // Taking one part at a time keeps the search short.
-  prove has_sound_channel(@state, seat, @state.members[seat])
+  prove has_sound_channel(@state, seat, @state.members[seat]) by { cases signal }
   proof horizons_stand(before.state, @state, seat)
   prove has_sound_stamps(@state, seat, @state.members[seat])
   prove has_sound_voter(@state, seat, @state.members[seat])
@@ -242,6 +242,19 @@ pub fn Group.decide(edit self, seat: Seat) {
 pub proof fn delivers_in_order(group: Group, seat: Seat) {
   require seat < group.view.members.size
   claim group.is_true_log(Log { turns: group.delivered_at(seat), is_whole: false })
+}
+
+// A member has delivered all that it has multicast, up to any write that's waiting for its place.
+pub proof fn delivers_its_own_sends(group: Group, seat: Seat) {
+  require seat < group.view.members.size
+  claim stops_only_at_a_write(messages_in(group.delivered_at(seat), seat), group.sent(seat))
+
+  prove is_record(group.state, seat, group.delivered[seat])
+  prove has_sound_channel(group.state, seat, group.state.members[seat])
+}
+
+pub spec fn stops_only_at_a_write(delivered: [Message], sent: [Message]) -> Bool {
+  if sent.get(delivered.size) is some(next) { next.kind is :write }
 }
 
 // However many leaders decide, they decide on the same closing set and the same next members.

@@ -180,6 +180,7 @@ spec fn is_record(state: State, seat: Int, turns: [Turn]) -> Bool {
   opaque
   state.members.get(seat) is some(member)
     and member.order.held.size == state.members.size
+    and member.order.waits_only_for_writes()
     and are_well_formed(turns, state.members.size)
     and every sender in 0..state.members.size {
       count(state, seat, sender) <= sent_by(state, sender).size

@@ -52,6 +52,22 @@ pub proof fn messages_come_in_order(cluster: Cluster, host: Host) {
   }
 }
 
+// While it's in the view, the sender has delivered its own messages up to a write, or all of them.
+pub proof fn a_sender_waits_only_for_its_writes(cluster: Cluster, host: Host) {
+  spec watch = cluster.ledger.watch
+
+  require cluster.hosts.has(host), host.node.name == watch.sender
+  require cluster.told(host).view_number == watch.view_number
+
+  claim stops_only_at_a_write(cluster.messages(host), cluster.ledger.sent)
+
+  if cluster.ledger.watched() is some(group) and group.view.seat_of(watch.sender) is some(seat) {
+    delivers_in_order(group, seat)
+    delivers_its_own_sends(group, seat)
+    read_from_log(cluster, host, Log { turns: group.delivered_at(seat), is_whole: false })
+  }
+}
+
 // Rule 3.
 pub proof fn a_view_has_one_list(cluster: Cluster, a: Host, b: Host, of_a: View, of_b: View) {
   require cluster.hosts.has(a), cluster.told(a).installed.has(of_a)
