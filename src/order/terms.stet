@@ -105,21 +105,4 @@ proof fn places_one_more(
   }
 
   claim after.has_rising_stamps() and after.has_placed(placed, writes_in(turns + [turn]), horizon)
-
-  prove every sender in 0..after.held.size {
-    before.waiting(sender)
-      == if sender == turn.sender {
-        [turn.stamped] + after.waiting(sender)
-      } else {
-        after.waiting(sender)
-      }
-  }
-
-  prove after.has_rising_stamps()
-  prove every write in writes_in(turns) {
-    after.waits_behind(write) and precedes(write, turn.sender, turn.stamped)
-  }
-
-  prove if turn.place is not none { after.waits_behind(turn) }
-  prove writes_in(turns + [turn]) == writes_in(turns) + if turn.place is none { [] } else { [turn] }
 }

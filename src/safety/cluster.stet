@@ -17,9 +17,9 @@ import ../order { Turn }
 import ../view { Name, Seat, View, are_distinct }
 import ./group {
   Group, Log, counts_identify_the_closing_set, delivers_in_order, delivers_its_own_sends,
-  flush_completes, has_one_successor, log_is_in_order, messages_in, stops_only_at_a_write,
-  successor_is_sound, survivor_loses_nothing, volunteers_only_the_truth, whole_logs_match,
-  writes_have_one_order,
+  extends_twice, flush_completes, has_one_successor, log_is_in_order, messages_in,
+  stops_only_at_a_write, successor_is_sound, survivor_loses_nothing, volunteers_only_the_truth,
+  whole_logs_match, writes_have_one_order,
 }
 import ./story {
   Story, story, Watch, after_deliveries, as_told, messages_from, names_stand_for_seats,

@@ -207,7 +207,17 @@ pub fn Group.receive(edit self, seat: Seat, from: Seat, signal: Signal) {
   )
 
   // Taking one part at a time keeps the search short.
-  prove has_sound_channel(@state, seat, @state.members[seat]) by { cases signal }
+  spec channel = @state.members[seat].channel
+  prove every sender, run in channel.runs { is_excerpt(run, sent_by(@state, sender)) } by {
+    cases signal
+  }
+
+  prove every peer, number in channel.acknowledged { number <= count(@state, peer, seat) }
+  prove every sender, run in channel.runs { is_finished(@state, sender, run.start) } by {
+    cases signal
+  }
+
+  prove has_sound_channel(@state, seat, @state.members[seat])
   proof horizons_stand(before.state, @state, seat)
   prove has_sound_stamps(@state, seat, @state.members[seat])
   prove has_sound_voter(@state, seat, @state.members[seat])
@@ -248,9 +258,6 @@ pub proof fn delivers_in_order(group: Group, seat: Seat) {
 pub proof fn delivers_its_own_sends(group: Group, seat: Seat) {
   require seat < group.view.members.size
   claim stops_only_at_a_write(messages_in(group.delivered_at(seat), seat), group.sent(seat))
-
-  prove is_record(group.state, seat, group.delivered[seat])
-  prove has_sound_channel(group.state, seat, group.state.members[seat])
 }
 
 pub spec fn stops_only_at_a_write(delivered: [Message], sent: [Message]) -> Bool {
@@ -307,7 +314,6 @@ pub proof fn survivors_deliver_the_same(
   claim if ending.survivors[sender] { ending.closing[sender].end() == sent.size }
 
   prove is_fair(group.state, ending)
-  prove has_sound_channel(group.state, sender, group.state.members[sender])
   if group.state.members[seat].remaining(ending.closing) returns flushed {
     flush_fills_the_record(group.state, seat, group.delivered[seat], ending.closing, flushed)
   }

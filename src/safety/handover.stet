@@ -119,8 +119,6 @@ proof fn flush_keeps_places(state: State, seat: Seat, log: [Turn], runs: [Run], 
   stamps_rise(state)
   prove every sender in 0..state.members.size { is_rising(from_sender(rest, sender)) } by {
     prove from_sender(log + rest, sender) == from_sender(log, sender) + from_sender(rest, sender)
-    prove from_sender(rest, sender)
-      == sent_by(state, sender)[from_sender(log, sender).size..from_sender(log + rest, sender).size]
   }
 
   appends_in_place(state, log, rest)
@@ -134,12 +132,6 @@ proof fn flush_fills_the_record(state: State, seat: Seat, log: [Turn], runs: [Ru
   claim are_well_formed(log + rest, runs.size)
   claim every sender, run in runs {
     from_sender(log + rest, sender) == sent_by(state, sender)[..run.end()]
-  } by {
-    own = state.members[seat].channel.runs[sender]
-    sent = sent_by(state, sender)
-    prove own.lacks(run) == sent[own.end()..run.end()]
-    prove from_sender(log + rest, sender) == from_sender(log, sender) + from_sender(rest, sender)
-    prove from_sender(log + rest, sender) == sent[..own.end()] + own.lacks(run)
   }
 }
 

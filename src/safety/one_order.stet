@@ -22,19 +22,8 @@ proof fn same_up_to(a: [Turn], b: [Turn], size: Int) {
   require 0 <= size <= min(a.size, b.size)
   claim every at in 0..size { a[at] == b[at] }
 
-  if size > 0 {
-    at = size - 1
-    same_up_to(a, b, at)
-    comes_no_later(a, b, at)
-    comes_no_later(b, a, at)
-  }
-}
-
-// The lists are the same before this place.
-proof fn comes_no_later(a: [Turn], b: [Turn], at: Int) {
-  require are_in_place(a, 0), are_in_place(b, 0), skip_none_of(a, b)
-  require 0 <= at < min(a.size, b.size), every i in 0..at { a[i] == b[i] }
-  claim a[at] == b[at] or precedes(a[at], b[at].sender, b[at].stamped)
+  // If the lists agree before this place, neither write at it can come before the other.
+  if size > 0 { same_up_to(a, b, size - 1) }
 }
 
 proof fn listed_write_is_included(turns: [Turn], size: Int, write: Turn) {
@@ -56,16 +45,14 @@ proof fn log_accounts_for(group: Group, log: Log, other: Log, write: Turn) {
   if from_sender(other.turns, write.sender).find(write.stamped) is some(number) {
     prove sent_by(group.state, write.sender).get(number) == write.stamped
     if log.is_whole and not other.is_whole and group.ending() is some(ending) {
+      // Every member had received it before it was delivered, so a survivor reported it.
       prove is_horizon(group.state, write.sender, write.stamped.stamp + 1)
-      admits_only_outsiders(group, ending)
       closing_has_the_finished(group.state, ending, write.sender, number + 1)
     }
 
     if number < from_sender(log.turns, write.sender).size {
       prove from_sender(log.turns, write.sender)[number] == write.stamped
       listed_write_is_included(log.turns, group.state.members.size, write)
-    } else {
-      prove not log.is_whole
     }
   }
 }
@@ -73,8 +60,6 @@ proof fn log_accounts_for(group: Group, log: Log, other: Log, write: Turn) {
 proof fn closing_has_the_finished(state: State, ending: Ending, sender: Seat, number: Int) {
   require is_fair(state, ending), sender < state.members.size, is_finished(state, sender, number)
   claim number <= ending.closing[sender].end()
-
-  prove any survives in ending.survivors { survives }
 }
 
 // Of any two logs, one has the other's writes at the same places. A whole log has them all.

@@ -89,14 +89,9 @@ proof fn places_go_on(state: State, seat: Seat, was: Member, log: [Turn], turns:
     is_rising(from_sender(turns, sender) + member.order.waiting(sender))
   } by {
     prove from_sender(all, sender) == from_sender(log, sender) + from_sender(turns, sender)
-    prove from_sender(turns, sender) + member.order.waiting(sender)
-      == sent_by(state, sender)[from_sender(log, sender).size..count(state, seat, sender)]
   }
 
-  prove member.channel.horizons.min() is some(horizon)
-    and member.order.has_placed(was.order.placed, writes_in(turns), horizon)
   appends_in_place(state, log, turns)
-  prove has_sound_stamps(state, seat, member) and has_sound_channel(state, seat, member)
   prove every write in writes_in(turns) {
     every sender in 0..state.members.size {
       is_horizon(state, sender, write.stamped.stamp + 1)
@@ -108,12 +103,9 @@ proof fn places_go_on(state: State, seat: Seat, was: Member, log: [Turn], turns:
     precedes_the_rest(state, seat, all, write, sender)
   }
 
-  prove writes_in(all) == writes_in(log) + writes_in(turns)
   prove every sender in 0..state.members.size {
     from_sender(log, sender).size <= from_sender(all, sender).size
   }
-
-  prove is_final(state, all)
 }
 
 proof fn places_grow(before: State, after: State, actor: Seat, log: [Turn], turns: [Turn]) {
@@ -138,10 +130,5 @@ proof fn precedes_the_rest(state: State, seat: Seat, turns: [Turn], write: Turn,
   claim is_horizon(state, sender, write.stamped.stamp + 1)
   claim every number in from_sender(turns, sender).size..sent_by(state, sender).size {
     precedes(write, sender, sent_by(state, sender)[number])
-  } by {
-    prove if number < count(state, seat, sender) {
-      member.order.waiting(sender).get(number - from_sender(turns, sender).size)
-        == sent_by(state, sender)[number]
-    }
   }
 }

@@ -44,9 +44,7 @@ proof fn horizons_stand(before: State, after: State, actor: Seat) {
 
 proof fn stays_honest(before: State, after: State, actor: Seat, transmission: Transmission) {
   require grows(before, after, actor), is_honest(before, transmission)
-  claim is_honest(after, transmission) by { cases transmission.signal }
-
-  horizons_stand(before, after, actor)
+  claim is_honest(after, transmission)
 }
 
 proof fn stays_founded(before: State, after: State, actor: Seat, attempt: Attempt) {

@@ -94,7 +94,6 @@ proof fn growth_extends(before: Group, after: Group, actor: Seat) {
   prove every log: Log {
     if before.is_true_log(log) { after.is_true_log(log) }
   } by {
-    prove are_first(after.state, log.turns)
     if not log.is_whole { stays_final(before.state, after.state, actor, log.turns) }
   }
 
@@ -111,6 +110,11 @@ proof fn growth_extends(before: Group, after: Group, actor: Seat) {
   } by {
     stays_honest(before.state, after.state, actor, Transmission { from, to, signal })
   }
+}
+
+pub proof fn extends_twice(first: Group, second: Group, third: Group, actor: Seat) {
+  require second.extends(first, actor), third.extends(second, actor)
+  claim third.extends(first, actor)
 }
 
 pub proof fn volunteers_only_the_truth(group: Group, from: Seat, to: Seat, signal: Signal) {

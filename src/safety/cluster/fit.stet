@@ -255,6 +255,7 @@ proof fn compare_writes(cluster: Cluster, a: Host, b: Host) {
       }
     }
   } by {
+    // Each node has such a log, unless it has told of no writes at all.
     compare_logs(cluster, a, b, of_a, of_b)
   }
 }

@@ -85,8 +85,14 @@ fn Ledger.receive_signal(edit self, edit host: Host, from: Str, signal: Signal) 
   seat = seat_in(host.node.view, host.node.name)
   from_seat = seat_in(host.node.view, from)
   edit group = @groups[host.node.view.number - 1]
+  spec first = group
   group.receive(seat, from_seat, signal)
+  spec second = group
   group.catch_up(seat, session.member, session.applicants())
+
+  // These two steps keep the search short.
+  proof extends_twice(first, second, group, seat)
+  prove @extends(before, host.node.name)
 
   proof {
     if was.node.member() is some(member) {
