@@ -1,7 +1,11 @@
 # Notes
 
 ## Open questions
-None.
+- **Does "delivered all of it", in rule 7, cover a member that has delivered more?** Today it doesn't.
+  A member that's left out, and has delivered a send that the closing set lacks, doesn't pass that set
+  on, so the group stays stuck if nobody else has it. Changing that would change when such a member
+  learns that it's excluded, and so the output of scripts without writes, which has to stay as it is.
+  A message that's in doubt never stops a member from passing the set on.
 
 ## Rules that must always hold
 A *message* is a send or a write, and these rules hold for any mix of the two.
@@ -45,7 +49,7 @@ A *message* is a send or a write, and these rules hold for any mix of the two.
 - The timers are fixed. They don't adapt to the network, and knocks and proposals never slow down.
 - A member that's silent for 100 ms is suspected. After a view change it has 200 ms to be heard first.
 - A *sound* network loses nothing, and takes at most 80 ms. Longer delays, or heavy loss, may cost
-  healthy members their places and keep the group from settling, though rules 1 to 6 still hold.
+  healthy members their places and keep the group from settling, though all rules but 7 still hold.
 - Only members whose reports reach the leader pass to the next view. One that crashes after its report
   may still be listed, and a second flush then removes it.
 - Each failed attempt to end a view adds 250 ms to the wait before the next. After many minutes of a
@@ -69,5 +73,7 @@ A *message* is a send or a write, and these rules hold for any mix of the two.
   do, and have delivered its writes. They must stay so until the packets on their way have arrived and
   any silence would be noticed.
 - Packets that are already on their way still arrive after a crash, a cut or a partition.
+- `generate --writes` turns exactly half of the sends into writes, rounded up.
+- The complaint about an unknown step lists `write` last among the steps, whatever the script.
 - A later `crash NAME during` replaces one that's still waiting for that node.
 - A step can't have a control character other than a tab, or a mark that changes the text's direction.

@@ -12,12 +12,20 @@ or joins, one member leads a *flush*:
 
 If the leader crashes, another takes over, and keeps any proposal that may have been agreed (Paxos).
 
+There are two kinds of message. A *send* is delivered as soon as it arrives in its sender's order. A
+*write* also has a place, `VIEW.N`, that's the same at every node, and nobody delivers it until the
+group can no longer lose it. Senders stamp their messages from a logical clock, and writes go in the
+order of their stamps. A write waits until the heartbeats show that every member has all that will
+ever come before it, or else until the flush.
+
 ## Running it
 
     stet build
     tmp/main run examples/leader-crash.txt
     tmp/main run examples/partition.txt --seed 2
+    tmp/main run --log examples/writes.txt
     tmp/main generate --seed 7 --members 5 --incidents 4 | tmp/main run
+    tmp/main generate --writes | tmp/main run --log
 
 `run` prints each member's deliveries view by view. The same script and seed always print the same.
 This is part of the first example, in which eve's last message reached only dee:
@@ -28,6 +36,22 @@ This is part of the first example, in which eve's last message reached only dee:
         125 ms    paused
         392 ms    from eve, in the flush: last words
         392 ms  view 2: ann bob cy dee
+
+A write shows as `write 2.1 from ann: TEXT`. A message that its sender multicast but never delivered is
+*in doubt*, since the group may or may not have it. A node lists those when it's excluded, or at the end.
+
+`run --log` replaces the transcript with a list of the writes by place, and who delivered each. Then
+come the messages that are in doubt or were never sent. This is the log of examples/writes.txt:
+
+    1.1 from ann, at ann bob cy dee eve: x=1
+    1.2 from dee, at ann bob cy dee eve: x=2
+    1.3 from dee, at cy dee eve: x=4
+    3.1 from bob, at ann bob cy dee eve: x=5
+    ann in doubt: x=3
+    settled
+    every rule held
+
+`generate --writes` prints the same script as `generate`, with half of its sends turned into writes.
 
 Every run is audited against the rules. It exits with 0 if they held, even if the group is stuck for
 lack of a majority, 1 if one broke, 2 for a bad script or option, and 3 if output was lost. A reader
@@ -43,10 +67,11 @@ simulated seconds to settle.
 |-|-|
 | `members NAME...` | The first view. This comes first. |
 | `send NAME TEXT` | Multicasts the rest of the line, as soon as that node can. |
+| `write NAME TEXT` | The same, as a write. |
 | `wait MS` | Lets time pass. |
 | `join NAME` | Starts a new node, which asks to join. |
 | `crash NAME` | Stops a node for good. |
-| `crash NAME during PHASE [reaching NAME...]` | Stops it when it next gets to `multicast`, `pause`, `report`, `propose`, `accept` or `install`. What it's then sending reaches only the listed nodes. Only a leader sends `pause` and `propose`, and the first live member usually leads. |
+| `crash NAME during PHASE [reaching NAME...]` | Stops it when it next gets to `multicast`, `pause`, `report`, `propose`, `accept` or `install`. What it's then sending reaches only the listed nodes. A `multicast` is a send or a write. Only a leader sends `pause` and `propose`, and the first live member usually leads. |
 | `partition NAME...` | Separates these nodes from all others. |
 | `cut FROM TO` | Drops packets in one direction. |
 | `heal` | Ends all partitions and cuts. |
@@ -55,6 +80,7 @@ simulated seconds to settle.
 
 Every member sends every other a heartbeat each 10 ms, so a run's cost grows with the square of the
 group. Five simulated seconds take about a real one with 60 members, and half a minute with 200.
+A script of 100,000 writes among five members takes about a second, or five if a flush gets stuck.
 Nodes that wait to join a stuck group keep knocking, so a generated script of thousands of incidents
 takes minutes, even if the group was stuck early on.
 
@@ -62,7 +88,8 @@ takes minutes, even if the group was stuck early on.
 
 Each layer uses the ones before it, and only `main` does any input or output.
 
-- `stream`, `channel`, `flush`, `agreement` and `member` are one member's rules for one view.
+- `message`, `stream`, `channel`, `queue`, `order`, `flush`, `agreement` and `member` are one member's
+  rules for one view.
 - `detector` and `session` add timers, and `node` passes from view to view. A host calls a node's
   `tick`, `receive` and `multicast`, and carries out the effects that it gets back.
 - `network`, `simulation`, `audit`, `chaos`, `syntax` and `transcript` make up the command.
@@ -71,14 +98,14 @@ Each layer uses the ones before it, and only `main` does any input or output.
 
 ## What's proved
 
-Rules 1 to 6 of NOTES.md are proved of what the real `node` code tells its application. They hold for
-any number of nodes and views, with any joins, crashes, timing and competing leaders, and with packets
-lost, repeated or reordered in any way.
+Rules 1 to 6, 8 and 9 of NOTES.md are proved of what the real `node` code tells its application. They
+hold for any mix of sends and writes, and any number of nodes and views, with any joins, crashes, timing
+and competing leaders, and with packets lost, repeated or reordered in any way.
 
 1. Two nodes that both install a view and the next one deliver the same messages in between. So each
    has delivered all of the closing set before it installs the next view.
 2. What a node delivers from a sender in a view is the first messages that the sender multicast in
-   that view, in order, with none skipped, repeated or made up.
+   that view, in order, with none skipped, repeated, made up or changed to the other kind.
 3. Everyone who installs a view has the same list for it. A node only installs a view that lists it,
    and never goes back to an earlier one.
 4. Every view after the first is the one that the view before decided on. A majority of that view
@@ -88,8 +115,17 @@ lost, repeated or reordered in any way.
 6. If the next view lists a sender, every node that passes on to it has delivered all that the sender
    multicast in the last one.
 
-It's also proved that `run` exits with 1 if the audit finds a broken rule and with 0 if it finds none,
-unless it exits with 3.
+For writes:
+
+8. A node delivers a view's writes at that view's places, from 1, skipping none. Any two nodes have the
+   same sender and text at each place that both have reached, whatever becomes of them. With rule 2,
+   that makes it the same write, and gives no write a second place.
+9. A node that installs a view and the next one has delivered every write that any node delivers in
+   the first of them.
+
+It's also proved that a member has always delivered its own messages of the view, up to the first write
+that it's still waiting for. And `run`, with or without `--log`, exits with 1 if the audit finds a broken
+rule and with 0 if it finds none, unless it exits with 3.
 
 ## Where the proofs stop
 
@@ -99,26 +135,30 @@ unless it exits with 3.
 - They're about calls that return, so they don't rule out a panic. That includes one in `safety/`,
   whose records of each view could hide a run from the proofs by panicking on it.
 - They say that nothing wrong happens, and not that anything happens. A node that ignored every packet
-  would keep rules 1 to 6.
+  would keep these rules, and so would one that put off every write until the flush.
 - They don't say who deserves a place. A view that dropped a healthy minority, with its unfinished
-  messages, or that listed a node that never asked to join, would keep rules 1 to 6 too.
+  messages, or that listed a node that never asked to join, would keep them too.
 
 ## What's checked on every run
 
-The audit checks rules 1 to 6 against the run's histories, with none of the nodes' logic. "every rule
-held" means those six. It doesn't judge whether a group that's "still not settled" should have been.
+The audit checks rules 1 to 6, 8 and 9 against the run's histories, with none of the nodes' logic. "every
+rule held" means those eight. It doesn't judge whether a group that's "still not settled" should have been.
 
 ## What's only tested
 
 - Rule 7, that the group gets going again, and has then delivered all that was sent in its last view.
   Generated scripts, including ones that crash most of a growing group, have to settle exactly when
   the rule gives them no excuse.
+- That a write is delivered within 60 ms on the default network, and at once in a group of one, and that
+  other senders' writes don't hold up a send at its receivers.
+- That each message that a node multicasts is either delivered there or listed as in doubt, and is
+  never multicast again.
 - That on a sound network only a crash costs a member its place, and that a node that has stopped
   asking to join isn't proposed.
 - That a run is only called "settled" once its last faults have taken effect. Random loss or long
   random delays that are left on could still unsettle it later.
 - The timers, and the "other rules" of NOTES.md.
 - That nothing panics, in the program or in `safety/`, and that the nodes of the proofs really do get
-  through flushes and joins.
+  through writes, flushes and joins.
 - The simulator, including whom a crash reaches in each phase; that the audit catches each kind of
   broken rule; the script reader; the output; and the exit codes 2, 3 and 141.

@@ -17,7 +17,7 @@ type Command =
 data Run {
   script: cli.File?,
   seed: u64 = 1,  // chooses the network's delays and losses
-  log: Bool,      // print the writes by place, in place of each member's deliveries
+  log: Bool,      // print the log of writes in place of the transcript
 }
 
 data Generate {
