@@ -7,7 +7,7 @@
 //
 // cluster.stet has a wire of its own, so it calls `receive` with signals that the group vouches
 // for.
-part handover, invariant, one_order, places, quorums, stability, terms
+part handover, invariant, one_order, places, quorums, receipt, stability, terms
 
 import ../agreement { Attempt, Ballot, Proposal }
 import ../flush { Ending }
@@ -206,24 +206,11 @@ pub fn Group.receive(edit self, seat: Seat, from: Seat, signal: Signal) {
     reaction.delivered,
   )
 
-  // Taking one part at a time keeps the search short.
-  spec channel = @state.members[seat].channel
-  prove every sender, run in channel.runs { is_excerpt(run, sent_by(@state, sender)) } by {
-    cases signal
-  }
-
-  prove every peer, number in channel.acknowledged { number <= count(@state, peer, seat) }
-  prove every sender, run in channel.runs { is_finished(@state, sender, run.start) } by {
-    cases signal
-  }
-
-  prove has_sound_channel(@state, seat, @state.members[seat])
-  proof horizons_stand(before.state, @state, seat)
-  prove has_sound_stamps(@state, seat, @state.members[seat])
-  prove has_sound_voter(@state, seat, @state.members[seat])
-  prove has_sound_attempt(@state, seat, @state.members[seat])
+  prove is_receipt(before.state, @state, seat, from, signal)
+  proof channel_stays_sound(before.state, @state, seat, from, signal)
+  proof votes_stay_sound(before.state, @state, seat, from, signal)
   if reaction.reply is some(reply) {
-    prove is_honest(@state, Transmission { from: seat, to: from, signal: reply })
+    proof reply_is_honest(before.state, @state, seat, from, signal, reply)
     @wire.push(Transmission { from: seat, to: from, signal: reply })
   }
 
