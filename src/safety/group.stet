@@ -132,6 +132,8 @@ pub fn Group.lead(edit self, seat: Seat) {
 
   spec before = self
   @state.members[seat].lead()
+
+  // Leading only makes the state grow, like every other step.
   prove grows(before.state, @state, seat)
   proof step(before.state, @state, seat, @wire, @decided)
   proof stay_recorded(before.state, @state, seat, before.delivered)
@@ -232,6 +234,7 @@ pub fn Group.decide(edit self, seat: Seat) {
     proof agrees_on_one_ending(self, @decided[0], attempt)
   }
 
+  // A decision adds to what the group has decided, and undoes nothing.
   proof growth_extends(before, self, seat)
 }
 
