@@ -1,14 +1,14 @@
 # Notes
 
 ## Open questions
-- **Does "delivered all of it", in rule 7, cover a member that has delivered more?** Today it doesn't.
-  A member that's left out, and has delivered a send that the closing set lacks, doesn't pass that set
-  on, so the group stays stuck if nobody else has it. Changing that would change when such a member
-  learns that it's excluded, and so the output of scripts without writes, which has to stay as it is.
-  A message that's in doubt never stops a member from passing the set on.
+- **Should `--retry` also repeat a message that another node may have delivered?** Today it doesn't.
+  The ticket has a node retry its messages that are in doubt, but the group may have some of those. Such
+  a write would get a second place, against rule 8, and such a send would be repeated, against rule 2.
+  So those stay in doubt, as "Other rules" says. Repeating them would mean loosening both rules.
 
 ## Rules that must always hold
-A *message* is a send or a write, and these rules hold for any mix of the two.
+A *message* is a send or a write, and these rules hold for any mix of the two. One that's retried is
+still the same message.
 
 1. Members that pass together from one view to the next deliver exactly the same messages in between.
 2. Each sender's messages are delivered in the order that it sent them, with none skipped, repeated or
@@ -22,10 +22,14 @@ A *message* is a send or a write, and these rules hold for any mix of the two.
    - half or more of that view has crashed, or half or more of a later one; or
    - the closing set of the view before it is lost, and that view's running majority needs a survivor
      that's still waiting for the set. It's lost if no running member of the view before has accepted
-     it or delivered all of it.
+     it or delivered all of it, with or without more.
 8. No two nodes ever deliver different writes at one place, or one write at two places, even nodes
    that then crash or are left out. A node delivers a view's writes by place, from 1, skipping none.
 9. Once any node has delivered a write, every member that passes on from that view delivers it too.
+10. No message vanishes. Each one in the script ends up delivered at its sender, or listed as in doubt
+    or never sent.
+11. A retried message never goes out after one that its sender was given later.
+12. Without `--retry`, nothing is multicast again.
 
 ## Other rules
 - Only writes have one order across senders. Two members may interleave different senders' sends
@@ -38,7 +42,15 @@ A *message* is a send or a write, and these rules hold for any mix of the two.
 - With the default delays and no fault or flush, every member delivers a write within 60 ms, even if
   the others send nothing.
 - A message that its sender multicast but never delivered itself is *in doubt*: the group may or may
-  not have it. It's never multicast again.
+  not have it.
+- With `--retry`, a node that learns that it's left out retries the messages in doubt that it knows no
+  node can deliver, however many views it has missed. They're always its latest. These stay in doubt,
+  and are listed before the `retrying` lines:
+  - those in its view's closing set, which is all of them if the next view listed it; and
+  - sends that another member that was left out with it may have delivered. They follow a write that it
+    knew every member had, with no write between that it didn't know that of.
+- A retried message is a held one from the `retrying` line on. So it's `never sent`, and not in doubt,
+  if its node then crashes or never gets back in.
 - A message belongs to the view in which it's multicast. One that waits out a flush belongs to the
   next view, and a newcomer to that view receives it, even if it has been held since before the `join`.
 - A majority is one of the view that's closing. So five members can shrink to three and then to two,
@@ -66,6 +78,10 @@ A *message* is a send or a write, and these rules hold for any mix of the two.
   the proposal, or after it, is still listed, and counts against that view's majority.
 - A newcomer gets no copy of the application's state. It's told how many messages each sender had in
   the last view's closing set, so that it can bring in a survivor that has those but missed the news.
+- A member that's left out passes on a closing set once it has received all of it, whatever it has
+  delivered and whatever else it holds.
+- Each view has a small record of every member that was left out and hasn't come back, so that it can
+  be told what to retry. A crashed member's record stays for good.
 - Nodes keep nothing on disk, so a crashed node's name can't be used again. A group that's stuck
   under rule 7 is stuck for good.
 - Survivors keep their order in the next view, and newcomers come after them.
