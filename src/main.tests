@@ -337,3 +337,35 @@ test "with --writes, a generated script differs only in half of its sends" with 
     }
   })
 }
+
+test "a member that has delivered more than the closing set gets the group going" with scenarios {
+  script = """
+    members ann bob cy dee eve
+    delay 1 1
+    cut bob cy
+    send bob x
+    cut ann eve
+    cut eve ann
+    cut eve bob
+    cut eve cy
+    cut eve dee
+    send eve y
+    join fay
+    join gus
+    join hal
+    crash ann during install reaching fay
+    crash bob during accept reaching ann
+    crash dee during accept reaching ann
+    wait 60
+    cut ann cy
+    wait 60
+    heal
+    wait 2000
+    write cy z
+    """
+  with_tool(() => {
+    expect run_command("run --log", input: script) == CommandResult {
+      stdout: "4.1 from cy, at cy eve fay gus hal: z\nsettled\nevery rule held\n",
+    }
+  })
+}

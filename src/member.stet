@@ -131,12 +131,12 @@ pub fn Member.closing_set(self, counts: [Int]) -> List<Run>? {
   if flush.counts(accepted.ending.closing) == counts { accepted.ending.closing } else { none }
 }
 
-// Whether it has received this many of each sender's messages, and has delivered no more. A member
-// that's left out may be holding others, which the closing set lacks.
+// Whether it has received this many of each sender's messages. A member that's left out may have
+// others too, which the closing set lacks.
 fn Member.has_reached(self, counts: [Int]) -> Bool {
   if counts.size != @channel.runs.size { return false }
   for sender, run in @channel.runs {
-    if not (run.end() - @order.held[sender].count() <= counts[sender] <= run.end()) { return false }
+    if run.end() < counts[sender] { return false }
   }
 
   true

@@ -158,9 +158,10 @@ test "a write that's delivered in the flush has a place in the view that's closi
   expect ann.effects_of("cy", :install(second, handover)) == [:notify(:excluded(second))]
 }
 
-test "a member that was left out passes on the closing set without the write that it holds" {
+test "a member that was left out passes on the closing set, without what else it has" {
   var ann = founder("ann"), out = List<Effect>()
-  for message in [send("a1"), send("a2"), write("a3")] { ann.multicast(message, edit out) }
+  extra = each(write("held"), send("delivered"))
+  for message in [send("a1"), send("a2"), extra] { ann.multicast(message, edit out) }
   expect ann.effects_of("dee", :install(second, counted)) == [:notify(:excluded(second))]
   expect ann.effects_of("cy", :signal(1, :probe)) == [:send("cy", :install(second, closed))]
 }

@@ -39,7 +39,13 @@ pub fn excuse(outcome: Outcome, audit: Audit) -> Excuse? {
 fn has_closing_set(stay: Stay, peers: [Stay]) -> Bool {
   deciding = deciding_ballot(peers, Int.max_value()) else panic("the view has ended")
   stay.accepted_ms.any((ballot, _) => ballot >= deciding)
-    or peers.any(peer => peer.passes_on and peer.delivered == stay.delivered)
+    or peers.any(peer => peer.passes_on and has_delivered_all(stay, peer))
+}
+
+fn has_delivered_all(stay: Stay, peer: Stay) -> Bool {
+  peer.delivered.all((sender, messages) => {
+    (stay.delivered.get(sender) else []).first_items(messages.size) == messages
+  })
 }
 
 // Runs a script that leaves the network sound, and returns its excuse if the group is stuck.
@@ -158,6 +164,11 @@ test "a write that's in doubt doesn't keep its sender from passing on the closin
   (outcome, reason) =
     check_recovery(Script { founders: ["ann", "bob", "cy", "dee", "eve"], steps }, 1)
   expect reason is none and outcome.histories[4].entries.any(it => it.happening == :in_doubt("y"))
+}
+
+test "nor does a send that it has delivered, and that the closing set lacks" {
+  steps = only_eve_has_the_closing_set(:send("eve", "y"))
+  expect stuck_for(["ann", "bob", "cy", "dee", "eve"], steps) is none
 }
 
 // Unlike the scripts of `chaos`, these crash any number of nodes, and pack their faults into the
