@@ -1,6 +1,6 @@
 // How a view ends: the closing set of messages, and who goes on to the next view.
 import ./stream { Run, Stamped }
-import ./view { Name, Seat, View, are_distinct, is_majority }
+import ./view { Departure, Departures, Name, Seat, View, are_distinct, is_majority }
 
 // A paused member's unfinished messages, by sender.
 pub type Report = List<Run>
@@ -57,7 +57,19 @@ pub fn Ending.next_view(self, last: View) -> View {
     if @survivors[seat] { members.push(name) }
   }
 
-  View { number: last.number + 1, members: members + @newcomers }
+  View { number: last.number + 1, members: members + @newcomers, departed: @departures(last) }
+}
+
+fn Ending.departures(self, last: View) -> Departures {
+  var departures = last.departures().filter(departure => not @newcomers.has(departure.name))
+  was_alone = @survivors.count(survives => not survives) == 1
+  for seat, name in last.members {
+    if @survivors[seat] { continue }
+    kept = @closing[seat].end()
+    departures.push(Frozen.of(Departure { name, view_number: last.number, kept, was_alone }))
+  }
+
+  Frozen.of(departures)
 }
 
 // Returns how many of each sender's messages the runs go up to.

@@ -10,10 +10,26 @@ test "each survivor gets just what it lacks, even from a sender that has crashed
   expect remaining(third, ending.closing).map(texts) == [[], ["q"], []]
 }
 
+fn departures(view: View) -> List<Departure> { view.departures().map(it => it.value) }
+
 test "the next view has those who reported, and then the newcomers" {
   last = View { number: 4, members: ["ann", "bob", "cy"] }
-  expect Ending([none, second, third], ["al"]).next_view(last)
-    == View { number: 5, members: ["bob", "cy", "al"] }
+  next = Ending([none, second, third], ["al"]).next_view(last)
+  expect next.number == 5 and next.members == ["bob", "cy", "al"]
+  expect departures(next) == [Departure { name: "ann", view_number: 4, kept: 2, was_alone: true }]
+}
+
+test "a departure is remembered from view to view, until that member comes back" {
+  report: Report = [run_of(["x"]), Run {}, Run {}, Run {}, Run {}]
+  ann = Departure { name: "ann", view_number: 1, kept: 1, was_alone: false }
+  bob = Departure { name: "bob", view_number: 1, kept: 0, was_alone: false }
+  var view = View { number: 1, members: ["ann", "bob", "cy", "dee", "eve"] }
+  view = Ending([none, none, report, report, report], []).next_view(view)
+  expect departures(view) == [ann, bob]
+  view = Ending([second, second, third], []).next_view(view)
+  expect departures(view) == [ann, bob]
+  view = Ending([second, second, third], ["ann"]).next_view(view)
+  expect departures(view) == [bob]
 }
 
 test "half isn't a majority" {

@@ -5,8 +5,28 @@ pub type Name = Text
 // A member's position in its view. Within one view, members refer to each other by seat.
 pub type Seat = Size
 
+// How a member came to be left out. It may not hear of that until many views later.
+pub data Departure {
+  name: Name,
+  view_number: Size,  // of the last view that listed it
+  kept: Int,          // how many of its messages that view's closing set had
+  was_alone: Bool,    // all the other members survived
+}
+
+// These pile up as members crash, so views share them.
+pub type Departures = Frozen<List<Frozen<Departure>>>
+
 // Views are numbered from 1, with no gaps.
-pub data View { number: Size, members: List<Name> }
+pub data View {
+  number: Size,
+  members: List<Name>,
+  departed: Departures? = none,  // none in the first view
+}
+
+// Those of all the members that earlier views left out, and that haven't come back.
+pub fn View.departures(self) -> [Frozen<Departure>] {
+  if @departed is some(departures) { departures.value } else { [] }
+}
 
 pub fn View.seat_of(self, name: Str) -> Seat? { @members.find_where(member => member == name) }
 
