@@ -83,7 +83,7 @@ fn stays_in(history: History, edit violations: List<Violation>) -> List<Stay> {
 
       stays.push(Stay { name, view, installed_ms: entry.ms })
       is_inside = true
-    } else if entry.happening is :event(:excluded(_)) | :crashed(_) {
+    } else if entry.happening is :event(:excluded(_, _)) | :crashed(_) {
       is_inside = false
     } else if is_inside and edit stays.last() is some(stay) {
       stay.note(entry)
@@ -112,7 +112,7 @@ fn Stay.note(edit self, entry: history.Entry) {
       @delivered.get_or_insert(delivery.sender, []).push(message)
       if Write.of(delivery) is some(write) { @writes.push(write) }
     }
-    :event(:installed(_) | :paused | :excluded(_)) | :in_doubt(_) | :crashed(_) => {}
+    :event(:installed(_) | :paused | :excluded(_, _)) | :in_doubt(_) | :crashed(_) => {}
   }
 }
 

@@ -136,7 +136,7 @@ test "a view that leaves out its installer, or lists a name twice, is caught" {
 }
 
 test "a delivery by a node that was left out, or has crashed, is caught" {
-  gone = each(Happening.event(:excluded(View { number: 3, members: ["ann"] })), :crashed(none))
+  gone = each(Happening.event(:excluded(View { number: 3, members: ["ann"] }, 0)), :crashed(none))
   expect broken(bob: [one, x, vote, gone]).is_empty()
   expect broken(bob: [one, x, vote, gone, y]) == [:membership]
 }
@@ -157,7 +157,7 @@ test "half of a view is too few, as voters or as survivors" {
 // ann writes "p" and bob writes "q". They pass on, and cy crashes or is left out. Returns the rules
 // that they break with these deliveries.
 fn broken_by_writes(ann: [Happening], bob: [Happening], cy: [Happening]) -> List<Rule> {
-  gone = each(Happening.crashed(none), :event(:excluded(View { number: 2, members: ["ann"] })))
+  gone = each(Happening.crashed(none), :event(:excluded(View { number: 2, members: ["ann"] }, 0)))
   next = install(2, "ann bob")
   histories = [
     history_of("ann", [one, vote, :sent(write("p"))] + ann + [next]),

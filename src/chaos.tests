@@ -31,7 +31,7 @@ test "the scripts reach the hard cases, and most of them settle" {
   expect settled > 30
   for phase in Phase.all { expect happenings.has(:crashed(phase)) }
   expect happenings.any(it => it is :event(:delivered(delivery)) and delivery.is_flushed)
-  expect happenings.any(it => it is :event(:excluded(_)))
+  expect happenings.any(it => it is :event(:excluded(_, _)))
 }
 
 test "every run with writes keeps the rules, and settles if a majority is left" (

@@ -6,7 +6,7 @@ import ./flush { Ending }
 import ./message { Message }
 import ./order { Order, Turn, are_in_place, are_well_formed, final_horizon, from_sender, writes_in }
 import ./stream { Run, Stamped, is_rising }
-import ./view { Name, Seat }
+import ./view { Departure, Name, Seat }
 
 // What the members of a view send to each other.
 pub type Signal =
@@ -167,6 +167,21 @@ pub fn Member.remaining(self, closing: [Run]) -> List<Turn> {
   }
 
   rest.release(final_horizon)
+}
+
+// Given that it was left out, returns how many of its latest messages no member can ever deliver.
+pub fn Member.lost_count(self, departure: Departure) -> Size {
+  own = @channel.runs[@channel.seat]
+
+  // The survivors stop at the closing set, but those that were left out may have gone further. None
+  // of them can have got past a write that its sender has yet to finish.
+  furthest = if departure.was_alone {
+    own.end() - @order.held[@channel.seat].count()
+  } else {
+    own.start + (own.messages.find_where(it => it.message.kind is :write) else own.messages.size)
+  }
+
+  own.end() - max(departure.kept, furthest)
 }
 
 // The rest is for claims. They can't edit a member, so these take each step on a copy.

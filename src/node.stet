@@ -37,8 +37,8 @@ pub data Delivery { sender: Name, text: Text, place: Place? = none, is_flushed: 
 pub type Event =
   | installed(View)
   | delivered(Delivery)
-  | paused          // it can't multicast until the next view
-  | excluded(View)  // the group went on without it
+  | paused                            // it can't multicast until the next view
+  | excluded(View, lost_count: Size)  // the group went on without it, and without its last messages
 
 pub type Effect =
   | send(to: Name, Packet)
@@ -273,9 +273,19 @@ fn Node.learn(edit self, next: View, handover: Handover, edit out: List<Effect>)
 
     @close(next, runs, edit out)
   } else {
-    if @standing is :inside(_) { out.push(:notify(:excluded(next))) }
+    if @standing is :inside(_) { out.push(:notify(:excluded(next, @lost_count(next)))) }
     @enter(next, handover, edit out)
   }
+}
+
+// Returns how many of its latest messages no node can ever deliver, given a view that it has missed
+// out on. They're the ones that are safe to multicast again.
+internal fn Node.lost_count(self, later: View) -> Size {
+  :inside(session) = @standing else return 0
+
+  // If it survived its view and only missed the news, the closing set has all that it sent.
+  departure = later.departure(@name, @view.number) else return 0
+  session.member.lost_count(departure)
 }
 
 // Ends this node's view with the given closing set.
@@ -288,7 +298,7 @@ fn Node.close(edit self, next: View, take runs: List<Run>, edit out: List<Effect
   if @standing is :inside(session) and next.has(@name) {
     deliver(@view, session.member.remaining(runs), is_flushed: true, edit out)
   } else {
-    out.push(:notify(:excluded(next)))
+    out.push(:notify(:excluded(next, @lost_count(next))))
   }
 
   @enter(next, :closing(Closing { view: @view, runs }), edit out)

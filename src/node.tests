@@ -1,6 +1,8 @@
 import ./agreement { Ballot, Proposal }
+import ./channel { Heartbeat }
 import ./flush { Ending }
 import ./samples { run_of, send, write }
+import ./view { Departure }
 
 const first = View { number: 1, members: ["ann", "bob", "cy"] }
 const second = View { number: 2, members: ["bob", "cy", "dee"] }
@@ -65,13 +67,13 @@ test "a survivor doesn't use a closing set that it accepted, if another was agre
 test "a member that was left out passes on the closing set that it accepted" {
   var ann = founder("ann")
   ann.accept(closing)
-  expect ann.effects_of("dee", :install(second, counted)) == [:notify(:excluded(second))]
+  expect ann.effects_of("dee", :install(second, counted)) == [:notify(:excluded(second, 0))]
   expect ann.effects_of("cy", :signal(1, :probe)) == [:send("cy", :install(second, closed))]
 }
 
 test "a member that was left out delivers no more" {
   var ann = founder("ann")
-  expect ann.effects_of("bob", :install(second, closed)) == [:notify(:excluded(second))]
+  expect ann.effects_of("bob", :install(second, closed)) == [:notify(:excluded(second, 0))]
   expect not ann.can_multicast()
 }
 
@@ -130,7 +132,7 @@ test "a member that has missed a view comes back as a newcomer" {
   var ann = founder("ann")
   third = View { number: 3, members: ["bob", "cy", "ann"] }
   expect ann.effects_of("bob", :install(third, :counts([0, 0, 0])))
-    == [:notify(:excluded(third)), :notify(:installed(third))]
+    == [:notify(:excluded(third, 0)), :notify(:installed(third))]
 }
 
 test "a group of one delivers a write at once, with its place in the view" {
@@ -155,13 +157,53 @@ test "a write that's delivered in the flush has a place in the view that's closi
     :notify(:delivered(Delivery { sender: "ann", text: "x", place, is_flushed: true })),
     :notify(:installed(second)),
   ]
-  expect ann.effects_of("cy", :install(second, handover)) == [:notify(:excluded(second))]
+  expect ann.effects_of("cy", :install(second, handover)) == [:notify(:excluded(second, 0))]
 }
 
 test "a member that was left out passes on the closing set, without what else it has" {
   var ann = founder("ann"), out = List<Effect>()
   extra = each(write("held"), send("delivered"))
   for message in [send("a1"), send("a2"), extra] { ann.multicast(message, edit out) }
-  expect ann.effects_of("dee", :install(second, counted)) == [:notify(:excluded(second))]
+  expect ann.effects_of("dee", :install(second, counted)) == [:notify(:excluded(second, 0))]
   expect ann.effects_of("cy", :signal(1, :probe)) == [:send("cy", :install(second, closed))]
+}
+
+// ann multicasts these, of which the others acknowledge the first `finished`. Then she's left out,
+// and hears of it in the next view or a later one. Returns how many she's told are lost.
+fn lost(messages: [Message], kept: Int, was_alone: Bool, finished: Size = 0) -> Size {
+  var ann = founder("ann"), out = List<Effect>()
+  for message in messages { ann.multicast(message, edit out) }
+  heartbeat = Heartbeat { received: finished, finished: 0, horizon: 0 }
+  for name in ["bob", "cy"] { _ = ann.effects_of(name, :signal(1, :heartbeat(heartbeat))) }
+
+  departure = Departure { name: "ann", view_number: 1, kept, was_alone }
+  later = View { ..second, number: each(2, 5), departed: Frozen.of([Frozen.of(departure)]) }
+  [:notify(:excluded(_, count))] =
+    ann.effects_of("dee", :install(later, :counts([kept, 0, 0]))) else panic("she's left out")
+  count
+}
+
+test "a member that's left out has lost what the closing set lacks" {
+  kept = each(0..=3)
+  expect lost([write("a"), send("b"), write("c")], kept, was_alone: each(false, true)) == 3 - kept
+}
+
+test "it hasn't lost a send that it delivered itself" {
+  expect lost([send("a"), send("b"), write("c")], kept: 0, was_alone: each(false, true)) == 1
+}
+
+test "nor one that another member that's left out may have delivered" {
+  messages = [write("a"), send("b"), write("c"), send("d")]
+  expect lost(messages, kept: 1, was_alone: false, finished: 1) == 2
+  expect lost(messages, kept: 1, was_alone: true, finished: 1) == 3
+  expect lost(messages[..2], kept: 1, was_alone: false, finished: 1) == 0
+}
+
+test "a member that survived its view, and was only left out of a later one, has lost nothing" {
+  var ann = founder("ann"), out = List<Effect>()
+  ann.multicast(write("x"), edit out)
+  departure = Departure { name: "ann", view_number: 2, kept: 0, was_alone: true }
+  third = View { ..second, number: 3, departed: Frozen.of([Frozen.of(departure)]) }
+  expect ann.effects_of("bob", :install(third, :counts([0, 0, 0])))
+    == [:notify(:excluded(third, 0))]
 }

@@ -249,7 +249,7 @@ test "on a sound network, however slow, only a crash costs a member its place" (
   (outcome, _) = check_recovery(slow_script(seed, high), seed)
   expect outcome.is_settled
   for history in outcome.histories {
-    expect not history.entries.any(entry => entry.happening is :event(:excluded(_)))
+    expect not history.entries.any(entry => entry.happening is :event(:excluded(_, _)))
   }
 }
 

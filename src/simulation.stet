@@ -231,7 +231,7 @@ fn Host.is_idle(self) -> Bool {
 
 fn Host.notify(edit self, ms: Int, take event: Event) {
   if event is :delivered(delivery) and delivery.sender == @node.name { @undelivered.pop_front() }
-  is_excluded = event is :excluded(_)
+  is_excluded = event is :excluded(_, _)
   @record(ms, :event(event))
   while is_excluded and @undelivered.pop_front() is some(text) { @record(ms, :in_doubt(text)) }
 }

@@ -17,7 +17,7 @@ fn word_for(happening: Happening) -> Text? {
     :event(:delivered(delivery)) if delivery.place is some(place) =>
       "{place.label()}:{delivery.text}"
     :event(:delivered(delivery)) => delivery.text
-    :event(:excluded(_)) => "excluded"
+    :event(:excluded(_, _)) => "excluded"
     :in_doubt(text) => "{text}?"
     :crashed(_) => "crashed"
     else => none

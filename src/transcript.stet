@@ -88,7 +88,7 @@ fn describe(happening: Happening) -> Text? {
     :event(:installed(view)) => "view {view.number}: {view.members.join(" ")}"
     :event(:delivered(delivery)) => describe_delivery(delivery)
     :event(:paused) => "  paused"
-    :event(:excluded(view)) => "excluded, as the group has gone on to view {view.number}"
+    :event(:excluded(view, _)) => "excluded, as the group has gone on to view {view.number}"
     :in_doubt(message) => "  in doubt: {message}"
     :crashed(some(phase)) => "crashed during {phase.name}"
     :crashed(none) => "crashed"

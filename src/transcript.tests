@@ -20,7 +20,7 @@ test "what's in doubt follows an exclusion, or comes last but for what was never
   history = History {
     name: "ann",
     entries: [
-      Entry { ms: 7, happening: :event(:excluded(View { number: 2, members: ["bob"] })) },
+      Entry { ms: 7, happening: :event(:excluded(View { number: 2, members: ["bob"] }, 0)) },
       Entry { ms: 7, happening: :in_doubt("a") },
     ],
     in_doubt: ["b"],

@@ -28,6 +28,10 @@ pub fn View.departures(self) -> [Frozen<Departure>] {
   if @departed is some(departures) { departures.value } else { [] }
 }
 
+pub fn View.departure(self, name: Str, view_number: Size) -> Departure? {
+  @departures().first_where(it => it.name == name and it.view_number == view_number)?.value
+}
+
 pub fn View.seat_of(self, name: Str) -> Seat? { @members.find_where(member => member == name) }
 
 pub fn View.has(self, name: Str) -> Bool { @seat_of(name) is not none }

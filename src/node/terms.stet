@@ -77,7 +77,8 @@ pub spec fn Node.has_closed(self, before: Node, old_news: [Event], new_news: [Ev
             + deliveries(before.view, member.remaining(closing.runs), true)
             + [:installed(@view)]
     } else {
-      new_news == old_news + [:excluded(@view)]
+      before.lost_count(@view) returns _
+        and new_news == old_news + [:excluded(@view, before.lost_count(@view))]
     }
 }
 

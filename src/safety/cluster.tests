@@ -87,5 +87,5 @@ test "the ledger keeps up with the nodes, whatever reaches them" (seed: u64) {
 test "those runs pass through several views, and leave members out" {
   clusters = List.filled_by(10, seed => churn(u64(seed)))
   expect clusters.any(cluster => cluster.ledger.groups.size > 3)
-  expect clusters.any(cluster => cluster.hosts[0].past.any(it => it is :notify(:excluded(_))))
+  expect clusters.any(cluster => cluster.hosts[0].past.any(it => it is :notify(:excluded(_, _))))
 }

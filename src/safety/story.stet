@@ -25,7 +25,7 @@ pub spec fn story(events: [Event], watch: Watch) -> Story {
       installed: earlier.installed + [view],
       view_number: view.number,
     }
-    :excluded(_) => Story { ..earlier, view_number: 0 }
+    :excluded(_, _) => Story { ..earlier, view_number: 0 }
     :delivered(got) => earlier.with_deliveries([Delivery { ..got, is_flushed: false }], watch)
     :paused => earlier
   }

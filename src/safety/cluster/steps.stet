@@ -148,7 +148,12 @@ proof fn staying_fits(
 // The node has gone straight to a later view, and has left any that it was in without a flush.
 proof fn entering_fits(ledger: Ledger, was: Host, host: Host) {
   spec node = host.node
-  spec left = if was.node.member() is none { [] } else { [Event.excluded(node.view)] }
+  spec left = if was.node.member() is none {
+    []
+  } else {
+    [Event.excluded(node.view, was.node.lost_count(node.view))]
+  }
+
   spec entered = if node.view.has(node.name) { [Event.installed(node.view)] } else { [] }
 
   require ledger.is_sound(), ledger.fits(was), ledger.is_true_news(node.view, node.handover)
