@@ -72,7 +72,7 @@ fn stays_in(history: History, edit violations: List<Violation>) -> List<Stay> {
   var stays = List<Stay>(), is_inside = false
   name = history.name
   for entry in history.entries {
-    if entry.happening is :in_doubt(_) { continue }
+    if entry.happening is :in_doubt(_) | :retrying(_) { continue }
     if entry.happening is :event(:installed(view)) {
       if edit stays.last() is some(last) {
         last.passes_on = view.number == last.view.number + 1
@@ -112,7 +112,8 @@ fn Stay.note(edit self, entry: history.Entry) {
       @delivered.get_or_insert(delivery.sender, []).push(message)
       if Write.of(delivery) is some(write) { @writes.push(write) }
     }
-    :event(:installed(_) | :paused | :excluded(_, _)) | :in_doubt(_) | :crashed(_) => {}
+    :event(:installed(_) | :paused | :excluded(_, _)) => {}
+    :in_doubt(_) | :retrying(_) | :crashed(_) => {}
   }
 }
 

@@ -10,6 +10,7 @@ pub type Happening =
   | sent(Message)     // its application multicast this
   | accepted(Ballot)  // it told this ballot's leader that it accepts its ending
   | in_doubt(Text)    // it was left out before it had delivered this message of its own
+  | retrying(Text)    // the same, but it will multicast this one again
   | crashed(Phase?)
 
 pub data Entry { ms: Int, happening: Happening }

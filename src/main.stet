@@ -18,6 +18,7 @@ data Run {
   script: cli.File?,
   seed: u64 = 1,  // chooses the network's delays and losses
   log: Bool,      // print the log of writes in place of the transcript
+  retry: Bool,    // have a node that was left out multicast again what it lost
 }
 
 data Generate {
@@ -57,7 +58,7 @@ fn run(options: Run) -> u8 {
     return complain(bad_input, "line {e.line_number}: {e.message}")
   }
 
-  report(simulation.run(script, options.seed), options.log)
+  report(simulation.run(script, options.seed, options.retry), options.log)
 }
 
 fn generate(options: Generate) -> u8 {
@@ -83,7 +84,9 @@ fn report(outcome: Outcome, is_log: Bool = false) -> u8 {
 
 fn main() -> u8 {
   // No script can make a sound group break a rule, so no test of main gets to this case.
-  claim every simulation.run(_, _) returned outcome { is_verdict(result, Audit(outcome.histories)) }
+  claim every simulation.run(_, _, _) returned outcome {
+    is_verdict(result, Audit(outcome.histories))
+  }
 
   command = cli.read<Command>("flush") catch e { return cli.report(e) }
   match command {

@@ -194,10 +194,10 @@ test "what's in doubt at the end comes before what was never sent" with scenario
 }
 
 // Runs a script with each seed, and expects this log.
-fn expect_log(script: Str, log: Str) {
+fn expect_log(script: Str, log: Str, options: Str = "") {
   with_tool(() => {
-    for seed in 1..6 {
-      expect run_command("run --log --seed {seed}", input: script)
+    for seed in 1..8 {
+      expect run_command("run --log --seed {seed}{options}", input: script)
         == CommandResult { stdout: "{log}\n" }
     }
   })
@@ -366,6 +366,175 @@ test "a member that has delivered more than the closing set gets the group going
   with_tool(() => {
     expect run_command("run --log", input: script) == CommandResult {
       stdout: "4.1 from cy, at cy eve fay gus hal: z\nsettled\nevery rule held\n",
+    }
+  })
+}
+
+test "a retried write takes its place in the view that it's multicast in again" with scenarios {
+  script = """
+    members ann bob cy
+    partition ann
+    write ann x=1
+    write bob x=2
+    wait 1000
+    heal
+    """
+  log = """
+    1.1 from bob, at bob cy: x=2
+    3.1 from ann, at ann bob cy: x=1
+    settled
+    every rule held
+    """
+  expect_log(script, log, " --retry")
+}
+
+test "retried messages keep their order and kind, and go ahead of held ones" with scenarios {
+  script = """
+    members ann bob cy
+    partition ann
+    write ann x=1
+    send ann hello
+    write ann x=1
+    write ann x=2
+    wait 1000
+    write ann x=3
+    heal
+    """
+  log = """
+    3.1 from ann, at ann bob cy: x=1
+    3.2 from ann, at ann bob cy: x=1
+    3.3 from ann, at ann bob cy: x=2
+    3.4 from ann, at ann bob cy: x=3
+    settled
+    every rule held
+    """
+  expect_log(script, log, " --retry")
+}
+
+test "a node retries each time that it's left out" with scenarios {
+  script = """
+    members ann bob cy
+    partition ann
+    write ann x=1
+    wait 1000
+    heal
+    wait 1000
+    partition ann
+    write ann x=2
+    wait 1000
+    heal
+    """
+  log = """
+    3.1 from ann, at ann bob cy: x=1
+    5.1 from ann, at ann bob cy: x=2
+    settled
+    every rule held
+    """
+  expect_log(script, log, " --retry")
+}
+
+test "a crash during a multicast springs on a retried message" with scenarios {
+  script = """
+    members ann bob cy
+    partition ann
+    write ann x=1
+    write ann x=2
+    wait 1000
+    crash ann during multicast reaching bob
+    heal
+    """
+  log = """
+    3.1 from ann, at bob cy: x=1
+    ann in doubt: x=1
+    ann never sent: x=2
+    settled
+    every rule held
+    """
+  expect_log(script, log, " --retry")
+}
+
+test "a node that crashes first, or never learns that it's left out, retries nothing"
+    with scenarios {
+  script = """
+    members ann bob cy dee eve
+    partition ann bob
+    write ann x=1
+    write bob x=2
+    crash bob
+    write cy x=3
+    wait 1000
+    write ann x=4
+    """
+  log = """
+    1.1 from cy, at cy dee eve: x=3
+    ann in doubt: x=1
+    ann never sent: x=4
+    bob in doubt: x=2
+    still not settled
+    every rule held
+    """
+  expect_log(script, log, " --retry")
+}
+
+test "a write that the group has isn't retried, but what follows it is" with scenarios {
+  script = """
+    members ann bob cy
+    write ann x=1
+    partition ann
+    write ann x=2
+    wait 1000
+    heal
+    """
+  log = """
+    1.1 from ann, at bob cy: x=1
+    3.1 from ann, at ann bob cy: x=2
+    ann in doubt: x=1
+    settled
+    every rule held
+    """
+  expect_log(script, log, " --retry")
+}
+
+test "the transcript says what is being retried, which may still be never sent" with scenarios {
+  script = """
+    members ann bob cy
+    delay 2 2
+    partition ann
+    write ann x=1
+    send ann hello
+    wait 1000
+    write ann x=2
+    heal
+    cut bob ann
+    """
+  with_tool(() => {
+    expect run_command("run --retry", input: script) == CommandResult {
+      stdout: """
+        ann
+              0 ms  view 1: ann bob cy
+           1006 ms  excluded, as the group has gone on to view 2
+           1006 ms    retrying: x=1
+           1006 ms    retrying: hello
+            at end  waiting to join
+            at end  never sent: x=1
+            at end  never sent: hello
+            at end  never sent: x=2
+
+        bob
+              0 ms  view 1: ann bob cy
+             98 ms    paused
+            106 ms  view 2: bob cy
+
+        cy
+              0 ms  view 1: ann bob cy
+            100 ms    paused
+            108 ms  view 2: bob cy
+
+        view 1 to 2: bob cy passed on with 0 messages
+        still not settled at 11000 ms
+        every rule held
+
+        """,
     }
   })
 }

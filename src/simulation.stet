@@ -20,8 +20,9 @@ const noticing_ms = round_trip_ticks * tick_ms
 type Host {
   node: Node,
   tick_offset: Int,
-  waiting: Deque<Message> = Deque(),   // messages to multicast as soon as the node can
-  undelivered: Deque<Text> = Deque(),  // those that it has multicast, and has yet to deliver
+  retries: Bool,  // it multicasts again what was lost when the node was left out
+  waiting: Deque<Message> = Deque(),  // messages to multicast as soon as the node can
+  undelivered: Deque<Message> = Deque(),  // those that it has multicast, and has yet to deliver
   trap: Trap? = none,
   is_crashed: Bool = false,
   entries: List<Entry> = [],
@@ -30,13 +31,14 @@ type Host {
 type Simulation {
   network: Network,
   rng: random.Rng,
+  retries: Bool,
   hosts: List<Host> = [],
   indexes: Map<Name, Size> = Map(),
   now: Int = 0,
 }
 
-pub fn run(script: Script, seed: u64) -> Outcome {
-  var simulation = Simulation(script.founders, seed)
+pub fn run(script: Script, seed: u64, retries: Bool = false) -> Outcome {
+  var simulation = Simulation(script.founders, seed, retries)
   for step in script.steps { simulation.perform(step) }
 
   deadline = simulation.now + settling_ms
@@ -48,8 +50,8 @@ pub fn run(script: Script, seed: u64) -> Outcome {
   }
 }
 
-fn Simulation.new(founders: [Name], seed: u64) -> Simulation {
-  var simulation = Simulation { network: Network(seed), rng: random.stream(seed, 1) }
+fn Simulation.new(founders: [Name], seed: u64, retries: Bool = false) -> Simulation {
+  var simulation = Simulation { network: Network(seed), rng: random.stream(seed, 1), retries }
   first = View { number: 1, members: founders }
   for name in founders {
     var effects = List<Effect>()
@@ -63,7 +65,7 @@ fn Simulation.new(founders: [Name], seed: u64) -> Simulation {
 fn Simulation.add_host(edit self, take node: Node) -> ignorable Size {
   index = @hosts.size
   @indexes[node.name] = index
-  @hosts.push(Host { node, tick_offset: @rng.below(tick_ms) })
+  @hosts.push(Host { node, tick_offset: @rng.below(tick_ms), retries: @retries })
   index
 }
 
@@ -122,7 +124,7 @@ fn Simulation.send_waiting(edit self, index: Size) {
     message = host.waiting.pop_front() else return
     var effects = List<Effect>()
     host.node.multicast(message, edit effects)
-    host.undelivered.push_back(message.text)
+    host.undelivered.push_back(message)
     host.record(@now, :sent(message))
     @carry_out(index, effects, is_multicast: true)
   }
@@ -231,9 +233,24 @@ fn Host.is_idle(self) -> Bool {
 
 fn Host.notify(edit self, ms: Int, take event: Event) {
   if event is :delivered(delivery) and delivery.sender == @node.name { @undelivered.pop_front() }
-  is_excluded = event is :excluded(_, _)
+  lost_count = if event is :excluded(_, count) { count } else { none }
   @record(ms, :event(event))
-  while is_excluded and @undelivered.pop_front() is some(text) { @record(ms, :in_doubt(text)) }
+  if lost_count is some(count) {
+    @clear_undelivered(ms, if @retries { count } else { 0 })
+  }
+}
+
+// The last `retry_count` of them go ahead of what's waiting, and the rest stay in doubt for good.
+fn Host.clear_undelivered(edit self, ms: Int, retry_count: Size) {
+  var messages = replace(edit @undelivered, Deque())
+  for index, message in messages {
+    is_retried = index >= messages.size - retry_count
+    @record(ms, if is_retried { :retrying(message.text) } else { :in_doubt(message.text) })
+  }
+
+  for _ in 0..retry_count {
+    @waiting.push_front(messages.pop_back() else panic("a lost message was never delivered"))
+  }
 }
 
 fn Host.record(edit self, ms: Int, take happening: Happening) {
@@ -263,7 +280,7 @@ fn Host.history(self) -> History {
     name: @node.name,
     entries: @entries,
     fate: @fate(),
-    in_doubt: @undelivered.map(text => text),
+    in_doubt: @undelivered.map(message => message.text),
     unsent: @waiting.map(message => message.text),
     unreached_phase: if @is_crashed { none } else { @trap?.phase },
   }

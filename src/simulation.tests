@@ -5,8 +5,8 @@ import ./network { Delay }
 const five: List<Name> = ["ann", "bob", "cy", "dee", "eve"]
 
 // Sums up each node's views and deliveries, as in "[ann bob] hello 1.1:x=1 [bob]".
-fn stories(founders: [Name], steps: [Step], seed: u64 = 1) -> List<Text> {
-  run(Script { founders, steps }, seed).histories.map(history => {
+fn stories(founders: [Name], steps: [Step], seed: u64 = 1, retries: Bool = false) -> List<Text> {
+  run(Script { founders, steps }, seed, retries).histories.map(history => {
     history.entries.filter_map(entry => word_for(entry.happening)).join(" ")
   })
 }
@@ -19,6 +19,7 @@ fn word_for(happening: Happening) -> Text? {
     :event(:delivered(delivery)) => delivery.text
     :event(:excluded(_, _)) => "excluded"
     :in_doubt(text) => "{text}?"
+    :retrying(text) => "{text}!"
     :crashed(_) => "crashed"
     else => none
   }

@@ -90,6 +90,7 @@ fn describe(happening: Happening) -> Text? {
     :event(:paused) => "  paused"
     :event(:excluded(view, _)) => "excluded, as the group has gone on to view {view.number}"
     :in_doubt(message) => "  in doubt: {message}"
+    :retrying(message) => "  retrying: {message}"
     :crashed(some(phase)) => "crashed during {phase.name}"
     :crashed(none) => "crashed"
     :sent(_) | :accepted(_) => none
