@@ -23,6 +23,7 @@ pub data Stay {
   sent: List<Message> = [],
   delivered: Map<Name, List<Message>> = Map(),  // by sender
   writes: List<Write> = [],
+  retry_count: Size = 0,    // how many of the last that it sent it took back, to send again
   passes_on: Bool = false,  // it installed the next view too
 }
 
@@ -37,6 +38,7 @@ pub table Rule | breach: Str {
   write_place  | "delivered a write out of place"
   write_order  | "disagrees with another node about the write at a place"
   lost_write   | "passed on without a write that another node delivered"
+  repeat       | "retried a message that a node delivered"
 }
 
 pub data Violation { name: Name, view_number: Int, rule: Rule }
@@ -72,6 +74,7 @@ fn stays_in(history: History, edit violations: List<Violation>) -> List<Stay> {
   var stays = List<Stay>(), is_inside = false
   name = history.name
   for entry in history.entries {
+    if entry.happening is :retrying(_) and edit stays.last() is some(stay) { stay.retry_count += 1 }
     if entry.happening is :in_doubt(_) | :retrying(_) { continue }
     if entry.happening is :event(:installed(view)) {
       if edit stays.last() is some(last) {
@@ -143,6 +146,11 @@ fn keeps(
     :write_place => counts_from_one(stay)
     :write_order => most_writes(peers).first_items(stay.writes.size) == stay.writes
     :lost_write => not stay.passes_on or stay.writes.size == most_writes(peers).size
+
+    // The other checks stay within one view, and only a retry takes a message to another.
+    :repeat => stay.retry_count == 0 or peers.all(peer => {
+      (peer.delivered.get(stay.name) else []).size <= stay.sent.size - stay.retry_count
+    })
   }
 }
 

@@ -208,3 +208,21 @@ test "a write that only a node that's gone delivered is caught" {
   expect broken_by_writes(p_then_q, p_then_q, all) == [:lost_write]
   expect broken_by_writes(all, all, all).is_empty()
 }
+
+test "a retry is caught if any node delivered that message, even one that's gone" {
+  next = install(2, "bob cy dee")
+  first = install(1, "ann bob cy dee eve")
+  left_out: Happening = :event(:excluded(View { number: 2, members: ["bob", "cy", "dee"] }, 0))
+  p = deliver_write(1, "ann", "p")
+  ending = each([Happening.in_doubt("p"), :retrying("x")], [:retrying("p"), :retrying("x")])
+  at_eve = [p, x][..each(1, 2)]
+  var histories: List<History> = [
+    history_of("ann", [first, :sent(write("p")), :sent(send("x")), left_out] + ending),
+    history_of("eve", [first] + at_eve + [left_out]),
+  ]
+  for name in ["bob", "cy", "dee"] { histories.push(history_of(name, [first, p, vote, next])) }
+
+  is_sound = ending[0] is :in_doubt(_) and at_eve.size == 1
+  expect Audit(histories).violations
+    == if is_sound { [] } else { [Violation { name: "ann", view_number: 1, rule: :repeat }] }
+}
