@@ -4,6 +4,7 @@ import random
 import ./audit { Audit, Stay, deciding_ballot }
 import ./chaos
 import ./history { History, Outcome }
+import ./message { Message }
 import ./network { Delay }
 import ./script { Phase, Script, Step, Trap }
 import ./simulation
@@ -49,14 +50,14 @@ fn has_delivered_all(stay: Stay, peer: Stay) -> Bool {
 }
 
 // Runs a script that leaves the network sound, and returns its excuse if the group is stuck.
-pub fn check_recovery(script: Script, seed: u64) -> (Outcome, Excuse?) {
-  outcome = simulation.run(script, seed)
+pub fn check_recovery(script: Script, seed: u64, retries: Bool = false) -> (Outcome, Excuse?) {
+  outcome = simulation.run(script, seed, retries)
   audit = Audit(outcome.histories)
   reason = excuse(outcome, audit)
   expect audit.violations == []
   expect outcome.is_settled == (reason is none)
   if outcome.is_settled { check_settled(outcome, audit) }
-  for history in outcome.histories { check_sends(script, history) }
+  for history in outcome.histories { check_sends(script, history, retries) }
   (outcome, reason)
 }
 
@@ -80,26 +81,29 @@ fn check_settled(outcome: Outcome, audit: Audit) {
   }
 }
 
-// A node multicasts its messages in the script's order, and still holds any that it hasn't.
-fn check_sends(script: Script, history: History) {
-  asked = script.steps.filter_map(step => {
-    if step is :send(name, text) | :write(name, text) and name == history.name {
-      text
-    } else {
-      none
+// A node multicasts its messages in the script's order, and still holds any that it hasn't. To
+// retry some, it goes back to the first of them, and carries on from there.
+fn check_sends(script: Script, history: History, retries: Bool) {
+  asked = script.steps.filter_map(step => match step {
+    :send(name, text) if name == history.name => Message { kind: :send, text }
+    :write(name, text) if name == history.name => Message { kind: :write, text }
+    else => none
+  })
+
+  var sent = List<Text>()
+  for entry in history.entries {
+    if entry.happening is :sent(message) {
+      expect asked.get(sent.size) == message
+      sent.push(message.text)
+    } else if entry.happening is :retrying(_) {
+      expect retries and sent.pop() is not none
     }
-  })
+  }
 
-  sent = history.entries.filter_map(it => if it.happening is :sent(message) {
-    message.text
-  } else {
-    none
-  })
-
-  expect sent + history.unsent == asked
+  expect sent + history.unsent == asked.map(message => message.text)
 
   // Each one that it multicast is either delivered here or in doubt, once.
-  resolved = history.entries.filter_map(entry => match entry.happening {
+  resolved: List<Text> = history.entries.filter_map(entry => match entry.happening {
     :event(:delivered(delivery)) if delivery.sender == history.name => delivery.text
     :in_doubt(text) => text
     else => none

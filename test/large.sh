@@ -1,5 +1,5 @@
 #!/bin/sh
-# Runs the built program, $PROGRAM, on a large group, a large flush and many writes.
+# Runs the built program, $PROGRAM, on a large group, a large flush, many writes and many retries.
 set -eu
 
 "$PROGRAM" generate --members 60 --incidents 10 | "$PROGRAM" run > out
@@ -34,3 +34,18 @@ writes '' 'wait 1' > script
 check_log 'n0 n1 n2 n3 n4'
 { writes 'delay 1 1' ''; echo 'crash n4'; } > script
 check_log 'n0 n1 n2 n3'
+
+# ann is cut off with 100,000 writes in doubt, of which the group has the first 1,000.
+{
+  printf 'members ann bob cy\ndelay 1 1\n'
+  seq -f 'write ann w%g' 1 1000
+  echo 'partition ann'
+  seq -f 'write ann w%g' 1001 100000
+  printf 'wait 500\nheal\n'
+} > script
+timeout 60 "$PROGRAM" run --retry --log script > out
+test "$(grep -c '^1\.[0-9]* from ann, at bob cy: w' out)" = 1000
+test "$(grep -c '^ann in doubt: w' out)" = 1000
+test "$(grep -c '^3\.[0-9]* from ann, at ann bob cy: w' out)" = 99000
+grep -qx '3.1 from ann, at ann bob cy: w1001' out
+grep -qx settled out

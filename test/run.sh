@@ -6,8 +6,11 @@ set -eu
 for seed in $(seq 1 200); do
   for writes in '' --writes; do
     "$PROGRAM" generate $writes --seed "$seed" --members $((3 + seed % 5)) --incidents 12 > script
-    "$PROGRAM" run --seed "$seed" script > out || { echo "seed $seed $writes:"; tail out; exit 1; }
-    grep -qx 'every rule held' out
+    for retry in '' --retry; do
+      "$PROGRAM" run $retry --seed "$seed" script > out ||
+        { echo "seed $seed $writes $retry:"; tail out; exit 1; }
+      grep -qx 'every rule held' out
+    done
   done
 done
 
