@@ -52,6 +52,10 @@ pub fn Ending.next_view(self, last: View) -> View {
     are_distinct(result.members)
   }
 
+  claim every departure in result.departures() {
+    last.departures().has(departure) or @explains(last, departure.value)
+  }
+
   var members = List<Name>()
   for seat, name in last.members {
     if @survivors[seat] { members.push(name) }
@@ -60,7 +64,24 @@ pub fn Ending.next_view(self, last: View) -> View {
   View { number: last.number + 1, members: members + @newcomers, departed: @departures(last) }
 }
 
+// Whether this ending leaves that member out of the next view, in just that way.
+pub spec fn Ending.explains(self, last: View, departure: Departure) -> Bool {
+  departure.view_number == last.number and any seat, name in last.members {
+    name == departure.name
+      and @survivors.get(seat) == false
+      and @closing.get(seat) is some(run)
+      and departure.kept == run.end()
+      and if departure.was_alone {
+        every other, survives in @survivors { survives or other == seat }
+      }
+  }
+}
+
 fn Ending.departures(self, last: View) -> Departures {
+  claim every departure in result.value {
+    last.departures().has(departure) or @explains(last, departure.value)
+  }
+
   var departures = last.departures().filter(departure => not @newcomers.has(departure.name))
   was_alone = @survivors.count(survives => not survives) == 1
   for seat, name in last.members {

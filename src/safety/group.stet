@@ -7,7 +7,7 @@
 //
 // cluster.stet has a wire of its own, so it calls `receive` with signals that the group vouches
 // for.
-part handover, invariant, one_order, places, quorums, receipt, stability, terms
+part handover, invariant, lost, one_order, places, quorums, receipt, stability, terms
 
 import ../agreement { Attempt, Ballot, Proposal }
 import ../flush { Ending }
@@ -15,7 +15,7 @@ import ../member { Member, Signal }
 import ../message { Message }
 import ../order { Turn, are_in_place, are_well_formed, from_sender, precedes, writes_in }
 import ../stream { Run, Stamped, is_excerpt, is_rising }
-import ../view { Name, Seat, View, are_distinct, is_majority }
+import ../view { Departure, Name, Seat, View, are_distinct, is_majority }
 
 data Transmission { from: Seat, to: Seat, signal: Signal }
 

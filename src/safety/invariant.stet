@@ -22,11 +22,21 @@ spec fn clock(state: State, seat: Int) -> Int {
   if state.members.get(seat) is some(member) { member.channel.clock } else { 0 }
 }
 
-// All that the sender has stamped below this is finished, and it will stamp no more so low.
+// How many of its own messages the sender knows to be finished.
+spec fn known_finished(state: State, sender: Int) -> Int {
+  member = state.members.get(sender) else return 0
+  run = member.channel.runs.get(sender) else return 0
+  run.start
+}
+
+// The sender knows that all it has stamped below this is finished, and it will stamp no more so
+// low.
 spec fn is_horizon(state: State, sender: Int, horizon: Int) -> Bool {
   opaque
   horizon <= clock(state, sender) and every number, stamped in sent_by(state, sender) {
-    if stamped.stamp < horizon { is_finished(state, sender, number + 1) }
+    if stamped.stamp < horizon {
+      is_finished(state, sender, number + 1) and number < known_finished(state, sender)
+    }
   }
 }
 

@@ -18,6 +18,7 @@ spec fn grows(before: State, after: State, actor: Seat) -> Bool {
     and before.members[actor].voter.promised <= after.members[actor].voter.promised
     and sent_by(before, actor).is_prefix_of(sent_by(after, actor))
     and clock(before, actor) <= clock(after, actor)
+    and known_finished(before, actor) <= known_finished(after, actor)
     and (every number, stamped in sent_by(after, actor) {
       number < sent_by(before, actor).size or clock(before, actor) <= stamped.stamp
     })
