@@ -58,8 +58,6 @@ proof fn stops_at_an_unfinished_write(
   claim from_sender(turns, sender).size <= number
 
   if from_sender(turns, sender).get(number) is some(stamped) {
-    prove sent_by(state, sender)[number] == stamped
-    listed_write_is_included(turns, state.members.size, Turn { sender, stamped, place: none })
     prove is_horizon(state, sender, stamped.stamp + 1)
   }
 }
