@@ -47,8 +47,8 @@ still the same message.
   node can deliver, however many views it has missed. They're always its latest. These stay in doubt,
   and are listed before the `retrying` lines:
   - those in its view's closing set, which is all of them if the next view listed it; and
-  - sends that another member that was left out with it may have delivered. They follow a write that it
-    knew every member had, with no write between that it didn't know that of.
+  - if another member was left out with it, even for a crash, the sends that wait only for writes that
+    it knew had reached every member. The other may have delivered those, and the node can't tell.
 - A retried message is a held one from the `retrying` line on. So it's `never sent`, and not in doubt,
   if its node then crashes or never gets back in.
 - A message belongs to the view in which it's multicast. One that waits out a flush belongs to the

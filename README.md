@@ -24,6 +24,7 @@ ever come before it, or else until the flush.
     tmp/main run examples/leader-crash.txt
     tmp/main run examples/partition.txt --seed 2
     tmp/main run --log examples/writes.txt
+    tmp/main run --log --retry examples/writes.txt
     tmp/main generate --seed 7 --members 5 --incidents 4 | tmp/main run
     tmp/main generate --writes | tmp/main run --log
 
@@ -50,6 +51,12 @@ come the messages that are in doubt or were never sent. This is the log of examp
     ann in doubt: x=3
     settled
     every rule held
+
+With `run --retry`, a node that learns that it's left out multicasts its messages in doubt again once it
+has rejoined, in order and ahead of any that it's holding. The transcript says `retrying: TEXT` for
+each, and the log above has `x=3` in view 3. A message that another node may have delivered isn't
+retried, since it would be delivered twice. It's still listed as in doubt, so look for it in the log or
+the transcript before you enter it again. NOTES.md says just which those are.
 
 `generate --writes` prints the same script as `generate`, with half of its sends turned into writes.
 
@@ -91,7 +98,8 @@ Each layer uses the ones before it, and only `main` does any input or output.
 - `message`, `stream`, `channel`, `queue`, `order`, `flush`, `agreement` and `member` are one member's
   rules for one view.
 - `detector` and `session` add timers, and `node` passes from view to view. A host calls a node's
-  `tick`, `receive` and `multicast`, and carries out the effects that it gets back.
+  `tick`, `receive` and `multicast`, and carries out the effects that it gets back. An `excluded`
+  event says how many of the node's last messages are lost, and so are safe to multicast again.
 - `network`, `simulation`, `audit`, `chaos`, `syntax` and `transcript` make up the command.
 - `safety/` is only for the proofs. `group` covers the members of one view, and `cluster` covers nodes
   from view to view. Start at `safety/cluster/rules.stet`, which states the rules.
@@ -123,6 +131,11 @@ For writes:
 9. A node that installs a view and the next one has delivered every write that any node delivers in
    the first of them.
 
+Those proofs take each multicast as a new message. For retries, it's proved that when a member is left
+out of a view, no member of that view delivers a message that it counts as lost, in the flush or before
+it, given the record of its departure that the next view has. That the record reaches it unchanged
+through later views, and that just those messages are retried, is tested, and audited on every run.
+
 It's also proved that a member has always delivered its own messages of the view, up to the first write
 that it's still waiting for. And `run`, with or without `--log`, exits with 1 if the audit finds a broken
 rule and with 0 if it finds none, unless it exits with 3.
@@ -141,7 +154,8 @@ rule and with 0 if it finds none, unless it exits with 3.
 
 ## What's checked on every run
 
-The audit checks rules 1 to 6, 8 and 9 against the run's histories, with none of the nodes' logic. "every
+The audit checks rules 1 to 6, 8 and 9 against the run's histories, with none of the nodes' logic. For
+rules 2 and 8, that includes that no node delivered a message in the view that it was retried from. "every
 rule held" means those eight. It doesn't judge whether a group that's "still not settled" should have been.
 
 ## What's only tested
@@ -151,8 +165,9 @@ rule held" means those eight. It doesn't judge whether a group that's "still not
   the rule gives them no excuse.
 - That a write is delivered within 60 ms on the default network, and at once in a group of one, and that
   other senders' writes don't hold up a send at its receivers.
-- That each message that a node multicasts is either delivered there or listed as in doubt, and is
-  never multicast again.
+- Rules 10 to 12: that no message vanishes, that retried ones keep their order and kind and go ahead of
+  later ones, and that nothing is multicast again without `--retry`.
+- That a node retries all that it can know to be lost. One that retried nothing would pass the proofs.
 - That on a sound network only a crash costs a member its place, and that a node that has stopped
   asking to join isn't proposed.
 - That a run is only called "settled" once its last faults have taken effect. Random loss or long
