@@ -106,20 +106,22 @@ Each layer uses the ones before it, and only `main` does any input or output.
 
 ## What's proved
 
-Rules 1 to 6, 8 and 9 of NOTES.md are proved of what the real `node` code tells its application. They
-hold for any mix of sends and writes, and any number of nodes and views, with any joins, crashes, timing
-and competing leaders, and with packets lost, repeated or reordered in any way.
+These parts of rules 1 to 6, 8 and 9 of NOTES.md are proved of what the real `node` code tells its
+application. They hold for any mix of sends and writes, and any number of nodes and views, with any joins,
+crashes, timing and competing leaders, and with packets lost, repeated or reordered in any way.
 
 1. Two nodes that both install a view and the next one deliver the same messages in between. So each
    has delivered all of the closing set before it installs the next view.
-2. What a node delivers from a sender in a view is the first messages that the sender multicast in
-   that view, in order, with none skipped, repeated, made up or changed to the other kind.
+2. Within a view, a node delivers each sender's messages in order, from the first, with none skipped,
+   repeated, made up or changed to the other kind. But if the sender is left out, the group may miss its
+   last messages of that view, and still get the ones that it sends after it rejoins.
 3. Everyone who installs a view has the same list for it. A node only installs a view that lists it,
    and never goes back to an earlier one.
 4. Every view after the first is the one that the view before decided on. A majority of that view
    accepted it on one ballot, and a majority of that view is in it.
 5. A node delivers nothing while it's outside the group, and nothing from a view that it didn't
-   install. It isn't even sent the messages or the closing set of a view that doesn't list it.
+   install. It isn't even sent the messages or the closing set of a view that doesn't list it. A held or
+   retried message belongs to the view in which it goes out, so a newcomer may get one from before its `join`.
 6. If the next view lists a sender, every node that passes on to it has delivered all that the sender
    multicast in the last one.
 
@@ -131,10 +133,14 @@ For writes:
 9. A node that installs a view and the next one has delivered every write that any node delivers in
    the first of them.
 
-Those proofs take each multicast as a new message. For retries, it's proved that when a member is left
-out of a view, no member of that view delivers a message that it counts as lost, in the flush or before
-it, given the record of its departure that the next view has. That the record reaches it unchanged
-through later views, and that just those messages are retried, is tested, and audited on every run.
+These proofs count a retried message as a new one. So with `--retry`, it's only partly proved that no
+message is delivered twice (rule 2) and that no write gets a second place (rule 8). When a member is left
+out, the next view records how many of its messages were kept, and the member works out from that which
+ones were lost.
+
+- Proved: given that record, nobody delivers one of those lost messages in the view that the member left.
+- Only tested: that the member gets the right record, even many views later, and retries just those
+  messages. The audit also checks the result on every run.
 
 It's also proved that a member has always delivered its own messages of the view, up to the first write
 that it's still waiting for. And `run`, with or without `--log`, exits with 1 if the audit finds a broken
