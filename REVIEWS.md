@@ -9,7 +9,8 @@ I found two bugs, and no way to break rules 1 to 12 as README.md words them. In 
   in every phase, joins, cuts, partitions, loss, repeats and delays of 0 to 1,100 ms. A separate checker
   read the transcripts. Nothing panicked, vanished, came out of order or was delivered twice. Two groups
   were stuck with a running majority, both under rule 7's exception for a lost closing set.
-- 40,000 scripts without `--retry` against the program from before the ticket. 13 differed.
+- 40,000 scripts without `--retry` against the program from before the ticket. 13 differed, each starting
+  where a left-out member now learns of it sooner, as the settled question would have it.
 - The 15 given cases, bad options, a full disk, closed input and output, and the program piped into
   itself. Scripts with a byte order mark, CR LF, tabs, emoji, control characters and the largest numbers.
 - 100,000 writes under each kind of network fault, and groups of up to 240.
