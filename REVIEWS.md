@@ -65,3 +65,57 @@ README.md or NOTES.md names each of these, apart from the fourth and the last. I
    the group, which used to be stuck, now settles. That looks like a gain.
 8. **Large groups cost more than the square that README.md gives.** Two quiet seconds took 0.4 s with 60
    members, 2 s with 120 and 16 s with 240.
+
+## 2027-01-07, a second review, of 94e92dd
+The code is as in the review above, so its two bugs stand. I looked at progress, timing and memory, and
+found two more.
+
+### What I tried
+- 25,000 random scripts that leave their cuts on, to see whether the group comes to rest. That found bug 1.
+- Bursts of up to 100,000 writes in groups of 5 to 60, with a crash and with slow packets. That found bug 2.
+- 60,000 scripts with joins, crashes in every phase and delays of up to 80 ms. No running node lost its place.
+- 6,000 scripts of heavy traffic on the default network. The slowest write took 50 ms, of the 60 allowed.
+- 17,000 settled runs, with fixed delays of up to 4 s, each run again with a longer wait. None changed.
+- 1,000 groups of 20 to 50 with faults that then end, and five members after ten minutes of heavy loss or
+  long delays. All settled. 4,000 members replaced one by one took 5 s, and 5,000 partitions took 1.4 s.
+- A script given as a folder, a link, a loop of links, a pipe, an empty file and a name that isn't UTF-8,
+  and one cut short at every byte. `generate` with 1 to 27 members, and with 300,000 incidents.
+
+### Bugs
+**1. One member with three bad links makes the group change views forever, and is never left out.**
+
+    members a b c d e f / cut c a / cut d a / cut a e / wait 60000
+
+- Right: a view without the bad links, such as `b c d e f`, whose members all hear each other. NOTES.md
+  says that "of two members that can't talk to each other, one stays out until they can". If the same
+  three links are cut in both directions, or all in one direction, there's just one view change.
+- Seen: a new view `a b c d e f` every 720 ms, for as long as the script waits, and then `still not
+  settled`. Nobody is excluded, and b is paused, so that it can't multicast, for 520 ms of each 720.
+  All 100 seeds that I tried did the same. Views were still changing at the end of 137 of the 25,000 scripts.
+
+**2. A crash during a burst of writes takes gigabytes of memory, on a network that NOTES.md calls sound.**
+
+    { echo members $(seq -f n%g 60); echo 'delay 80 80'; echo 'crash n60'
+      seq -f 'write n1 w%g' 5000; } | tmp/main run --log
+
+- Right: about a second and a few hundred MB, for a script of 75 KB. It takes 0.7 s and 250 MB without
+  the crash, and 0.8 s and 360 MB with the default delays. README.md says that the timers allow for 80 ms,
+  gives figures for 60 members and for 100,000 writes, and has no warning about memory.
+- Seen: 9 s and **7.6 GB**. With 20,000 writes, or with 20 members and 100,000, it passed 14 GB within 14 s
+  and had printed nothing, so I stopped it. With `delay 1 80`, the 20,000 writes took 9 GB.
+
+### For the owner to decide
+NOTES.md or README.md allows the first three, which the review above didn't list. I saw them all.
+
+1. **One crash can stop four running nodes of five for good.** In `members a b c d e / partition d e /
+   wait 500 / partition c / wait 500 / crash b / heal / wait 60000`, the view has shrunk to `a b` when b
+   crashes. c, d and e then wait forever to join. Should a view be allowed to shrink to two?
+2. **A group with a running majority can be stuck for good over one send** (rule 7's lost closing set).
+   Take the ticket's last case, add `cut bob eve` before `send bob x`, and drop `send eve y`. Four of view
+   2's seven members are running, but cy can never install it. The transcript only says `can't hear a
+   majority of its view`, as it does for a partition that a `heal` would mend.
+3. **A lossy network is called settled at once.** `members a b c d e / loss 50` prints `settled at 0 ms`.
+   With `wait 60000` added, healthy members were excluded under three of six seeds.
+4. **Members that can't talk to each other also stay in a view if no majority of it is fully linked.**
+   `members a b c d / cut b d / cut b c / cut c d / wait 60000` stays in view 1, though a can talk to everyone.
+   That seems fair, but the sentence of NOTES.md in bug 1 makes no exception for it.
