@@ -538,3 +538,16 @@ test "the transcript says what is being retried, which may still be never sent" 
     }
   })
 }
+
+const three_bad_links = "members a b c d e f\ncut c a\ncut d a\ncut a e\nwait 5000\n"
+
+test "a member with three bad links is left out until they're mended" with scenarios {
+  set_time_limit(120s)
+  (ending, log) = each(
+    ("write a x", "a never sent: x\nstill not settled"),
+    ("write b x", "2.1 from b, at b c d e f: x\nstill not settled"),
+    ("crash a\ncrash b\ncrash c", "settled"),
+    ("write a x\nheal", "3.1 from a, at a b c d e f: x\nsettled"),
+  )
+  expect_log(three_bad_links + ending, "{log}\nevery rule held")
+}
