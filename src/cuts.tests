@@ -1,0 +1,97 @@
+// What the group does about links that stay cut, on a network that's otherwise sound.
+import random
+import ./audit { Audit }
+import ./history { Outcome }
+import ./network { Delay }
+import ./recovery { check_recovery }
+import ./script { Script, Step }
+import ./simulation
+import ./view { Name, View }
+
+data Cut { from: Name, to: Name }
+
+fn names(count: Size) -> List<Name> { List.filled_by(count, seat => "n{seat}") }
+
+// Cuts the link between two nodes in one direction, the other or both.
+fn cuts_between(edit rng: random.Rng, a: Name, b: Name) -> List<Cut> {
+  both: List<Cut> = [Cut { from: a, to: b }, Cut { from: b, to: a }]
+  if rng.below(5) == 0 { both } else { rng.sample(both, 1) }
+}
+
+// Makes the cuts all at once or one by one, on a quick network or a slow one. One node may be busy
+// sending, so that it's still heard by some that it can't hear.
+fn cutting(edit rng: random.Rng, nodes: [Name], cuts: [Cut]) -> List<Step> {
+  var steps = List<Step>()
+  if rng.below(2) == 0 {
+    high = u32(rng.between(0, 80))
+    steps.push(:network(:delay(Delay { low: high / u32(rng.between(1, 3)), high })))
+  }
+
+  longest_gap = if rng.below(4) == 0 { 200 } else { 0 }
+  for cut in cuts {
+    steps.extend([:network(:cut(cut.from, cut.to)), :wait(u32(rng.between(0, longest_gap)))])
+  }
+
+  if rng.below(3) == 0 and rng.choice(nodes) is some(sender) {
+    for _ in 0..20 { steps.extend([:send(sender, "busy"), :wait(50)]) }
+  }
+
+  steps
+}
+
+// Returns the last view that anyone installed, and when it was first installed.
+fn last_view(outcome: Outcome) -> (View, Int) {
+  audit = Audit(outcome.histories)
+  expect audit.violations == []
+  first = audit.views[audit.views.size].min_by(stay => stay.installed_ms) else never
+  (first.view, first.installed_ms)
+}
+
+// The earliest seat has the most bad links, since it's the first to try to lead. Some of the nodes
+// may be newcomers.
+test "whatever links stay cut, the views stop changing, and a heal mends the group" (seed: u64) {
+  set_time_limit(120s)
+  var rng = random.stream(seed, 7), cuts = List<Cut>()
+  nodes = names(rng.between(3, 7))
+  percent = rng.sample([0, 10, 20, 40], 1)[0]
+  for seat, a in nodes {
+    for b in nodes[seat + 1..] {
+      if rng.below(100) < if seat == 0 { 60 } else { percent } {
+        cuts.extend(cuts_between(edit rng, a, b))
+      }
+    }
+  }
+
+  founders = nodes[..if rng.below(3) == 0 { rng.between(1, nodes.size) } else { nodes.size }]
+  joins = nodes[founders.size..].map(name => Step.join(name))
+  steps = joins + cutting(edit rng, nodes, cuts) + [:wait(5000)]
+  outcome = simulation.run(Script { founders, steps }, seed)
+  expect outcome.is_settled or last_view(outcome).1 < outcome.ms - 5000
+  expect check_recovery(Script { founders, steps: steps + [:network(:heal)] }, seed).0.is_settled
+}
+
+test "if one member is at an end of every cut link, the group goes on without them" (seed: u64) {
+  set_time_limit(120s)
+  var rng = random.stream(seed, 8), cuts = List<Cut>()
+  founders = names(rng.between(3, 7))
+  hub = founders[if rng.below(2) == 0 { 0 } else { rng.below(founders.size) }]
+  for other in rng.sample(founders.filter(it => it != hub), rng.between(1, founders.size - 1)) {
+    cuts.extend(cuts_between(edit rng, hub, other))
+  }
+
+  var steps = cutting(edit rng, founders, cuts) + [:wait(5000)]
+  for name in founders { steps.push(:write(name, "last")) }
+  outcome = simulation.run(Script { founders, steps }, seed)
+  (view, _) = last_view(outcome)
+  expect not cuts.any(cut => view.has(cut.from) and view.has(cut.to))
+
+  // Each member has delivered a write from each, with no flush to help.
+  stays = Audit(outcome.histories).views[view.number]
+  expect stays.size == view.members.size
+  for stay in stays { expect stay.writes.size == view.members.size }
+
+  // Nobody else has lost a place.
+  for name in founders {
+    expect view.has(name) or cuts.any(cut => cut.from == name or cut.to == name)
+  }
+}
