@@ -30,6 +30,10 @@ still the same message.
     or never sent.
 11. A retried message never goes out after one that its sender was given later.
 12. Without `--retry`, nothing is multicast again.
+13. While the only fault is links that stay cut, the views stop changing. If one member is at an end of
+    every cut link, and the rest of its view are a majority, the group goes on in a view whose members
+    all hear each other.
+14. On a sound network, only a crash costs a member its place.
 
 ## Other rules
 - Only writes have one order across senders. Two members may interleave different senders' sends
@@ -61,9 +65,15 @@ still the same message.
 - The timers are fixed. They don't adapt to the network, and knocks and proposals never slow down.
 - A member that's silent for 100 ms is suspected. After a view change it has 200 ms to be heard first.
 - A *sound* network loses nothing, and takes at most 80 ms. Longer delays, or heavy loss, may cost
-  healthy members their places and keep the group from settling, though all rules but 7 still hold.
+  healthy members their places and keep the group from settling, though all rules but 7, 13 and 14
+  still hold.
 - Only members whose reports reach the leader pass to the next view. One that crashes after its report
   may still be listed, and a second flush then removes it.
+- A leader also leaves out an end of each bad link that it has been told of for 200 ms. Members with
+  fewer bad links are kept first, and then the longest-standing. The leader itself always stays, so one
+  with several bad links may go on without those at their other ends.
+- If that would keep no majority, the next view has all who reported. But if that's everyone, the flush
+  waits for a link to be mended.
 - Each failed attempt to end a view adds 250 ms to the wait before the next. After many minutes of a
   bad network, recovery can take longer than the 10 seconds that a run allows, unless the script waits.
 - A flush that was set off by a false alarm installs a new view with the same members.
@@ -72,8 +82,8 @@ still the same message.
   may be delivered on its own side only, but a write can't be.
 - A running member that was left out is told so, skips the closing set, and joins again by itself as
   a newcomer with the same name. Its held messages are sent then.
-- A node only joins once every member of the view answers it. So of two members that can't talk to
-  each other, one stays out until they can.
+- A node only joins once every member of the view answers it. So one that was left out for a bad link
+  stays out until it's mended, or the member at its other end has gone.
 - A request to join lapses unless it's repeated within 100 ms. But a node that crashes just before
   the proposal, or after it, is still listed, and counts against that view's majority.
 - A newcomer gets no copy of the application's state. It's told how many messages each sender had in

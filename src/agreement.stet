@@ -1,6 +1,7 @@
 // How a view's members agree on one ending, even if leaders crash or compete. This is single-decree
 // Paxos, in which the first phase also pauses the members and collects their reports.
 import ./flush { Ending, Report }
+import ./links { Link }
 import ./view { Name, Seat, is_majority }
 
 // Names one attempt to end the view. A later round outranks an earlier one, and the leader's seat
@@ -57,14 +58,20 @@ pub fn Attempt.record_promise(edit self, seat: Seat, promise: Promise) {
   @inherited = accepted
 }
 
-// Settles on this ballot's one proposal, unless it has one or too few members have reported. If an
+// Settles on this ballot's one proposal, unless it has one or too few members can go on. If an
 // earlier leader's ending may have been agreed, this proposes it again, whoever has crashed since.
-pub fn Attempt.propose(edit self, newcomers: [Name]) -> Bool {
-  if @proposal is not none or not is_majority(@reports.map(report => report is not none)) {
-    return false
+pub fn Attempt.propose(edit self, newcomers: [Name], bad_links: [Link] = []) -> Bool {
+  if @proposal is not none { return false }
+  reporters = @reports.map(report => report is not none)
+  if not is_majority(reporters) { return false }
+
+  ending = if @inherited is some(earlier) {
+    earlier.ending
+  } else {
+    survivors = links.survivors(reporters, bad_links) else return false
+    Ending { ..Ending(@reports, newcomers), survivors }
   }
 
-  ending = if @inherited is some(earlier) { earlier.ending } else { Ending(@reports, newcomers) }
   @proposal = Proposal { ballot: @ballot, ending }
   true
 }

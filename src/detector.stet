@@ -30,6 +30,15 @@ pub fn Detector.hears(self, seat: Seat) -> Bool { @patience[seat] > 0 }
 
 pub fn Detector.hears_all(self) -> Bool { @patience.all(ticks => ticks > 0) }
 
+pub fn Detector.suspects(self) -> List<Seat> {
+  var seats = List<Seat>()
+  for seat, ticks in @patience {
+    if ticks == 0 { seats.push(seat) }
+  }
+
+  seats
+}
+
 pub fn Detector.hears_majority(self) -> Bool { is_majority(@patience.map(ticks => ticks > 0)) }
 
 // Returns how many of the members that it hears come before this seat.

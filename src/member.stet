@@ -3,6 +3,7 @@
 import ./agreement { Attempt, Ballot, Promise, Proposal, Voter }
 import ./channel { Channel, Heartbeat }
 import ./flush { Ending }
+import ./links { Link, Suspects }
 import ./message { Message }
 import ./order { Order, Turn, are_in_place, are_well_formed, final_horizon, from_sender, writes_in }
 import ./stream { Run, Stamped, is_rising }
@@ -11,8 +12,8 @@ import ./view { Departure, Name, Seat }
 // What the members of a view send to each other.
 pub type Signal =
   | messages(Run)
-  | heartbeat(Heartbeat)
-  | probe              // asks for a heartbeat
+  | heartbeat(Heartbeat, Suspects)
+  | probe              // asks the session for a heartbeat
   | pause(Ballot)      // from a leader
   | report(Promise)    // the answer to `pause`
   | propose(Proposal)  // from a leader
@@ -64,11 +65,11 @@ pub fn Member.receive(edit self, from: Seat, signal: Signal) -> Reaction {
       @order.hold(from, @channel.receive(from, run))
       return Reaction { delivered: @release() }
     }
-    :heartbeat(heartbeat) => {
+    :heartbeat(heartbeat, _) => {
       lacking = @channel.hear(from, heartbeat)
       return Reaction { delivered: @release(), reply: lacking.map(run => Signal.messages(run)) }
     }
-    :probe => return Reaction { reply: :heartbeat(@channel.heartbeat(from)) }
+    :probe => {}
     :pause(ballot) => return Reaction { reply: @answer_pause(ballot) }
     :propose(proposal) => return Reaction { reply: @answer_proposal(proposal) }
     :report(promise) => if edit @attempt is some(attempt) { attempt.record_promise(from, promise) }
@@ -106,8 +107,8 @@ pub fn Member.lead(edit self) {
 }
 
 // Stops waiting for reports. Returns false if this member isn't gathering them, or has too few.
-pub fn Member.propose(edit self, newcomers: [Name]) -> Bool {
-  if edit @attempt is some(attempt) { attempt.propose(newcomers) } else { false }
+pub fn Member.propose(edit self, newcomers: [Name], bad_links: [Link] = []) -> Bool {
+  if edit @attempt is some(attempt) { attempt.propose(newcomers, bad_links) } else { false }
 }
 
 // Returns what a leader still needs to ask of this seat, which may be its own.
@@ -206,9 +207,9 @@ pub fn Member.leading(self) -> Member {
   member
 }
 
-pub fn Member.proposing(self, newcomers: [Name]) -> Member {
+pub fn Member.proposing(self, newcomers: [Name], bad_links: [Link]) -> Member {
   var member = self
-  _ = member.propose(newcomers)
+  _ = member.propose(newcomers, bad_links)
   member
 }
 
@@ -265,13 +266,22 @@ pub spec fn Member.has_ordered(
     }
 }
 
-pub spec fn Member.is_or_proposed(self, before: Member, newcomers: [Name]) -> Bool {
-  self == before or (before.proposing(newcomers) returns _ and self == before.proposing(newcomers))
+pub spec fn Member.is_or_proposed(
+  self,
+  before: Member,
+  newcomers: [Name],
+  bad_links: [Link],
+) -> Bool {
+  self == before
+    or (before.proposing(newcomers, bad_links) returns _
+      and self == before.proposing(newcomers, bad_links))
 }
 
 // Whether it may send this to that seat without being asked.
 pub spec fn Member.may_volunteer(self, to: Seat, signal: Signal) -> Bool {
   signal is :probe
-    or (@channel.heartbeat(to) returns _ and signal == :heartbeat(@channel.heartbeat(to)))
+    or (@channel.heartbeat(to) returns _
+      and signal is :heartbeat(heartbeat, _)
+      and heartbeat == @channel.heartbeat(to))
     or (@request(to) returns _ and @request(to) == signal)
 }

@@ -1,4 +1,4 @@
-import ./samples { send, words, write }
+import ./samples { send, suspects, words, write }
 
 fn members(size: Size) -> List<Member> { List.filled_by(size, seat => Member(seat, size)) }
 
@@ -68,7 +68,7 @@ fn hear_all(edit group: [Member], seat: Seat) -> List<Text> {
   for from in 0..group.size {
     if from == seat { continue }
     heartbeat = group[from].channel.heartbeat(seat)
-    turns.extend(group[seat].receive(from, :heartbeat(heartbeat)).delivered)
+    turns.extend(group[seat].receive(from, :heartbeat(heartbeat, suspects())).delivered)
   }
 
   words(turns)

@@ -5,6 +5,7 @@ part node/terms
 
 import ./detector { Detector, round_trip_ticks, timeout_ticks }
 import ./flush
+import ./links { Link }
 import ./member { Member, Signal }
 import ./message { Message }
 import ./order { Turn }
@@ -99,7 +100,7 @@ pub fn Node.tick(edit self, edit out: List<Effect>) {
   claim every effect in out { (old out).has(effect) or @may_emit(effect, none, 0) }
   claim if (old self).member() is some(before) {
     @member() is some(member)
-      and (member.is_or_proposed(before, @applicants())
+      and (member.is_or_proposed(before, @applicants(), @bad_links())
         or (before.leading() returns _ and member == before.leading()))
   } else {
     @member() is none
@@ -145,7 +146,7 @@ pub fn Node.receive(edit self, from: Str, packet: Packet, edit out: List<Effect>
     :present(number) if number == @view.number => @note_presence(from)
 
     // A member that's behind is told once for each of its ticks, and not for each of its messages.
-    :signal(number, :heartbeat(_) | :probe) if number < @view.number => @announce(from, edit out)
+    :signal(number, :heartbeat(_, _) | :probe) if number < @view.number => @announce(from, edit out)
     :knock(number, _) if number < @view.number => @announce(from, edit out)
     :signal(_, _) | :knock(_, _) | :present(_) => {}
   }
@@ -174,7 +175,7 @@ internal fn Node.receive_signal(edit self, from: Str, signal: Signal, edit out: 
     @view.seat_of(from) is some(seat)
       and before.receiving(seat, signal) returns _
       and @member() is some(member)
-      and member.is_or_proposed(before.receiving(seat, signal).member, @applicants())
+      and member.is_or_proposed(before.receiving(seat, signal).member, @applicants(), @bad_links())
       and news(out)
         == news(old out)
           + deliveries(@view, before.receiving(seat, signal).reaction.delivered, false)

@@ -1,7 +1,7 @@
 import ./agreement { Ballot, Proposal }
 import ./channel { Heartbeat }
 import ./flush { Ending }
-import ./samples { run_of, send, write }
+import ./samples { run_of, send, suspects, write }
 import ./view { Departure }
 
 const first = View { number: 1, members: ["ann", "bob", "cy"] }
@@ -88,7 +88,7 @@ test "a message is only delivered in the view that it was sent in" {
 test "a member that's behind is sent the closing set, and a newcomer isn't" {
   var bob = founder("bob")
   _ = bob.effects_of("cy", :install(second, closed))
-  signal = each(Signal.probe, :heartbeat(Member(0, 3).channel.heartbeat(1)))
+  signal = each(Signal.probe, :heartbeat(Member(0, 3).channel.heartbeat(1), suspects()))
   expect bob.effects_of("ann", :signal(1, signal)) == [:send("ann", :install(second, closed))]
 
   var out = List<Effect>()
@@ -174,7 +174,9 @@ fn lost(messages: [Message], kept: Int, was_alone: Bool, finished: Size = 0) -> 
   var ann = founder("ann"), out = List<Effect>()
   for message in messages { ann.multicast(message, edit out) }
   heartbeat = Heartbeat { received: finished, finished: 0, horizon: 0 }
-  for name in ["bob", "cy"] { _ = ann.effects_of(name, :signal(1, :heartbeat(heartbeat))) }
+  for name in ["bob", "cy"] {
+    _ = ann.effects_of(name, :signal(1, :heartbeat(heartbeat, suspects())))
+  }
 
   departure = Departure { name: "ann", view_number: 1, kept, was_alone }
   later = View { ..second, number: each(2, 5), departed: Frozen.of([Frozen.of(departure)]) }

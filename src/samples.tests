@@ -1,11 +1,15 @@
 // Messages for other tests to use.
+import ./links { Suspects }
 import ./message { Message }
 import ./order { Turn }
 import ./stream { Run, Stamped }
+import ./view { Seat }
 
 pub fn send(text: Str) -> Message { Message { kind: :send, text } }
 
 pub fn write(text: Str) -> Message { Message { kind: :write, text } }
+
+pub fn suspects(seats: [Seat] = []) -> Suspects { Frozen.of(copy seats) }
 
 // A run of sends, whose stamps are their numbers.
 pub fn run_of(texts: [Str], start: Size = 0) -> Run {

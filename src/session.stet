@@ -1,6 +1,7 @@
 // A member with its timers, which choose when it sends heartbeats, leads a flush, stops waiting for
 // reports and asks again. They only decide whether the group makes progress.
 import ./detector { Detector, round_trip_ticks, timeout_ticks }
+import ./links { Link, Survey, Suspects }
 import ./member { Member, Signal }
 import ./message { Message }
 import ./order { Turn }
@@ -14,13 +15,18 @@ pub data Outgoing { to: Seat, signal: Signal }
 pub type Session {
   pub readonly member: Member,
   detector: Detector,
+  survey: Survey,
   applications: Map<Name, Size> = Map(),  // by outsider, the ticks left before it lapses
   waited: Size = 0,  // ticks for which a flush has been due, with no new ballot
 }
 
 // `patience` is how many ticks it gives the others to be heard for the first time.
 pub fn Session.new(seat: Seat, size: Size, patience: Size = timeout_ticks) -> Session {
-  Session { member: Member(seat, size), detector: Detector.trusting(size, patience) }
+  Session {
+    member: Member(seat, size),
+    detector: Detector.trusting(size, patience),
+    survey: Survey(size),
+  }
 }
 
 fn Session.seat(self) -> Seat { @member.channel.seat }
@@ -45,6 +51,8 @@ pub fn Session.applicants(self) -> List<Name> {
 
   @applications.keys()
 }
+
+pub fn Session.bad_links(self) -> [Link] { @survey.bad_links() }
 
 pub fn Session.add_applicant(edit self, take name: Name) { @applications[name] = timeout_ticks }
 
@@ -79,14 +87,20 @@ pub fn Session.receive(
   spec step = (old @member).receiving(from, signal)
   claim (old @member).receiving(from, signal) returns _
   claim result == step.reaction.delivered
-  claim @member.is_or_proposed(step.member, @applicants())
+  claim @member.is_or_proposed(step.member, @applicants(), @bad_links())
   claim every sent in out {
     (old out).has(sent)
       or (sent.to == from and step.reaction.reply == sent.signal)
       or @member.may_volunteer(sent.to, sent.signal)
   }
 
-  if signal is not :probe { @detector.hear(from) }
+  if signal is :probe {
+    out.push(@heartbeat(from, Frozen.of(@detector.suspects())))
+  } else {
+    @detector.hear(from)
+  }
+
+  if signal is :heartbeat(_, suspects) { @survey.note(from, suspects) }
   ballot = @member.highest
   reaction = @member.receive(from, signal)
   if @member.highest != ballot { @waited = 0 }
@@ -97,7 +111,7 @@ pub fn Session.receive(
 
 pub fn Session.tick(edit self, edit out: List<Outgoing>) {
   claim every name in @applicants() { (old self).applicants().has(name) }
-  claim @member.is_or_proposed(old @member, @applicants())
+  claim @member.is_or_proposed(old @member, @applicants(), @bad_links())
     or ((old @member).leading() returns _ and @member == (old @member).leading())
   claim every sent in out {
     (old out).has(sent) or @member.may_volunteer(sent.to, sent.signal)
@@ -105,6 +119,7 @@ pub fn Session.tick(edit self, edit out: List<Outgoing>) {
 
   @detector.tick()
   @detector.hear(@seat())
+  @survey.tick(@detector)
   @age_applications()
   @send_heartbeats(edit out)
   if @member.attempt is not none {
@@ -129,19 +144,21 @@ fn Session.send_heartbeats(self, edit out: List<Outgoing>) {
     (old out).has(sent)
       or sent.signal is :probe
       or (@member.channel.heartbeat(sent.to) returns _
-        and sent.signal == :heartbeat(@member.channel.heartbeat(sent.to)))
+        and sent.signal is :heartbeat(heartbeat, _)
+        and heartbeat == @member.channel.heartbeat(sent.to))
   }
 
+  suspects = Frozen.of(@detector.suspects())
   for to in 0..@size() {
     if to == @seat() { continue }
-    signal: Signal = if @detector.hears(to) {
-      :heartbeat(@member.channel.heartbeat(to))
-    } else {
-      :probe
-    }
-
-    out.push(Outgoing { to, signal })
+    out.push(
+      if @detector.hears(to) { @heartbeat(to, suspects) } else { Outgoing { to, signal: :probe } }
+    )
   }
+}
+
+fn Session.heartbeat(self, to: Seat, suspects: Suspects) -> Outgoing {
+  Outgoing { to, signal: :heartbeat(@member.channel.heartbeat(to), suspects) }
 }
 
 // Members take turns in the order of their seats. Each round adds a turn to the wait, so that
@@ -152,7 +169,7 @@ fn Session.is_turn_to_lead(self) -> Bool {
 
 // A leader waits for every member that it hears, but not forever, since one might not hear it.
 fn Session.try_to_propose(edit self) -> Bool {
-  claim @member.is_or_proposed(old @member, @applicants())
+  claim @member.is_or_proposed(old @member, @applicants(), @bad_links())
   claim @member.channel == old @member.channel
 
   some(attempt) = @member.attempt else return false
@@ -162,7 +179,7 @@ fn Session.try_to_propose(edit self) -> Bool {
     }
   }
 
-  @member.propose(@applicants())
+  @member.propose(@applicants(), @survey.bad_links())
 }
 
 fn Session.send_requests(self, edit out: List<Outgoing>) {

@@ -1,3 +1,5 @@
+import ./samples { suspects }
+
 // Runs a view of three for some ticks, in which signals arrive at once if `carries` lets them. It
 // stops at the first decision, which is where a node would leave the view.
 fn run(ticks: Size, carries: fn(Seat, Seat) -> Bool) -> List<Session> {
@@ -59,7 +61,11 @@ test "a leader stops waiting for a member that it hears, but that never reports"
   for _ in 0..round_trip_ticks {
     expect leader.member.attempt?.proposal is none
     for seat in 1..3 {
-      _ = leader.receive(seat, :heartbeat(Member(seat, 3).channel.heartbeat(0)), edit out)
+      _ = leader.receive(
+        seat,
+        :heartbeat(Member(seat, 3).channel.heartbeat(0), suspects()),
+        edit out,
+      )
     }
 
     leader.tick(edit out)

@@ -40,6 +40,10 @@ pub spec fn Node.applicants(self) -> [Name] {
   if @standing is :inside(session) { session.applicants() } else { [] }
 }
 
+pub spec fn Node.bad_links(self) -> [Link] {
+  if @standing is :inside(session) { session.bad_links() } else { [] }
+}
+
 pub spec fn Node.has_stayed(self, before: Node) -> Bool {
   @name == before.name
     and @view == before.view

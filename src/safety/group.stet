@@ -11,6 +11,7 @@ part handover, invariant, lost, one_order, places, quorums, receipt, stability, 
 
 import ../agreement { Attempt, Ballot, Proposal }
 import ../flush { Ending }
+import ../links { Link, Suspects }
 import ../member { Member, Signal }
 import ../message { Message }
 import ../order { Turn, are_in_place, are_well_formed, from_sender, precedes, writes_in }
@@ -106,11 +107,11 @@ pub fn Group.multicast(edit self, seat: Seat, message: Message) {
   proof growth_extends(before, self, seat)
 }
 
-pub fn Group.send_heartbeat(edit self, from: Seat, to: Seat) {
+pub fn Group.send_heartbeat(edit self, from: Seat, to: Seat, suspects: Suspects) {
   @wire.push(Transmission {
     from,
     to,
-    signal: :heartbeat(@state.members[from].channel.heartbeat(to)),
+    signal: :heartbeat(@state.members[from].channel.heartbeat(to), suspects),
   })
 }
 
@@ -140,13 +141,15 @@ pub fn Group.lead(edit self, seat: Seat) {
   proof growth_extends(before, self, seat)
 }
 
-pub fn Group.propose(edit self, seat: Seat, newcomers: [Name]) {
+pub fn Group.propose(edit self, seat: Seat, newcomers: [Name], bad_links: [Link]) {
   proved require @view.can_admit(newcomers)
   claim @extends(old self, seat) and @has_same_messages(old self, seat)
-  claim (old self).member(seat) is some(member) and @member(seat) == member.proposing(newcomers)
+  claim (old self).member(seat) is some(member)
+    and @member(seat) == member.proposing(newcomers, bad_links)
 
   spec before = self
-  if @state.members[seat].propose(newcomers) and @state.members[seat].attempt is some(attempt) {
+  if @state.members[seat].propose(newcomers, bad_links)
+      and @state.members[seat].attempt is some(attempt) {
     @state.offers.push(attempt)
   }
 
@@ -159,24 +162,24 @@ pub fn Group.propose(edit self, seat: Seat, newcomers: [Name]) {
 }
 
 // Takes whichever step, if any, a session's timers have had this member take.
-pub fn Group.catch_up(edit self, seat: Seat, member: Member, newcomers: [Name]) {
+pub fn Group.catch_up(edit self, seat: Seat, member: Member, newcomers: [Name], bad_links: [Link]) {
   proved require @view.can_admit(newcomers)
   proved require @member(seat) is some(before)
-    and (member.is_or_proposed(before, newcomers)
+    and (member.is_or_proposed(before, newcomers, bad_links)
       or (before.leading() returns _ and member == before.leading()))
   claim @extends(old self, seat) and @has_same_messages(old self, seat) and @member(seat) == member
 
   if member.highest != @state.members[seat].highest {
     @lead(seat)
   } else if member != @state.members[seat] {
-    @propose(seat, newcomers)
+    @propose(seat, newcomers, bad_links)
   }
 }
 
 // Any member may receive any signal, except that a heartbeat only goes where it was sent.
 pub fn Group.receive_from_wire(edit self, seat: Seat, index: Size) {
   Transmission { from, to, signal } = @wire[index]
-  if signal is :heartbeat(_) and to != seat { return }
+  if signal is :heartbeat(_, _) and to != seat { return }
   @receive(seat, from, signal)
 }
 

@@ -16,7 +16,7 @@ test "a group can deliver a message and reach a decision" {
   group.receive_from_wire(2, 0)
   group.lead(1)
   group.ask(1)
-  group.propose(1, [])
+  group.propose(1, [], [])
   group.ask(1)
   group.decide(1)
   expect group.delivered.map(words) == [["a"], [], ["a"]]

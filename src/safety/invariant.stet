@@ -109,7 +109,7 @@ spec fn is_honest(state: State, transmission: Transmission) -> Bool {
   from = transmission.from
   from < state.members.size and match transmission.signal {
     :messages(run) => is_excerpt(run, sent_by(state, from))
-    :heartbeat(heartbeat) => (if transmission.to < state.members.size {
+    :heartbeat(heartbeat, _) => (if transmission.to < state.members.size {
       heartbeat.received <= count(state, from, transmission.to)
     })
       and is_finished(state, from, heartbeat.finished)
