@@ -551,3 +551,15 @@ test "a member with three bad links is left out until they're mended" with scena
   )
   expect_log(three_bad_links + ending, "{log}\nevery rule held")
 }
+
+// Half of the founders crash after a second, so only a view without one of the two can go on.
+test "a link that's cut between the last two of fifty members is soon got round" with scenarios {
+  set_time_limit(120s)
+  var script = "members {List.filled_by(50, seat => "n{seat + 1}").join(" ")}\n"
+  script.add("cut n49 n50\nwait 1000\n")
+  for number in 26..=50 { script.add("crash n{number}\n") }
+  with_tool(() => {
+    expect run_command("run --log", input: script)
+      == CommandResult { stdout: "settled\nevery rule held\n" }
+  })
+}
