@@ -100,3 +100,26 @@ test "if one member is at an end of every cut link, the group goes on without th
     expect view.has(name) or cuts.any(cut => cut.from == name or cut.to == name)
   }
 }
+
+// The ends may be busy sending, and the view may be one that has only just been installed.
+test "a view without one end of a cut link is installed within a second" (seed: u64) {
+  set_time_limit(120s)
+  var rng = random.stream(seed, 9)
+  nodes = names(rng.between(3, 16))
+  [a, b] = rng.sample(nodes, 2) else panic("there are three nodes")
+  founders = if rng.below(2) == 0 { nodes } else { nodes[..nodes.size - 1] }
+  cut_ms = rng.between(60, 300)
+  var steps = nodes[founders.size..].map(name => Step.join(name)) + [:wait(u32(cut_ms))]
+  for cut in cuts_between(edit rng, a, b) { steps.push(:network(:cut(cut.from, cut.to))) }
+  senders = [a, b].filter(_ => rng.below(3) == 0)
+  for _ in 0..20 {
+    steps.extend(senders.map(name => Step.write(name, "busy")) + [:wait(50)])
+  }
+
+  // Whatever hasn't happened by then never does.
+  for name in nodes { steps.push(:crash(name)) }
+  outcome = simulation.run(Script { founders, steps }, seed)
+  (view, _) = last_view(outcome)
+  expect view.members.size == nodes.size - 1 and view.has(a) != view.has(b)
+  expect Audit(outcome.histories).views[view.number].size == view.members.size
+}
