@@ -72,8 +72,11 @@ still the same message.
 - A leader also leaves out an end of each bad link that it has been told of for 200 ms. Members with
   fewer bad links are kept first, and then the longest-standing. The leader itself always stays, so one
   with several bad links may go on without those at their other ends.
-- If that would keep no majority, the next view has all who reported. But if that's everyone, the flush
-  waits for a link to be mended.
+- With the default delays and no other fault or join, a view without one end of a cut link is installed
+  within a second, in any group of three or more. A member that hears everyone only starts a flush for
+  bad links if a majority could go on without them.
+- If leaving out their ends would keep no majority, the next view has all who reported. But if that's
+  everyone, the flush waits for a link to be mended.
 - Each failed attempt to end a view adds 250 ms to the wait before the next. After many minutes of a
   bad network, recovery can take longer than the 10 seconds that a run allows, unless the script waits.
 - A flush that was set off by a false alarm installs a new view with the same members.

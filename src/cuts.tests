@@ -123,3 +123,10 @@ test "a view without one end of a cut link is installed within a second" (seed: 
   expect view.members.size == nodes.size - 1 and view.has(a) != view.has(b)
   expect Audit(outcome.histories).views[view.number].size == view.members.size
 }
+
+test "bad links that no majority is free of pause nobody, and a heal costs nobody a place" {
+  var steps: List<Step> = [:network(:cut("n1", "n3")), :network(:cut("n1", "n2"))]
+  steps.extend([:network(:cut("n2", "n3")), :wait(2000), :network(:heal)])
+  outcome = simulation.run(Script { founders: names(4), steps }, u64(each(0..10)))
+  expect outcome.is_settled and outcome.histories.all(history => history.entries.size == 1)
+}

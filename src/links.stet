@@ -47,6 +47,12 @@ pub fn Survey.bad_links(self) -> [Link] {
   if @age >= round_trip_ticks { @links } else { [] }
 }
 
+// Whether there are bad links, and a majority could go on without them.
+pub fn Survey.calls_for_flush(self) -> Bool {
+  not @bad_links().is_empty()
+    and is_majority(well_linked(List.filled(@suspects.size, true), @bad_links()))
+}
+
 pub spec fn has_link(seats: [Bool], links: [Link]) -> Bool {
   any link in links { seats.get(link.low) == true and seats.get(link.high) == true }
 }

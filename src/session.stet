@@ -40,9 +40,13 @@ pub fn Session.hears_majority(self) -> Bool { @detector.hears_majority() }
 // A member that's cut off stops too, since the group is likely to go on without its messages.
 pub fn Session.can_multicast(self) -> Bool { not @is_paused() and @hears_majority() }
 
-// A pause can't be undone, so a paused member needs the view to end even if nobody has failed.
+// A pause can't be undone, so a paused member needs the view to end even if nobody has failed. Bad
+// links between others count too, or their ends would wait out the turn of every earlier member.
 pub fn Session.needs_flush(self) -> Bool {
-  @is_paused() or not @detector.hears_all() or not @applications.is_empty()
+  @is_paused()
+    or not @detector.hears_all()
+    or not @applications.is_empty()
+    or @survey.calls_for_flush()
 }
 
 // The outsiders that want to be in the next view, in the order that they asked.

@@ -44,9 +44,9 @@ test "a member that can send but not receive is left out" {
   expect group[0].member.decision()?.survivors == [true, true, false]
 }
 
-test "a later seat leads when the first sees nothing wrong" {
+test "the first seat leads when it's told of a bad link between the others" {
   group = run(100, (from, to) => (from, to) != (2, 1))
-  expect group[1].member.decision()?.survivors == [true, true, false]
+  expect group[0].member.decision()?.survivors == [true, true, false]
 }
 
 test "a leader stops waiting for a member that it hears, but that never reports" {
