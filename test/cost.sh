@@ -6,22 +6,41 @@ set -eu
 cost() {
   cat > script
   local TIMEFORMAT='%3U %3S'
-  { time timeout 60 "$PROGRAM" run --log script > out; } 2> spent || { echo 'it failed' >&2; exit 1; }
+  { time timeout 60 "$PROGRAM" run --log script > out; } 2> spent || return
   awk '{ printf "%d", 1000 * ($1 + $2) }' spent
 }
 
-# Takes what was run, its cost and a limit. It allows 300 ms more, since short runs are noisy.
-at_most() {
-  echo "$1: $2 ms, with a limit of $3"
-  test "$2" -le $(($3 + 300))
+# Runs a comparison up to three times, since a busy machine can slow down any one run.
+check() {
+  "$@" || "$@" || "$@" || { echo "too slow: $*"; exit 1; }
 }
 
 members() { echo members $(seq -f n%g "$1"); }
 
-# The last of 60 members has crashed, and the first writes 5,000 times.
-burst() { members 60; echo "delay $1"; echo 'crash n60'; seq -f 'write n1 w%g' 5000; }
+# Each of these takes the size of the group and the number of messages, and has a crash.
+one_writer() { echo "crash n$1"; seq -f 'write n1 w%g' "$2"; }
+all_send() { seq "$2" | awk -v n="$1" '{ print "send n" $1 % n + 1, "m" $1 }'; echo 'crash n1'; }
+spread_out() {
+  echo "crash n$1"
+  seq "$2" | awk -v n="$2" '{ print "write n2 w" $1; if ($1 % (n / 100) == 0) print "wait 1" }'
+}
+leader_too() { echo 'crash n1 during install reaching n3'; spread_out "$@"; }
 
-usual=$(burst '1 5' | cost)
-slow=$(burst '80 80' | cost)
+# Takes a burst, its two sizes and a delay. The last 300 ms are for the noise in short runs.
+slow_network() {
+  usual=$({ members "$2"; "$1" "$2" "$3"; } | cost) || return
+  slow=$({ members "$2"; echo "delay $4"; "$1" "$2" "$3"; } | cost) || return
+  echo "$*: $slow ms, against $usual ms with the default delays"
+  grep -qx settled out && test "$slow" -le $((3 * usual + 300))
+}
+
+# On any sound network, a burst with a crash takes at most three times as long as on the usual one.
+check slow_network one_writer 60 5000 '80 80'
 test "$(grep -c '^1\.[0-9]* from n1, at n1 .* n59: w' out)" = 5000
-at_most 'a burst with a crash, on a slow network' "$slow" $((3 * usual))
+for delay in '80 80' '0 80'; do
+  for burst in one_writer all_send spread_out leader_too; do
+    check slow_network "$burst" 5 50000 "$delay"
+    check slow_network "$burst" 30 5000 "$delay"
+  done
+done
+check slow_network one_writer 120 1000 '80 80'
