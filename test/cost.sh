@@ -44,3 +44,17 @@ for delay in '80 80' '0 80'; do
   done
 done
 check slow_network one_writer 120 1000 '80 80'
+
+# The last of five members can send but not receive, for a minute.
+deaf() { for from in 1 2 3 4; do echo "cut n$from n5"; done; }
+
+deaf_member() {
+  writes=$(seq -f 'write n1 w%g' 100000; printf 'wait 60000\nheal\n')
+  usual=$({ members 5; echo 'partition n5'; echo "$writes"; } | cost) || return
+  mv out expected
+  slow=$({ members 5; deaf; echo "$writes"; } | cost) || return
+  echo "a deaf member: $slow ms, against $usual ms with a partition"
+  cmp out expected && test "$slow" -le $((3 * usual + 300))
+}
+
+check deaf_member
