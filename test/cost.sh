@@ -58,3 +58,32 @@ deaf_member() {
 }
 
 check deaf_member
+
+# Each of these keeps messages on the move or unfinished for good, in a group of five.
+no_majority() { printf 'crash n%s\n' 3 4 5; }
+stuck_at() { echo 'crash n5'; printf "crash n%s during $1\n" 2 3 4; }
+stuck_pause() { stuck_at report; }
+stuck_proposal() { stuck_at accept; }
+bad_links() { printf 'cut n%s n%s\n' 2 3 2 4 2 5 3 4 3 5 4 5; }
+long_delay() { echo 'delay 2000 2000'; }
+
+# n3 has been paused and n2 hasn't, so n2 keeps sending what n3 will never take.
+paused_peer() {
+  printf 'crash n5\ncrash n1 during pause reaching n3\nwait 80\ncrash n4\nwait 30\n'
+}
+
+# Takes a fault, a number of writes and a wait.
+held_up() { members 5; echo 'delay 1 1'; "$1"; seq -f 'write n2 w%g' "$2"; echo "wait $3"; }
+
+long_wait() {
+  idle=$(held_up "$1" 0 120000 | cost) || return
+  brief=$(held_up "$1" 10000 0 | cost) || return
+  long=$(held_up "$1" 10000 120000 | cost) || return
+  echo "$1: two minutes add $((long - brief)) ms, against $idle ms with no messages"
+  test $((long - brief)) -le $((2 * idle + 300))
+}
+
+# A longer wait adds about what it adds with no messages unfinished.
+for fault in deaf no_majority stuck_pause stuck_proposal bad_links long_delay paused_peer; do
+  check long_wait "$fault"
+done
