@@ -42,9 +42,9 @@ pub fn Channel.new(seat: Seat, size: Size) -> Channel {
 pub fn Channel.multicast(edit self, take message: Message) -> Run {
   require not @is_paused
 
-  run = Run { start: @runs[@seat].end(), messages: [Stamped { stamp: @clock, message }] }
+  run = Run { start: @runs[@seat].end(), messages: Frozen.of([Stamped { stamp: @clock, message }]) }
   @clock += 1
-  @runs[@seat].messages.extend(run.messages)
+  @runs[@seat].extend(run.messages)
   @acknowledge(@seat, run.end())
   run
 }
@@ -67,7 +67,7 @@ pub fn Channel.receive(edit self, sender: Seat, run: Run) -> List<Stamped> {
   // Even an early run sets the clock. Whatever we stamped below it from now on would hold it up.
   if run.messages.last() is some(last) { @clock = max(@clock, last.stamp + 1) }
   messages = @runs[sender].missing(run)
-  @runs[sender].messages.extend(messages)
+  @runs[sender].extend(messages)
   messages
 }
 
@@ -75,7 +75,7 @@ pub fn Channel.heartbeat(self, peer: Seat) -> Heartbeat {
   Heartbeat { received: @runs[peer].end(), finished: @runs[@seat].start, horizon: @horizons[@seat] }
 }
 
-// Forgets what's now finished, and returns any of our messages that the peer still lacks.
+// Forgets what's now finished, and returns our unfinished messages if the peer lacks any of them.
 pub fn Channel.hear(edit self, peer: Seat, heartbeat: Heartbeat) -> Run? {
   if @is_paused { return none }
 
@@ -83,8 +83,7 @@ pub fn Channel.hear(edit self, peer: Seat, heartbeat: Heartbeat) -> Run? {
   @runs[peer].forget(heartbeat.finished)
   @horizons[peer] = max(@horizons[peer], heartbeat.horizon)
 
-  lacking = @runs[@seat].since(@acknowledged[peer])
-  if lacking.messages.is_empty() { none } else { lacking }
+  if @acknowledged[peer] < @runs[@seat].end() { @runs[@seat] } else { none }
 }
 
 // Every member has received all the messages that will ever be stamped below this in the view.

@@ -1,20 +1,21 @@
 import ./samples { run_of, texts }
 
 // Seat 0 has crashed. Its "x" reached both of the others, and its "y" reached only seat 2.
-const second: Report = [run_of(["x"]), run_of(["p", "q"]), Run {}]
-const third: Report = [run_of(["y"], start: 1), run_of(["p"]), Run {}]
+fn second() -> Report { [run_of(["x"]), run_of(["p", "q"]), Run {}] }
+
+fn third() -> Report { [run_of(["y"], start: 1), run_of(["p"]), Run {}] }
 
 test "each survivor gets just what it lacks, even from a sender that has crashed" {
-  ending = Ending([none, second, third], [])
-  expect remaining(second, ending.closing).map(texts) == [["y"], [], []]
-  expect remaining(third, ending.closing).map(texts) == [[], ["q"], []]
+  ending = Ending([none, second(), third()], [])
+  expect remaining(second(), ending.closing).map(texts) == [["y"], [], []]
+  expect remaining(third(), ending.closing).map(texts) == [[], ["q"], []]
 }
 
 fn departures(view: View) -> List<Departure> { view.departures().map(it => it.value) }
 
 test "the next view has those who reported, and then the newcomers" {
   last = View { number: 4, members: ["ann", "bob", "cy"] }
-  next = Ending([none, second, third], ["al"]).next_view(last)
+  next = Ending([none, second(), third()], ["al"]).next_view(last)
   expect next.number == 5 and next.members == ["bob", "cy", "al"]
   expect departures(next) == [Departure { name: "ann", view_number: 4, kept: 2, was_alone: true }]
 }
@@ -26,9 +27,9 @@ test "a departure is remembered from view to view, until that member comes back"
   var view = View { number: 1, members: ["ann", "bob", "cy", "dee", "eve"] }
   view = Ending([none, none, report, report, report], []).next_view(view)
   expect departures(view) == [ann, bob]
-  view = Ending([second, second, third], []).next_view(view)
+  view = Ending([second(), second(), third()], []).next_view(view)
   expect departures(view) == [ann, bob]
-  view = Ending([second, second, third], ["ann"]).next_view(view)
+  view = Ending([second(), second(), third()], ["ann"]).next_view(view)
   expect departures(view) == [bob]
 }
 

@@ -47,7 +47,7 @@ pub fn Member.multicast(edit self, take message: Message) -> Reaction {
   claim @has_placed(old self, result.delivered)
 
   run = @channel.multicast(message)
-  @order.hold(@channel.seat, run.messages)
+  @order.hold(@channel.seat, run.messages.value)
   Reaction { delivered: @release(), reply: :messages(run) }
 }
 

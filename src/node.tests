@@ -6,9 +6,11 @@ import ./view { Departure }
 
 const first = View { number: 1, members: ["ann", "bob", "cy"] }
 const second = View { number: 2, members: ["bob", "cy", "dee"] }
-const closing: List<Run> = [run_of(["a1", "a2"]), Run {}, Run {}]
-const closed: Handover = :closing(Closing { view: first, runs: closing })
 const counted: Handover = :counts([2, 0, 0])
+
+fn closing() -> List<Run> { [run_of(["a1", "a2"]), Run {}, Run {}] }
+
+fn closed() -> Handover { :closing(Closing { view: first, runs: closing() }) }
 
 fn founder(name: Str) -> Node {
   var out = List<Effect>()
@@ -24,11 +26,11 @@ fn Node.effects_of(edit self, from: Str, packet: Packet) -> List<Effect> {
 test "a survivor delivers the rest of the closing set, and then installs the view once" {
   var bob = founder("bob")
   _ = bob.effects_of("ann", :signal(1, :messages(run_of(["a1"]))))
-  expect bob.effects_of("cy", :install(second, closed)) == [
+  expect bob.effects_of("cy", :install(second, closed())) == [
     :notify(:delivered(Delivery { sender: "ann", text: "a2", is_flushed: true })),
     :notify(:installed(second)),
   ]
-  expect bob.effects_of("cy", :install(second, closed)).is_empty()
+  expect bob.effects_of("cy", :install(second, closed())).is_empty()
 }
 
 test "a survivor doesn't install the next view without the closing set" {
@@ -38,9 +40,9 @@ test "a survivor doesn't install the next view without the closing set" {
 
 test "a survivor that has delivered the whole closing set needs only its counts" {
   var bob = founder("bob")
-  _ = bob.effects_of("ann", :signal(1, :messages(closing[0])))
+  _ = bob.effects_of("ann", :signal(1, :messages(closing()[0])))
   expect bob.effects_of("dee", :install(second, counted)) == [:notify(:installed(second))]
-  expect bob.effects_of("cy", :signal(1, :probe)) == [:send("cy", :install(second, closed))]
+  expect bob.effects_of("cy", :signal(1, :probe)) == [:send("cy", :install(second, closed()))]
 }
 
 fn Node.accept(edit self, runs: [Run]) {
@@ -50,7 +52,7 @@ fn Node.accept(edit self, runs: [Run]) {
 
 test "a survivor that has accepted the closing set delivers it, given its counts" {
   var bob = founder("bob")
-  bob.accept(closing)
+  bob.accept(closing())
   expect bob.effects_of("dee", :install(second, counted)) == [
     :notify(:delivered(Delivery { sender: "ann", text: "a1", is_flushed: true })),
     :notify(:delivered(Delivery { sender: "ann", text: "a2", is_flushed: true })),
@@ -66,14 +68,14 @@ test "a survivor doesn't use a closing set that it accepted, if another was agre
 
 test "a member that was left out passes on the closing set that it accepted" {
   var ann = founder("ann")
-  ann.accept(closing)
+  ann.accept(closing())
   expect ann.effects_of("dee", :install(second, counted)) == [:notify(:excluded(second, 0))]
-  expect ann.effects_of("cy", :signal(1, :probe)) == [:send("cy", :install(second, closed))]
+  expect ann.effects_of("cy", :signal(1, :probe)) == [:send("cy", :install(second, closed()))]
 }
 
 test "a member that was left out delivers no more" {
   var ann = founder("ann")
-  expect ann.effects_of("bob", :install(second, closed)) == [:notify(:excluded(second, 0))]
+  expect ann.effects_of("bob", :install(second, closed())) == [:notify(:excluded(second, 0))]
   expect not ann.can_multicast()
 }
 
@@ -81,15 +83,15 @@ test "a message is only delivered in the view that it was sent in" {
   var bob = founder("bob")
   run = run_of(["c1"])
   expect bob.effects_of("cy", :signal(2, :messages(run))).is_empty()
-  _ = bob.effects_of("cy", :install(second, closed))
+  _ = bob.effects_of("cy", :install(second, closed()))
   expect bob.effects_of("cy", :signal(1, :messages(run))).is_empty()
 }
 
 test "a member that's behind is sent the closing set, and a newcomer isn't" {
   var bob = founder("bob")
-  _ = bob.effects_of("cy", :install(second, closed))
+  _ = bob.effects_of("cy", :install(second, closed()))
   signal = each(Signal.probe, :heartbeat(Member(0, 3).channel.heartbeat(1), suspects()))
-  expect bob.effects_of("ann", :signal(1, signal)) == [:send("ann", :install(second, closed))]
+  expect bob.effects_of("ann", :signal(1, signal)) == [:send("ann", :install(second, closed()))]
 
   var out = List<Effect>()
   bob.announce("dee", edit out)
@@ -125,7 +127,7 @@ test "only an outsider that's ready sets off a flush" {
 
 test "a newcomer delivers no closing set, even if it's handed one" {
   var dee = Node.newcomer("dee")
-  expect dee.effects_of("bob", :install(second, closed)) == [:notify(:installed(second))]
+  expect dee.effects_of("bob", :install(second, closed())) == [:notify(:installed(second))]
 }
 
 test "a member that has missed a view comes back as a newcomer" {
@@ -165,7 +167,7 @@ test "a member that was left out passes on the closing set, without what else it
   extra = each(write("held"), send("delivered"))
   for message in [send("a1"), send("a2"), extra] { ann.multicast(message, edit out) }
   expect ann.effects_of("dee", :install(second, counted)) == [:notify(:excluded(second, 0))]
-  expect ann.effects_of("cy", :signal(1, :probe)) == [:send("cy", :install(second, closed))]
+  expect ann.effects_of("cy", :signal(1, :probe)) == [:send("cy", :install(second, closed()))]
 }
 
 // ann multicasts these, of which the others acknowledge the first `finished`. Then she's left out,

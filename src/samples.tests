@@ -15,10 +15,10 @@ pub fn suspects(seats: [Seat] = []) -> Suspects { Frozen.of(copy seats) }
 pub fn run_of(texts: [Str], start: Size = 0) -> Run {
   Run {
     start,
-    messages: List.filled_by(texts.size, at => Stamped {
+    messages: Frozen.of(List.filled_by(texts.size, at => Stamped {
       stamp: start + at,
       message: send(texts[at]),
-    }),
+    })),
   }
 }
 

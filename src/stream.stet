@@ -6,15 +6,16 @@ pub data Stamped { stamp: Size, message: Message }
 
 // Consecutive messages, of which the first has the number `start`. A member keeps a run for each
 // sender. It has received all that come before the run's end, and has forgotten those before its
-// start. Runs are also what members send to each other.
-pub data Run { start: Size = 0, messages: List<Stamped> = [] }
+// start. Runs are also what members send to each other, over and over until they're answered. So
+// the copies of a run share its messages, and a packet costs the same however many it carries.
+pub data Run { start: Size = 0, messages: Frozen<List<Stamped>> = Frozen.of([]) }
 
 // Returns the number of the message that would come next.
 pub fn Run.end(self) -> Int { @start + @messages.size }
 
 // Whether the run is a true excerpt of `sent`, which is all that its sender has multicast.
 pub spec fn is_excerpt(run: Run, sent: [Stamped]) -> Bool {
-  run.end() <= sent.size and run.messages == sent[run.start..run.end()]
+  run.end() <= sent.size and run.messages.value == sent[run.start..run.end()]
 }
 
 pub spec fn is_rising(messages: [Stamped]) -> Bool {
@@ -23,12 +24,11 @@ pub spec fn is_rising(messages: [Stamped]) -> Bool {
   }
 }
 
-// Returns the messages from the given number on.
-pub fn Run.since(self, number: Size) -> Run {
-  require @start <= number <= @end()
-  claim result.start == number and result.end() == @end()
+pub fn Run.extend(edit self, messages: [Stamped]) {
+  claim @start == old @start and @messages.value == (old @messages).value + messages
 
-  Run { start: number, messages: copy @messages[number - @start..] }
+  // Even an edit that adds nothing would copy messages that are shared.
+  if not messages.is_empty() { @messages.edit_value(own => own.extend(messages)) }
 }
 
 // Returns the messages before the given number.
@@ -36,7 +36,7 @@ pub fn Run.until(self, number: Int) -> Run {
   require @start <= number <= @end()
   claim result.start == @start and result.end() == number
 
-  Run { start: @start, messages: copy @messages[..number - @start] }
+  Run { start: @start, messages: Frozen.of(copy @messages[..number - @start]) }
 }
 
 // What `missing` returns, for claims, which can't call code that may panic.
@@ -57,7 +57,7 @@ pub fn Run.missing(self, other: Run) -> List<Stamped> {
     }
   }
 
-  if other.start <= @end() < other.end() { other.since(@end()).messages } else { [] }
+  if other.start <= @end() < other.end() { copy other.messages[@end() - other.start..] } else { [] }
 }
 
 // Forgets the messages before the given number.
@@ -66,6 +66,7 @@ pub fn Run.forget(edit self, number: Size) {
   claim @start == max(old @start, number) and @end() == (old self).end()
 
   if number <= @start { return }
-  @messages.remove_range(0, number - @start)
+  count = number - @start
+  @messages.edit_value(own => own.remove_range(0, count))
   @start = number
 }
