@@ -18,11 +18,13 @@ pub data Closing { view: View, runs: List<Run> }
 
 // What comes with the news of a view. The members of the view before get its closing set, and
 // anyone else is only told how many of each sender's messages that had.
-pub type Handover = closing(Closing) | counts(List<Int>)
+pub type Handover = closing(Frozen<Closing>) | counts(List<Int>)
 
+// Every member answers each heartbeat that's behind with the news of the view, so a slow network
+// has very many of those on their way. They share the view and the closing set.
 pub type Packet =
   | signal(view_number: Size, Signal)
-  | install(View, Handover)
+  | install(Frozen<View>, Handover)
   | knock(view_number: Size, is_ready: Bool)  // from a node that's looking for the group
   | present(view_number: Size)                // a member's answer to an outsider
 
@@ -53,7 +55,7 @@ pub type Standing =
 
 pub type Node {
   pub readonly name: Name,
-  pub readonly view: View,  // the latest that it knows of
+  pub readonly view: Frozen<View>,  // the latest that it knows of
   pub readonly standing: Standing = :outside(Detector.doubting(0)),
   pub readonly handover: Handover = :counts([]),  // for nodes that are behind
 }
@@ -61,7 +63,7 @@ pub type Node {
 // Starts a node that will find the group and ask to join. A node keeps nothing on disk, so one that
 // has crashed has to come back under a new name.
 pub fn Node.newcomer(take name: Name) -> Node {
-  Node { name, view: View { number: 0, members: [] } }
+  Node { name, view: Frozen.of(View { number: 0, members: [] }) }
 }
 
 // Starts one of the members of the first view, which they're all given. A node that the view
@@ -302,14 +304,14 @@ fn Node.close(edit self, next: View, take runs: List<Run>, edit out: List<Effect
     out.push(:notify(:excluded(next, @lost_count(next))))
   }
 
-  @enter(next, :closing(Closing { view: @view, runs }), edit out)
+  @enter(next, :closing(Frozen.of(Closing { view: @view, runs })), edit out)
 }
 
 fn Node.enter(edit self, next: View, take handover: Handover, edit out: List<Effect>) {
   claim @view == next and @handover == old handover and @has_just_entered()
   claim out == if next.has(@name) { old out + [:notify(:installed(next))] } else { old out }
 
-  @view = next
+  @view = Frozen.of(next)
   @handover = handover
   if @view.seat_of(@name) is some(seat) {
     // The founders start together. In a later view, the others may have yet to get the news.

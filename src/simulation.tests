@@ -343,7 +343,7 @@ test "a knock reaches the running members of a view, and no outsider" {
 test "nodes in different views aren't at rest" {
   var simulation = Simulation(five[..3], 1), lost = List<Effect>()
   simulation.perform(:crash("bob"))
-  second = View { number: 2, members: five[..2] }
+  second = Frozen.of(View { number: 2, members: five[..2] })
   simulation.hosts[0].node.receive("bob", :install(second, :counts([0, 0, 0])), edit lost)
   expect simulation.hosts.all(host => host.is_idle()) and not simulation.is_at_rest()
 }

@@ -267,7 +267,7 @@ fn Ledger.conclude(edit self, edit host: Host) {
   }
 }
 
-fn Ledger.receive_news(self, edit host: Host, from: Str, next: View, handover: Handover) {
+fn Ledger.receive_news(self, edit host: Host, from: Str, next: Frozen<View>, handover: Handover) {
   proved require @is_sound(), @fits(host), @is_true_news(next, handover)
   claim @fits(host) and host.node.name == old host.node.name
 
