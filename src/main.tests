@@ -539,6 +539,18 @@ test "the transcript says what is being retried, which may still be never sent" 
   })
 }
 
+test "a burst with a crash is delivered on a slow network" with scenarios {
+  script = "members a b c d e\ndelay 80 80\ncrash e\nwrite a x=1\nwrite a x=2\nwrite a x=3"
+  log = """
+    1.1 from a, at a b c d: x=1
+    1.2 from a, at a b c d: x=2
+    1.3 from a, at a b c d: x=3
+    settled
+    every rule held
+    """
+  expect_log(script, log)
+}
+
 const three_bad_links = "members a b c d e f\ncut c a\ncut d a\ncut a e\nwait 5000\n"
 
 test "a member with three bad links is left out until they're mended" with scenarios {

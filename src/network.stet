@@ -21,14 +21,12 @@ pub const usual_delay = Delay { low: 1, high: 5 }
 
 pub data Envelope { from: Name, to: Name, packet: Packet }
 
-type Flight { arrival: Int, order: Int, envelope: Envelope }
-
-fn lands_before(a: Flight, b: Flight) -> Bool { (a.arrival, a.order) < (b.arrival, b.order) }
+fn is_earlier(a: Int, b: Int) -> Bool { a < b }
 
 pub type Network {
   rng: random.Rng,
-  flights: Heap<Flight> = Heap(),
-  flight_count: Int = 0,
+  flights: Map<Int, Deque<Envelope>> = Map(),  // by when they arrive, in the order that they left
+  arrivals: Heap<Int> = Heap(),                // those times
   islands: List<Set<Name>> = [],
   cuts: List<(Name, Name)> = [],
   loss: Percent = 0,
@@ -72,18 +70,24 @@ fn Network.launch(edit self, now: Int, take envelope: Envelope) {
 }
 
 fn Network.schedule(edit self, arrival: Int, take envelope: Envelope) {
-  @flights.push(Flight { arrival, order: @flight_count, envelope }, lands_before)
-  @flight_count += 1
+  edit queue = @flights.get_or_insert(arrival, Deque())
+  if queue.is_empty() { @arrivals.push(arrival, is_earlier) }
+  queue.push_back(envelope)
 }
 
 // Returns when the last of the packets that are on their way will arrive.
-pub fn Network.last_arrival(self) -> Int? {
-  @flights.unordered().max_by(flight => flight.arrival)?.arrival
-}
+pub fn Network.last_arrival(self) -> Int? { @arrivals.unordered().max() }
 
 // Returns the next packet that has arrived by now.
 pub fn Network.take_arrival(edit self, now: Int) -> Envelope? {
-  if (try @flights.peek()).arrival > now { return none }
-  flight = try @flights.pop(lands_before)
-  take flight.envelope
+  arrival = try @arrivals.peek()
+  if arrival > now { return none }
+  edit queue = @flights[arrival]
+  envelope = queue.pop_front()
+  if queue.is_empty() {
+    _ = @flights.swap_remove(arrival)
+    _ = @arrivals.pop(is_earlier)
+  }
+
+  envelope
 }

@@ -49,3 +49,12 @@ test "$(grep -c '^ann in doubt: w' out)" = 1000
 test "$(grep -c '^3\.[0-9]* from ann, at ann bob cy: w' out)" = 99000
 grep -qx '3.1 from ann, at ann bob cy: w1001' out
 grep -qx settled out
+
+# e can send but not receive, for ten minutes.
+{
+  printf 'members a b c d e\ncut a e\ncut b e\ncut c e\ncut d e\n'
+  seq 1 3000 | sed 's/.*/send a x/'
+  printf 'wait 600000\nheal\n'
+} > script
+timeout 60 "$PROGRAM" run --log script > out
+printf 'settled\nevery rule held\n' | cmp - out
