@@ -575,3 +575,18 @@ test "a link that's cut between the last two of fifty members is soon got round"
       == CommandResult { stdout: "settled\nevery rule held\n" }
   })
 }
+
+// bob's request to join is still on its way, and will have ann admit him.
+test "a group isn't settled while a packet that will stop it is on its way" with scenarios {
+  script = "members ann\njoin bob\nwait 25\ndelay 11000 11000\nwait 20\ncrash bob\ndelay 1 5"
+  with_tool(() => {
+    expect run_command("run --log", input: script)
+      == CommandResult { stdout: "still not settled\nevery rule held\n" }
+  })
+}
+
+test "nor while a harmless one is" with scenarios {
+  script = "members ann bob\ndelay 11000 11000\nwait 20\ndelay 1 5\n"
+  (ending, state) = each(("", "still not settled"), ("wait 12000", "settled"))
+  expect_log(script + ending, "{state}\nevery rule held")
+}
