@@ -303,6 +303,30 @@ test "nothing more would have happened to a group that's called settled" (seed: 
   expect longer.is_settled and longer.histories == outcome.histories
 }
 
+// For two ticks, packets take about as long as the group gets to settle. They may be for nodes that
+// then crash, or that a flush leaves behind.
+test "a group is settled only if its slowest packets arrive in time" (seed: u64) {
+  set_time_limit(120s)
+  var rng = random.stream(seed, 6)
+  ms = u32(rng.between(9900, 10_400))
+  last_wait = u32(rng.below(300))
+  var steps: List<Step> = [:network(:delay(Delay { low: ms, high: ms })), :wait(20)]
+  steps.push(:network(:delay(network.usual_delay)))
+  steps.extend(match rng.below(5) {
+    0 => five[..3].map(name => Step.crash(name))
+    1 => [Step.crash("cy")]
+    2 => [Step.join("dee")]
+    3 => [Step.write("ann", "x")]
+    else => []
+  })
+
+  outcome = run(Script { founders: five[..3], steps: steps + [:wait(last_wait)] }, seed)
+
+  // The last slow packet left in the 10 ms before the last wait began.
+  if ms <= last_wait + 10_000 { expect outcome.is_settled }
+  if ms >= last_wait + 10_010 { expect not outcome.is_settled }
+}
+
 test "a crash costs nobody else their place when packets take 50 ms" {
   steps: List<Step> = [:network(:delay(Delay { low: 50, high: 50 })), :wait(1000), :crash("eve")]
   for story in stories(five, steps)[..4] { expect story == "[ann bob cy dee eve] [ann bob cy dee]" }
