@@ -100,7 +100,8 @@ still the same message.
 - Survivors keep their order in the next view, and newcomers come after them.
 - A run has *settled* once the running nodes, if there are any, make up one view with nothing left to
   do, and have delivered its writes. They must stay so until the packets on their way have arrived and
-  any silence would be noticed.
+  any silence would be noticed. If one of those packets, even a harmless one, hasn't arrived when the
+  10 seconds are up, the run is still not settled.
 - Packets that are already on their way still arrive after a crash, a cut or a partition.
 - `generate --writes` turns exactly half of the sends into writes, rounded up.
 - The complaint about an unknown step lists `write` last among the steps, whatever the script.

@@ -191,10 +191,14 @@ fn Simulation.settle(edit self, deadline: Int) -> Int? {
 
 // A group also looks at rest just after a fault. So this lets the packets that are on their way
 // arrive, and then gives the members time to notice any silence. It stops as soon as one stirs.
+// There's no telling what a packet would do that only arrives after the deadline.
 fn Simulation.stays_at_rest(edit self, deadline: Int) -> Bool {
   if not @is_at_rest() { return false }
 
-  end = min(@network.last_arrival() else @now, deadline) + noticing_ms
+  last_arrival = @network.last_arrival() else @now
+  if last_arrival > deadline { return false }
+
+  end = last_arrival + noticing_ms
   count = @entry_count()
   while @now < end {
     @wait(tick_ms)
