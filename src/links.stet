@@ -67,12 +67,23 @@ pub fn well_linked(seats: [Bool], bad_links: [Link]) -> List<Bool> {
 
   // A seat is only dropped for a bad link to one that's kept.
   claim every seat, is_marked in seats {
-    if is_marked and not result[seat] { bad_links.any(link => link.leads_into(seat, result)) }
+    if is_marked and not result[seat] {
+      any link in bad_links { link.leads_into(seat, result) }
+    }
   }
 
   counts = List.filled_by(seats.size, seat => bad_links.count(link => link.leads_into(seat, seats)))
   var kept = List.filled(seats.size, false)
-  for seat in List.filled_by(seats.size, seat => seat).sorted_by(seat => counts[seat]) {
+  order = List.filled_by(seats.size, seat => seat).sorted_by(seat => counts[seat])
+  prove every seat in 0..seats.size { order.has(seat) }
+  for at, seat in order {
+    invariant kept.size == seats.size
+    invariant every earlier in order[..at] {
+      if seats[earlier] and not kept[earlier] {
+        any link in bad_links { link.leads_into(earlier, kept) }
+      }
+    }
+
     if seats[seat] and not bad_links.any(link => link.leads_into(seat, kept)) { kept[seat] = true }
   }
 
