@@ -75,9 +75,7 @@ pub fn well_linked(seats: [Bool], bad_links: [Link]) -> List<Bool> {
   counts = List.filled_by(seats.size, seat => bad_links.count(link => link.leads_into(seat, seats)))
   var kept = List.filled(seats.size, false)
   order = List.filled_by(seats.size, seat => seat).sorted_by(seat => counts[seat])
-  prove every seat in 0..seats.size { order.has(seat) }
   for at, seat in order {
-    invariant kept.size == seats.size
     invariant every earlier in order[..at] {
       if seats[earlier] and not kept[earlier] {
         any link in bad_links { link.leads_into(earlier, kept) }

@@ -138,6 +138,8 @@ pub fn Group.lead(edit self, seat: Seat) {
   prove grows(before.state, @state, seat)
   proof step(before.state, @state, seat, @wire, @decided)
   proof stay_recorded(before.state, @state, seat, before.delivered)
+
+  // So it undoes nothing that was said or decided.
   proof growth_extends(before, self, seat)
 }
 
