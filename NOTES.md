@@ -1,10 +1,9 @@
 # Notes
 
 ## Open questions
-- **Should `--retry` also repeat a message that another node may have delivered?** Today it doesn't.
-  The ticket has a node retry its messages that are in doubt, but the group may have some of those. Such
-  a write would get a second place, against rule 8, and such a send would be repeated, against rule 2.
-  So those stay in doubt, as "Other rules" says. Repeating them would mean loosening both rules.
+- **Is "the rest are a majority", in rule 13, meant of the current view?** I've taken it so. If one
+  member's links are cut one by one, each cut may cost the *other* end its place, since nobody can tell
+  which end the next will hit. Once the view is down to two, a cut between them stops it until a `heal`.
 
 ## Rules that must always hold
 A *message* is a send or a write, and these rules hold for any mix of the two. One that's retried is
@@ -48,8 +47,8 @@ still the same message.
 - A message that its sender multicast but never delivered itself is *in doubt*: the group may or may
   not have it.
 - With `--retry`, a node that learns that it's left out retries the messages in doubt that it knows no
-  node can deliver, however many views it has missed. They're always its latest. These stay in doubt,
-  and are listed before the `retrying` lines:
+  node can deliver, however many views it has missed. They're always its latest. It never repeats one
+  that another node may have delivered, so these stay in doubt, and are listed before the `retrying` lines:
   - those in its view's closing set, which is all of them if the next view listed it; and
   - if another member was left out with it, even for a crash, the sends that wait only for writes that
     it knew had reached every member. The other may have delivered those, and the node can't tell.
@@ -97,6 +96,8 @@ still the same message.
   be told what to retry. A crashed member's record stays for good.
 - Nodes keep nothing on disk, so a crashed node's name can't be used again. A group that's stuck
   under rule 7 is stuck for good.
+- On any sound network, a burst with a crash takes at most about three times the time and memory that
+  it takes with the default delays. A longer wait adds about what it adds with no messages unfinished.
 - Survivors keep their order in the next view, and newcomers come after them.
 - A run has *settled* once the running nodes, if there are any, make up one view with nothing left to
   do, and have delivered its writes. They must stay so until the packets on their way have arrived and

@@ -12,6 +12,12 @@ or joins, one member leads a *flush*:
 
 If the leader crashes, another takes over, and keeps any proposal that may have been agreed (Paxos).
 
+A cut link costs one of its ends its place until it's mended. Heartbeats say whom their sender can't
+hear, so a leader can leave out an end of a link that isn't its own. Whatever links stay cut, the views
+stop changing. If one member is at an end of every cut link, and the rest of its view are a majority,
+the group goes on in a view whose members all hear each other. **Other patterns may leave it stuck until
+a `heal`.** So may one member's links that are cut one by one, if that first shrinks the view to two.
+
 There are two kinds of message. A *send* is delivered as soon as it arrives in its sender's order. A
 *write* also has a place, `VIEW.N`, that's the same at every node, and nobody delivers it until the
 group can no longer lose it. Senders stamp their messages from a logical clock, and writes go in the
@@ -68,7 +74,7 @@ that closes the pipe early ends it with 141.
 
 A script has one step on each line, and a line that starts with `#` is a comment. Anywhere else, `#`
 is part of a name or a message. Only `wait` takes time. After the last step, the group gets up to 10
-simulated seconds to settle.
+simulated seconds to settle. The packets that are on their way as it comes to rest must arrive by then.
 
 | Step | Meaning |
 |-|-|
@@ -87,19 +93,22 @@ simulated seconds to settle.
 
 Every member sends every other a heartbeat each 10 ms, so a run's cost grows with the square of the
 group. Five simulated seconds take about a real one with 60 members, and half a minute with 200.
-A script of 100,000 writes among five members takes about a second, or five if a flush gets stuck.
+A script of 100,000 writes among five members takes about a second, and messages that are held up add
+nothing to the cost of waiting, even in a stuck flush. With delays of up to 80 ms, a burst with a crash
+takes at most about three times the time and memory that it takes with the default ones.
 Nodes that wait to join a stuck group keep knocking, so a generated script of thousands of incidents
 takes minutes, even if the group was stuck early on.
 
 ## The code
 
-Each layer uses the ones before it, and only `main` does any input or output.
+Only `main` does any input or output.
 
 - `message`, `stream`, `channel`, `queue`, `order`, `flush`, `agreement` and `member` are one member's
   rules for one view.
-- `detector` and `session` add timers, and `node` passes from view to view. A host calls a node's
-  `tick`, `receive` and `multicast`, and carries out the effects that it gets back. An `excluded`
-  event says how many of the node's last messages are lost, and so are safe to multicast again.
+- `detector` guesses who has failed, and `links` finds bad links and chooses whom to leave out for them.
+- `session` adds timers, and `node` passes from view to view. A host calls a node's `tick`, `receive`
+  and `multicast`, and carries out the effects that it gets back. An `excluded` event says how many of
+  the node's last messages are lost, and so are safe to multicast again.
 - `network`, `simulation`, `audit`, `chaos`, `syntax` and `transcript` make up the command.
 - `safety/` is only for the proofs. `group` covers the members of one view, and `cluster` covers nodes
   from view to view. Start at `safety/cluster/rules.stet`, which states the rules.
@@ -142,6 +151,10 @@ ones were lost.
 - Only tested: that the member gets the right record, even many views later, and retries just those
   messages. The audit also checks the result on every run.
 
+Rule 13 is mostly only tested. What's proved is the function that chooses survivors from the members that
+reported. It never chooses the whole view if it's given a bad link in it, and it chooses all who reported
+if it's given none. Finding the bad links, and that a leader uses that choice, are only tested.
+
 It's also proved that a member has always delivered its own messages of the view, up to the first write
 that it's still waiting for. And `run`, with or without `--log`, exits with 1 if the audit finds a broken
 rule and with 0 if it finds none, unless it exits with 3.
@@ -174,10 +187,13 @@ rule held" means those eight. It doesn't judge whether a group that's "still not
 - Rules 10 to 12: that no message vanishes, that retried ones keep their order and kind and go ahead of
   later ones, and that nothing is multicast again without `--retry`.
 - That a node retries all that it can know to be lost. One that retried nothing would pass the proofs.
-- That on a sound network only a crash costs a member its place, and that a node that has stopped
-  asking to join isn't proposed.
-- That a run is only called "settled" once its last faults have taken effect. Random loss or long
-  random delays that are left on could still unsettle it later.
+- Rule 13, on drawn cuts: that the views stop changing, and that the group gets past one member's bad
+  links. With the default delays, it gets past a single one within a second.
+- Rule 14, that on a sound network only a crash costs a member its place, and that a node that has
+  stopped asking to join isn't proposed.
+- That a run is only called "settled" once its last faults have taken effect, and its slowest packets
+  have arrived. Random loss or long random delays that are left on could still unsettle it later.
+- The time that bursts and long waits take, in test/cost.sh. Their memory is only measured by hand.
 - The timers, and the "other rules" of NOTES.md.
 - That nothing panics, in the program or in `safety/`, and that the nodes of the proofs really do get
   through writes, flushes and joins.

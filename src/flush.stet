@@ -29,8 +29,8 @@ fn furthest_run(reports: [Report?], sender: Seat) -> Run {
   furthest
 }
 
-// Drafts an ending from the reports, which are by seat. Only those who reported survive, since
-// anyone else may have received something that the closing set lacks.
+// Drafts an ending from the reports, which are by seat. Only those who reported can survive,
+// since anyone else may have received something that the closing set lacks.
 pub fn Ending.new(reports: [Report?], take newcomers: List<Name>) -> Ending {
   Ending {
     survivors: reports.map(report => report is not none),
