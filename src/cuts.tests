@@ -130,3 +130,13 @@ test "bad links that no majority is free of pause nobody, and a heal costs nobod
   outcome = simulation.run(Script { founders: names(4), steps }, u64(each(0..10)))
   expect outcome.is_settled and outcome.histories.all(history => history.entries.size == 1)
 }
+
+test "one member's links that are cut one by one can leave a view of two stuck until a heal" {
+  founders = names(3)
+  steps: List<Step> = [:network(:cut("n1", "n0")), :wait(500), :network(:cut("n0", "n2"))]
+  stuck = simulation.run(Script { founders, steps }, 1)
+  expect not stuck.is_settled and last_view(stuck).0.members == ["n0", "n2"]
+
+  healed = Script { founders, steps: steps + [:wait(5000), :network(:heal)] }
+  expect check_recovery(healed, 1).0.is_settled
+}
