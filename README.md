@@ -182,14 +182,16 @@ rule held" means those eight. It doesn't judge whether a group that's "still not
 - Rule 7, that the group gets going again, and has then delivered all that was sent in its last view.
   Generated scripts, including ones that crash most of a growing group, have to settle exactly when
   the rule gives them no excuse.
-- That a write is delivered within 60 ms on the default network, and at once in a group of one, and that
-  other senders' writes don't hold up a send at its receivers.
-- Rules 10 to 12: that no message vanishes, that retried ones keep their order and kind and go ahead of
+- That with the default delays and no fault or flush, every member delivers a write within 60 ms, even
+  if the others send nothing. A group of one delivers it at once.
+- That other senders' writes don't hold up a send at its receivers.
+- Rules 10 and 11: that no message vanishes, that retried ones keep their order and kind and go ahead of
   later ones, and that nothing is multicast again without `--retry`.
 - That a node retries all that it can know to be lost. One that retried nothing would pass the proofs.
 - Rule 13, on drawn cuts: that the views stop changing, and that the group gets past one member's bad
-  links. With the default delays, it gets past a single one within a second.
-- Rule 14, that on a sound network only a crash costs a member its place, and that a node that has
+  links. With the default delays and no other fault or join, a group of three or more installs a view
+  without one end of a single cut link within a second.
+- Rule 12, that on a sound network only a crash costs a member its place, and that a node that has
   stopped asking to join isn't proposed.
 - That a run is only called "settled" once its last faults have taken effect, and its slowest packets
   have arrived. Random loss or long random delays that are left on could still unsettle it later.
