@@ -1,9 +1,5 @@
-import ./history { Happening, Outcome }
-import ./recovery
-
-fn checked_run(seed: u64, members: MemberCount, incidents: Size) -> Outcome {
-  recovery.check_recovery(script(seed, members, incidents), seed).0
-}
+import ./checks { check_recovery }
+import ./history { Happening }
 
 type SmallGroup = u32 where 1 <= it <= 7
 type FewIncidents = Int where 0 <= it <= 8
@@ -14,14 +10,14 @@ test "every run keeps the rules, and settles if a majority is left" (
   incidents: FewIncidents,
 ) {
   set_time_limit(120s)
-  _ = checked_run(seed, members, incidents)
+  _ = check_recovery(script(seed, members, incidents), seed)
 }
 
 test "the scripts reach the hard cases, and most of them settle" {
   set_time_limit(120s)
   var happenings = List<Happening>(), settled = 0
   for seed in 0..60 {
-    outcome = checked_run(u64(seed), 5, 8)
+    outcome = check_recovery(script(u64(seed), 5, 8), u64(seed)).outcome
     settled += Int(outcome.is_settled)
     for history in outcome.histories {
       happenings.extend(history.entries.map(entry => entry.happening))
@@ -40,7 +36,7 @@ test "every run with writes keeps the rules, and settles if a majority is left" 
   incidents: FewIncidents,
 ) {
   set_time_limit(120s)
-  _ = recovery.check_recovery(with_writes(script(seed, members, incidents), seed), seed)
+  _ = check_recovery(with_writes(script(seed, members, incidents), seed), seed)
 }
 
 test "the scripts with writes reach the hard cases" {
@@ -48,7 +44,7 @@ test "the scripts with writes reach the hard cases" {
   var happenings = List<Happening>()
   for seed in 0..30 {
     mixed = with_writes(script(u64(seed), 5, 8), u64(seed))
-    for history in recovery.check_recovery(mixed, u64(seed)).0.histories {
+    for history in check_recovery(mixed, u64(seed)).outcome.histories {
       happenings.extend(history.entries.map(entry => entry.happening))
     }
   }

@@ -1,12 +1,12 @@
 // What the group does about links that stay cut, on a network that's otherwise sound.
 import random
-import ./audit { Audit }
+import ./audit { Audit, Stay }
+import ./checks { check_recovery }
 import ./history { Outcome }
 import ./network { Delay }
-import ./recovery { check_recovery }
 import ./script { Script, Step }
 import ./simulation
-import ./view { Name, View }
+import ./view { Name }
 
 data Cut { from: Name, to: Name }
 
@@ -38,12 +38,11 @@ fn cutting(edit rng: random.Rng, nodes: [Name], cuts: [Cut], longest_gap: Size) 
   steps
 }
 
-// Returns the last view that anyone installed, and when it was first installed.
-fn last_view(outcome: Outcome) -> (View, Int) {
+// Returns the stay that began the last view that anyone installed.
+fn last_install(outcome: Outcome) -> Stay {
   audit = Audit(outcome.histories)
   expect audit.violations == []
-  first = audit.views[audit.views.size].min_by(stay => stay.installed_ms) else never
-  (first.view, first.installed_ms)
+  audit.views[audit.views.size].min_by(stay => stay.installed_ms) else never
 }
 
 // The earliest seat has the most bad links, since it's the first to try to lead. Some of the nodes
@@ -66,8 +65,11 @@ test "whatever links stay cut, the views stop changing, and a heal mends the gro
   longest_gap = if rng.below(4) == 0 { 200 } else { 0 }
   steps = joins + cutting(edit rng, nodes, cuts, longest_gap) + [:wait(5000)]
   outcome = simulation.run(Script { founders, steps }, seed)
-  expect outcome.is_settled or last_view(outcome).1 < outcome.ms - 5000
-  expect check_recovery(Script { founders, steps: steps + [:network(:heal)] }, seed).0.is_settled
+  expect outcome.is_settled or last_install(outcome).installed_ms < outcome.ms - 5000
+  expect check_recovery(
+    Script { founders, steps: steps + [:network(:heal)] },
+    seed,
+  ).outcome.is_settled
 }
 
 test "if one member is at an end of every cut link, the group goes on without them" (seed: u64) {
@@ -83,7 +85,7 @@ test "if one member is at an end of every cut link, the group goes on without th
   var steps = cutting(edit rng, founders, cuts, longest_gap) + [:wait(5000)]
   for name in founders { steps.push(:write(name, "last")) }
   outcome = simulation.run(Script { founders, steps }, seed)
-  (view, _) = last_view(outcome)
+  view = last_install(outcome).view
   if cuts.any(cut => view.has(cut.from) and view.has(cut.to)) {
     // Earlier cuts have shrunk the view to two, so the rest of it aren't a majority.
     expect longest_gap > 0 and view.members.size == 2
@@ -119,7 +121,7 @@ test "a view without one end of a cut link is installed within a second" (seed: 
   // Whatever hasn't happened by then never does.
   for name in nodes { steps.push(:crash(name)) }
   outcome = simulation.run(Script { founders, steps }, seed)
-  (view, _) = last_view(outcome)
+  view = last_install(outcome).view
   expect view.members.size == nodes.size - 1 and view.has(a) != view.has(b)
   expect Audit(outcome.histories).views[view.number].size == view.members.size
 }
@@ -135,8 +137,8 @@ test "one member's links that are cut one by one can leave a view of two stuck u
   founders = names(3)
   steps: List<Step> = [:network(:cut("n1", "n0")), :wait(500), :network(:cut("n0", "n2"))]
   stuck = simulation.run(Script { founders, steps }, 1)
-  expect not stuck.is_settled and last_view(stuck).0.members == ["n0", "n2"]
+  expect not stuck.is_settled and last_install(stuck).view.members == ["n0", "n2"]
 
   healed = Script { founders, steps: steps + [:wait(5000), :network(:heal)] }
-  expect check_recovery(healed, 1).0.is_settled
+  expect check_recovery(healed, 1).outcome.is_settled
 }

@@ -1,119 +1,15 @@
-// Rule 7 in NOTES.md, which says when the group has to get going again. It's worked out from the
-// histories alone.
+// Rule 7 in NOTES.md, which says when the group has to get going again. These scripts push it
+// to the edge of that rule, and `check_recovery` judges each run.
 import random
-import ./audit { Audit, Stay, deciding_ballot }
+import ./audit { Audit }
 import ./chaos
-import ./history { History, Outcome }
-import ./message { Message }
+import ./checks { Excuse, check_recovery }
 import ./network { Delay }
 import ./script { Phase, Script, Step, Trap }
-import ./simulation
 import ./view { Name }
 
-pub type Excuse = no_majority | closing_set_lost
-
-fn is_most(some_members: [Name], members: [Name]) -> Bool { 2 * some_members.size > members.size }
-
-// Returns why the group needn't be running at the end of a script that leaves the network sound.
-pub fn excuse(outcome: Outcome, audit: Audit) -> Excuse? {
-  running =
-    outcome.histories.filter(history => history.fate != :crashed).map(history => history.name)
-  reached = audit.views.keys().filter(number => audit.views[number].any(it => running.has(it.name)))
-  current = reached.max() else return if running.is_empty() { none } else { :no_majority }
-  for number in current..=audit.views.size {
-    members = audit.views[number][0].view.members
-    if not is_most(members.filter(name => running.has(name)), members) { return :no_majority }
-  }
-
-  before = audit.views.get(current - 1) else return none
-  if before.any(stay => running.has(stay.name) and has_closing_set(stay, before)) { return none }
-
-  stays = audit.views[current]
-  able = stays[0].view.members.filter(name => {
-    running.has(name) and (stays.any(stay => stay.name == name) or not before[0].view.has(name))
-  })
-
-  if is_most(able, stays[0].view.members) { none } else { :closing_set_lost }
-}
-
-// Every ballot from the deciding one on has the same ending.
-fn has_closing_set(stay: Stay, peers: [Stay]) -> Bool {
-  deciding = deciding_ballot(peers, Int.max_value()) else panic("the view has ended")
-  stay.accepted_ms.any((ballot, _) => ballot >= deciding)
-    or peers.any(peer => peer.passes_on and has_delivered_all(stay, peer))
-}
-
-fn has_delivered_all(stay: Stay, peer: Stay) -> Bool {
-  peer.delivered.all((sender, messages) => {
-    (stay.delivered.get(sender) else []).first_items(messages.size) == messages
-  })
-}
-
-// Runs a script that leaves the network sound, and returns its excuse if the group is stuck.
-pub fn check_recovery(script: Script, seed: u64, retries: Bool = false) -> (Outcome, Excuse?) {
-  outcome = simulation.run(script, seed, retries)
-  audit = Audit(outcome.histories)
-  reason = excuse(outcome, audit)
-  expect audit.violations == []
-  expect outcome.is_settled == (reason is none)
-  if outcome.is_settled { check_settled(outcome, audit) }
-  for history in outcome.histories { check_sends(script, history, retries) }
-  (outcome, reason)
-}
-
-// The running nodes make up the last view, and have each delivered all that was sent in it.
-fn check_settled(outcome: Outcome, audit: Audit) {
-  running = outcome.histories.filter(history => history.fate != :crashed)
-  if running.is_empty() { return }
-
-  stays = audit.views[audit.views.size]
-  expect running.all(
-    history => history.fate == :running
-      and history.unsent.is_empty()
-      and history.in_doubt.is_empty()
-  )
-  expect stays.map(stay => stay.name) == running.map(history => history.name)
-  for stay in stays {
-    expect stay.view.members.size == running.size
-    for sender in stays {
-      expect (stay.delivered.get(sender.name) else []) == sender.sent
-    }
-  }
-}
-
-// A node multicasts its messages in the script's order, and still holds any that it hasn't. To
-// retry some, it goes back to the first of them, and carries on from there.
-fn check_sends(script: Script, history: History, retries: Bool) {
-  asked = script.steps.filter_map(step => match step {
-    :send(name, text) if name == history.name => Message { kind: :send, text }
-    :write(name, text) if name == history.name => Message { kind: :write, text }
-    else => none
-  })
-
-  var sent = List<Text>()
-  for entry in history.entries {
-    if entry.happening is :sent(message) {
-      expect asked.get(sent.size) == message
-      sent.push(message.text)
-    } else if entry.happening is :retrying(_) {
-      expect retries and sent.pop() is not none
-    }
-  }
-
-  expect sent + history.unsent == asked.map(message => message.text)
-
-  // Each one that it multicast is either delivered here or in doubt, once.
-  resolved: List<Text> = history.entries.filter_map(entry => match entry.happening {
-    :event(:delivered(delivery)) if delivery.sender == history.name => delivery.text
-    :in_doubt(text) => text
-    else => none
-  })
-
-  expect resolved + history.in_doubt == sent
-}
-
 fn stuck_for(founders: [Name], steps: [Step]) -> Excuse? {
-  check_recovery(Script { founders, steps }, 1).1
+  check_recovery(Script { founders, steps }, 1).excuse
 }
 
 test "a view of two is stuck without either member" {
@@ -165,9 +61,9 @@ fn only_eve_has_the_closing_set(last: Step) -> List<Step> {
 
 test "a write that's in doubt doesn't keep its sender from passing on the closing set" {
   steps = only_eve_has_the_closing_set(:write("eve", "y"))
-  (outcome, reason) =
-    check_recovery(Script { founders: ["ann", "bob", "cy", "dee", "eve"], steps }, 1)
-  expect reason is none and outcome.histories[4].entries.any(it => it.happening == :in_doubt("y"))
+  run = check_recovery(Script { founders: ["ann", "bob", "cy", "dee", "eve"], steps }, 1)
+  expect run.excuse is none
+  expect run.outcome.histories[4].entries.any(it => it.happening == :in_doubt("y"))
 }
 
 test "nor does a send that it has delivered, and that the closing set lacks" {
@@ -220,7 +116,7 @@ test "many of those groups get going again, and many are stuck" {
   set_time_limit(120s)
   var settled = 0
   for seed in 0..200 {
-    settled += Int(check_recovery(harsh_script(u64(seed)), u64(seed)).0.is_settled)
+    settled += Int(check_recovery(harsh_script(u64(seed)), u64(seed)).outcome.is_settled)
   }
 
   expect 60 < settled < 140
@@ -250,7 +146,7 @@ test "on a sound network, however slow, only a crash costs a member its place" (
   high: SoundDelay,
 ) {
   set_time_limit(120s)
-  (outcome, _) = check_recovery(slow_script(seed, high), seed)
+  outcome = check_recovery(slow_script(seed, high), seed).outcome
   expect outcome.is_settled
   for history in outcome.histories {
     expect not history.entries.any(entry => entry.happening is :event(:excluded(_, _)))
@@ -280,7 +176,7 @@ test "a node that has gone is only admitted if it was proposed while it was stil
   steps.extend(leaving)
   steps.push(:wait(1000))
   steps.extend(joiners.map(name => Step.crash(name)))
-  (outcome, _) = check_recovery(Script { founders, steps }, seed)
+  outcome = check_recovery(Script { founders, steps }, seed).outcome
 
   // A leader accepts its own proposal at once. A last knock takes 5 ms, and the timeout is 100.
   views = Audit(outcome.histories).views

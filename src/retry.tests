@@ -3,15 +3,16 @@
 import random
 import ./audit { Audit }
 import ./chaos
+import ./checks { check_recovery }
 import ./history { Happening, Outcome }
 import ./node { Place }
-import ./recovery
 import ./script { Script, Step }
 import ./view { Name }
 
+// Expects that no node delivers a message twice, and that no write has two places.
 // `check_recovery` sees to it that no message vanishes, and that they go out in order.
-fn checked_run(script: Script, seed: u64) -> Outcome {
-  outcome = recovery.check_recovery(script, seed, retries: true).0
+fn run_with_retries(script: Script, seed: u64) -> Outcome {
+  outcome = check_recovery(script, seed, retries: true).outcome
   var places = Map<Text, Place?>()
   for history in outcome.histories {
     var seen = Set<Text>()
@@ -80,7 +81,7 @@ test "busy members that are cut off retry what was lost, and nothing is delivere
   seed: u64,
 ) {
   set_time_limit(120s)
-  outcome = checked_run(busy_script(seed), seed)
+  outcome = run_with_retries(busy_script(seed), seed)
   expect outcome.is_settled
   check_doubts(outcome)
 }
@@ -89,7 +90,7 @@ test "those scripts have messages that are retried, and some that stay in doubt"
   set_time_limit(120s)
   var happenings = List<Happening>()
   for seed in 0..20 {
-    for history in checked_run(busy_script(u64(seed)), u64(seed)).histories {
+    for history in run_with_retries(busy_script(u64(seed)), u64(seed)).histories {
       happenings.extend(history.entries.map(entry => entry.happening))
     }
   }
@@ -100,5 +101,5 @@ test "those scripts have messages that are retried, and some that stay in doubt"
 
 test "retries keep the rules through crashes and a bad network" (seed: u64) {
   set_time_limit(120s)
-  _ = checked_run(chaos.with_writes(chaos.script(seed, 5, 8), seed), seed)
+  _ = run_with_retries(chaos.with_writes(chaos.script(seed, 5, 8), seed), seed)
 }
