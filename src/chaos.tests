@@ -1,5 +1,6 @@
 import ./checks { check_recovery }
 import ./history { Happening }
+import ./runs { happenings_in }
 
 type SmallGroup = u32 where 1 <= it <= 7
 type FewIncidents = Int where 0 <= it <= 8
@@ -19,9 +20,7 @@ test "the scripts reach the hard cases, and most of them settle" {
   for seed in 0..60 {
     outcome = check_recovery(script(u64(seed), 5, 8), u64(seed)).outcome
     settled += Int(outcome.is_settled)
-    for history in outcome.histories {
-      happenings.extend(history.entries.map(entry => entry.happening))
-    }
+    happenings.extend(happenings_in(outcome))
   }
 
   expect settled > 30
@@ -44,9 +43,7 @@ test "the scripts with writes reach the hard cases" {
   var happenings = List<Happening>()
   for seed in 0..30 {
     mixed = with_writes(script(u64(seed), 5, 8), u64(seed))
-    for history in check_recovery(mixed, u64(seed)).outcome.histories {
-      happenings.extend(history.entries.map(entry => entry.happening))
-    }
+    happenings.extend(happenings_in(check_recovery(mixed, u64(seed)).outcome))
   }
 
   expect happenings.any(it => it is :in_doubt(_))

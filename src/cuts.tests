@@ -4,13 +4,12 @@ import ./audit { Audit, Stay }
 import ./checks { check_recovery }
 import ./history { Outcome }
 import ./network { Delay }
+import ./runs { numbered }
 import ./script { Script, Step }
 import ./simulation
 import ./view { Name }
 
 data Cut { from: Name, to: Name }
-
-fn names(count: Size) -> List<Name> { List.filled_by(count, seat => "n{seat}") }
 
 // Cuts the link between two nodes in one direction, the other or both.
 fn cuts_between(edit rng: random.Rng, a: Name, b: Name) -> List<Cut> {
@@ -50,7 +49,7 @@ fn last_install(outcome: Outcome) -> Stay {
 test "whatever links stay cut, the views stop changing, and a heal mends the group" (seed: u64) {
   set_time_limit(120s)
   var rng = random.stream(seed, 7), cuts = List<Cut>()
-  nodes = names(rng.between(3, 7))
+  nodes = numbered("n", rng.between(3, 7))
   percent = rng.sample([0, 10, 20, 40], 1)[0]
   for seat, a in nodes {
     for b in nodes[seat + 1..] {
@@ -75,7 +74,7 @@ test "whatever links stay cut, the views stop changing, and a heal mends the gro
 test "if one member is at an end of every cut link, the group goes on without them" (seed: u64) {
   set_time_limit(120s)
   var rng = random.stream(seed, 8), cuts = List<Cut>()
-  founders = names(rng.between(3, 7))
+  founders = numbered("n", rng.between(3, 7))
   hub = founders[if rng.below(2) == 0 { 0 } else { rng.below(founders.size) }]
   for other in rng.sample(founders.filter(it => it != hub), rng.between(1, founders.size - 1)) {
     cuts.extend(cuts_between(edit rng, hub, other))
@@ -107,7 +106,7 @@ test "if one member is at an end of every cut link, the group goes on without th
 test "a view without one end of a cut link is installed within a second" (seed: u64) {
   set_time_limit(120s)
   var rng = random.stream(seed, 9)
-  nodes = names(rng.between(3, 16))
+  nodes = numbered("n", rng.between(3, 16))
   [a, b] = rng.sample(nodes, 2) else panic("there are three nodes")
   founders = if rng.below(2) == 0 { nodes } else { nodes[..nodes.size - 1] }
   cut_ms = rng.between(60, 300)
@@ -129,12 +128,12 @@ test "a view without one end of a cut link is installed within a second" (seed: 
 test "bad links that no majority is free of pause nobody, and a heal costs nobody a place" {
   var steps: List<Step> = [:network(:cut("n1", "n3")), :network(:cut("n1", "n2"))]
   steps.extend([:network(:cut("n2", "n3")), :wait(2000), :network(:heal)])
-  outcome = simulation.run(Script { founders: names(4), steps }, u64(each(0..10)))
+  outcome = simulation.run(Script { founders: numbered("n", 4), steps }, u64(each(0..10)))
   expect outcome.is_settled and outcome.histories.all(history => history.entries.size == 1)
 }
 
 test "one member's links that are cut one by one can leave a view of two stuck until a heal" {
-  founders = names(3)
+  founders = numbered("n", 3)
   steps: List<Step> = [:network(:cut("n1", "n0")), :wait(500), :network(:cut("n0", "n2"))]
   stuck = simulation.run(Script { founders, steps }, 1)
   expect not stuck.is_settled and last_install(stuck).view.members == ["n0", "n2"]

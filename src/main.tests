@@ -1,12 +1,9 @@
 // These tests run the real main on a simulated machine.
 import system { FakeStdout }
 import server/scenarios { CommandResult, run_command, start_command, write_file }
+import ./command { expect_log, with_tool }
 import ./history { Entry, History }
 import ./view { View }
-
-fn with_tool(scene: fn()) {
-  scenarios.run(main, autostart: false, files: [("alone", "members ann\nsend ann hi\n")], scene)
-}
 
 test "it prints each member's deliveries view by view" with scenarios {
   script = """
@@ -122,6 +119,7 @@ test "bad input exits with 2" with scenarios {
 
 test "a reader that goes away ends the tool with 141" with scenarios {
   with_tool(() => {
+    write_file("alone", "members ann\nsend ann hi\n")
     process = start_command("run alone")
     process.close_output()
     expect process.wait_for_exit(1m) == 141
@@ -189,16 +187,6 @@ test "what's in doubt at the end comes before what was never sent" with scenario
         every rule held
 
         """,
-    }
-  })
-}
-
-// Runs a script with each seed, and expects this log.
-fn expect_log(script: Str, log: Str, options: Str = "") {
-  with_tool(() => {
-    for seed in 1..8 {
-      expect run_command("run --log --seed {seed}{options}", input: script)
-        == CommandResult { stdout: "{log}\n" }
     }
   })
 }

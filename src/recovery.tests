@@ -5,6 +5,7 @@ import ./audit { Audit }
 import ./chaos
 import ./checks { Excuse, check_recovery }
 import ./network { Delay }
+import ./runs { five, numbered }
 import ./script { Phase, Script, Step, Trap }
 import ./view { Name }
 
@@ -61,14 +62,14 @@ fn only_eve_has_the_closing_set(last: Step) -> List<Step> {
 
 test "a write that's in doubt doesn't keep its sender from passing on the closing set" {
   steps = only_eve_has_the_closing_set(:write("eve", "y"))
-  run = check_recovery(Script { founders: ["ann", "bob", "cy", "dee", "eve"], steps }, 1)
+  run = check_recovery(Script { founders: five, steps }, 1)
   expect run.excuse is none
   expect run.outcome.histories[4].entries.any(it => it.happening == :in_doubt("y"))
 }
 
 test "nor does a send that it has delivered, and that the closing set lacks" {
   steps = only_eve_has_the_closing_set(:send("eve", "y"))
-  expect stuck_for(["ann", "bob", "cy", "dee", "eve"], steps) is none
+  expect stuck_for(five, steps) is none
 }
 
 // Unlike the scripts of `chaos`, these crash any number of nodes, and pack their faults into the
@@ -76,8 +77,8 @@ test "nor does a send that it has delivered, and that the closing set lacks" {
 fn harsh_script(seed: u64) -> Script {
   var rng = random.stream(seed, 3)
   var steps: List<Step> = [:network(:delay(Delay { low: 1, high: 2 }))]
-  founders = List.filled_by(rng.between(1, 4), seat => "f{seat}")
-  newcomers = List.filled_by(rng.between(1, 4), index => "n{index}")
+  founders = numbered("f", rng.between(1, 4))
+  newcomers = numbered("n", rng.between(1, 4))
   names = founders + newcomers
   for name in newcomers { steps.push(:join(name)) }
   for seat, name in founders {
@@ -127,7 +128,7 @@ type SoundDelay = u32 where it <= 80
 // Up to two of five members crash, at any point, and up to two nodes join. No packet is lost.
 fn slow_script(seed: u64, high: SoundDelay) -> Script {
   var rng = random.stream(seed, 4)
-  founders = List.filled_by(5, seat => "f{seat}")
+  founders = numbered("f", 5)
   low = if rng.below(2) == 0 { high } else { u32(rng.between(0, high)) }
   var steps: List<Step> = [:network(:delay(Delay { low, high }))]
   for index, name in rng.sample(founders, 2) {
@@ -158,8 +159,8 @@ test "a node that has gone is only admitted if it was proposed while it was stil
 ) {
   set_time_limit(120s)
   var rng = random.stream(seed, 5)
-  founders = List.filled_by(rng.between(2, 5), seat => "f{seat}")
-  joiners = List.filled_by(rng.between(1, 5), index => "n{index}")
+  founders = numbered("f", rng.between(2, 5))
+  joiners = numbered("n", rng.between(1, 5))
 
   // The joiners go away at about the time of their flush, and a fault holds that up.
   gone_ms = rng.between(20, 50)

@@ -6,8 +6,8 @@ import ./chaos
 import ./checks { check_recovery }
 import ./history { Happening, Outcome }
 import ./node { Place }
+import ./runs { five, happenings_in }
 import ./script { Script, Step }
-import ./view { Name }
 
 // Expects that no node delivers a message twice, and that no write has two places.
 // `check_recovery` sees to it that no message vanishes, and that they go out in order.
@@ -26,8 +26,6 @@ fn run_with_retries(script: Script, seed: u64) -> Outcome {
 
   outcome
 }
-
-const five: List<Name> = ["ann", "bob", "cy", "dee", "eve"]
 
 fn add_traffic(edit steps: List<Step>, edit rng: random.Rng, count: Size) {
   for _ in 0..count {
@@ -90,9 +88,7 @@ test "those scripts have messages that are retried, and some that stay in doubt"
   set_time_limit(120s)
   var happenings = List<Happening>()
   for seed in 0..20 {
-    for history in run_with_retries(busy_script(u64(seed)), u64(seed)).histories {
-      happenings.extend(history.entries.map(entry => entry.happening))
-    }
+    happenings.extend(happenings_in(run_with_retries(busy_script(u64(seed)), u64(seed))))
   }
 
   expect happenings.count(it => it is :retrying(_)) > 50

@@ -1,29 +1,7 @@
 import ./agreement { Ballot }
 import ./audit { Audit }
 import ./network { Delay }
-
-const five: List<Name> = ["ann", "bob", "cy", "dee", "eve"]
-
-// Sums up each node's views and deliveries, as in "[ann bob] hello 1.1:x=1 [bob]".
-fn stories(founders: [Name], steps: [Step], seed: u64 = 1, retries: Bool = false) -> List<Text> {
-  run(Script { founders, steps }, seed, retries).histories.map(history => {
-    history.entries.filter_map(entry => word_for(entry.happening)).join(" ")
-  })
-}
-
-fn word_for(happening: Happening) -> Text? {
-  match happening {
-    :event(:installed(view)) => "[{view.members.join(" ")}]"
-    :event(:delivered(delivery)) if delivery.place is some(place) =>
-      "{place.label()}:{delivery.text}"
-    :event(:delivered(delivery)) => delivery.text
-    :event(:excluded(_, _)) => "excluded"
-    :in_doubt(text) => "{text}?"
-    :retrying(text) => "{text}!"
-    :crashed(_) => "crashed"
-    else => none
-  }
-}
+import ./runs { five, stories, word_for }
 
 test "a message that reached one member outlives its sender" {
   steps: List<Step> = [
