@@ -5,7 +5,7 @@ import ./runs { happenings_in }
 type SmallGroup = u32 where 1 <= it <= 7
 type FewIncidents = Int where 0 <= it <= 8
 
-test "every run keeps the rules, and settles if a majority is left" (
+test "every generated script keeps the rules, and settles if a majority is left" (
   seed: u64,
   members: SmallGroup,
   incidents: FewIncidents,
@@ -14,7 +14,7 @@ test "every run keeps the rules, and settles if a majority is left" (
   _ = check_recovery(script(seed, members, incidents), seed)
 }
 
-test "the scripts reach the hard cases, and most of them settle" {
+test "generated scripts reach the hard cases, and most of them settle" {
   set_time_limit(120s)
   var happenings = List<Happening>(), settled = 0
   for seed in 0..60 {
@@ -29,7 +29,7 @@ test "the scripts reach the hard cases, and most of them settle" {
   expect happenings.any(it => it is :event(:excluded(_, _)))
 }
 
-test "every run with writes keeps the rules, and settles if a majority is left" (
+test "every generated script with writes keeps the rules, and settles if a majority is left" (
   seed: u64,
   members: SmallGroup,
   incidents: FewIncidents,
@@ -38,7 +38,7 @@ test "every run with writes keeps the rules, and settles if a majority is left" 
   _ = check_recovery(with_writes(script(seed, members, incidents), seed), seed)
 }
 
-test "the scripts with writes reach the hard cases" {
+test "generated scripts with writes reach the hard cases" {
   set_time_limit(120s)
   var happenings = List<Happening>()
   for seed in 0..30 {

@@ -25,7 +25,7 @@ test "a link is bad once it has been told of for a round trip, from either end o
   expect survey.bad_links() == [link(1, 2)]
 }
 
-test "it isn't if an end is silent, or has yet to send a heartbeat" {
+test "a link isn't bad if an end is silent, or has yet to send a heartbeat" {
   var survey = Survey(4)
   survey.note(1, suspects([2]))
   survey.pass(100)

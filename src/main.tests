@@ -5,7 +5,7 @@ import ./command { expect_log, with_tool }
 import ./history { Entry, History }
 import ./view { View }
 
-test "it prints each member's deliveries view by view" with scenarios {
+test "run prints each member's deliveries view by view" with scenarios {
   script = """
     members ann bob cy
     delay 2 2
@@ -56,7 +56,7 @@ test "it prints each member's deliveries view by view" with scenarios {
   })
 }
 
-test "it says why a group is stuck, and what was never sent" with scenarios {
+test "run says why a group is stuck, and what was never sent" with scenarios {
   script = "members ann bob\ncrash ann during install\ncrash bob\njoin cy\nwait 200\nsend ann hi"
   with_tool(() => {
     expect run_command("run", input: script) == CommandResult {
@@ -573,7 +573,7 @@ test "a group isn't settled while a packet that will stop it is on its way" with
   })
 }
 
-test "nor while a harmless one is" with scenarios {
+test "a group isn't settled while even a harmless packet is on its way" with scenarios {
   script = "members ann bob\ndelay 11000 11000\nwait 20\ndelay 1 5\n"
   (ending, state) = each(("", "still not settled"), ("wait 12000", "settled"))
   expect_log(script + ending, "{state}\nevery rule held")

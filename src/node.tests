@@ -196,11 +196,11 @@ test "a member that's left out has lost what the closing set lacks" {
   expect lost([write("a"), send("b"), write("c")], kept, was_alone: each(false, true)) == 3 - kept
 }
 
-test "it hasn't lost a send that it delivered itself" {
+test "a member that's left out hasn't lost a send that it delivered itself" {
   expect lost([send("a"), send("b"), write("c")], kept: 0, was_alone: each(false, true)) == 1
 }
 
-test "nor one that another member that's left out may have delivered" {
+test "a member that's left out hasn't lost a send that another one left out may have delivered" {
   messages = [write("a"), send("b"), write("c"), send("d")]
   expect lost(messages, kept: 1, was_alone: false, finished: 1) == 2
   expect lost(messages, kept: 1, was_alone: true, finished: 1) == 3

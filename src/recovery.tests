@@ -67,7 +67,7 @@ test "a write that's in doubt doesn't keep its sender from passing on the closin
   expect run.outcome.histories[4].entries.any(it => it.happening == :in_doubt("y"))
 }
 
-test "nor does a send that it has delivered, and that the closing set lacks" {
+test "a delivered send that the closing set lacks doesn't keep its sender from passing the set on" {
   steps = only_eve_has_the_closing_set(:send("eve", "y"))
   expect stuck_for(five, steps) is none
 }
@@ -108,12 +108,14 @@ test "a group that's hit as it grows is stuck only with an excuse" (seed: u64) {
   _ = check_recovery(harsh_script(seed), seed)
 }
 
-test "so is one that has writes on their way" (seed: u64) {
+test "a group that's hit as it grows, with writes on their way, is stuck only with an excuse" (
+  seed: u64,
+) {
   set_time_limit(120s)
   _ = check_recovery(chaos.with_writes(harsh_script(seed), seed), seed)
 }
 
-test "many of those groups get going again, and many are stuck" {
+test "many groups that are hit as they grow get going again, and many are stuck" {
   set_time_limit(120s)
   var settled = 0
   for seed in 0..200 {

@@ -84,7 +84,7 @@ test "busy members that are cut off retry what was lost, and nothing is delivere
   check_doubts(outcome)
 }
 
-test "those scripts have messages that are retried, and some that stay in doubt" {
+test "busy members that are cut off retry many messages, and leave some in doubt" {
   set_time_limit(120s)
   var happenings = List<Happening>()
   for seed in 0..20 {

@@ -168,7 +168,7 @@ test "a survivor gets into a view that only a newcomer knows of" {
   ]
 }
 
-test "it first delivers a message that it has only seen in the proposal" {
+test "a survivor that a newcomer brings in first delivers what only the proposal showed it" {
   ann = run(Script { founders: five[..2], steps: only_cy_is_told }, 1).histories[0]
   pause =
     ann.entries.first_where(entry => entry.happening is :event(:paused)) else panic("no flush")
@@ -361,7 +361,7 @@ test "a crash during a multicast springs on a write, which its sender never deli
     == ["[ann] 1.1:x crashed"]
 }
 
-test "it springs on a send that's waiting behind a write" {
+test "a crash during a multicast springs on a send that's waiting behind a write" {
   steps: List<Step> = [
     :write("ann", "x"),
     :crash_during("ann", Trap { phase: :multicast }),
@@ -370,7 +370,7 @@ test "it springs on a send that's waiting behind a write" {
   expect stories(five[..3], steps)[..2] == ["[ann bob cy] crashed", "[ann bob cy] 1.1:x [bob cy]"]
 }
 
-test "it doesn't spring as a node resends its earlier write, or delivers it, even in a flush" {
+test "a crash during a multicast doesn't spring as an earlier write is resent or delivered" {
   is_flushed = each(false, true)
   var steps: List<Step> = [:network(:cut("ann", "bob")), :write("ann", "x"), :network(:heal)]
   if is_flushed { steps.push(:crash("cy")) }

@@ -84,7 +84,7 @@ test "the ledger keeps up with the nodes, whatever reaches them" (seed: u64) {
   expect cluster.hosts.map(host => host.node.view.number).max() == cluster.ledger.groups.size
 }
 
-test "those runs pass through several views, and leave members out" {
+test "clusters whose nodes are cut off in turn pass through several views, and leave members out" {
   clusters = List.filled_by(10, seed => churn(u64(seed)))
   expect clusters.any(cluster => cluster.ledger.groups.size > 3)
   expect clusters.any(cluster => cluster.hosts[0].past.any(it => it is :notify(:excluded(_, _))))
