@@ -1,13 +1,62 @@
 // What the group does about links that stay cut, on a network that's otherwise sound.
 import random
+import server/scenarios { CommandResult, run_command }
 import ./audit { Audit, Stay }
 import ./checks { check_recovery }
+import ./command { expect_log, with_tool }
 import ./history { Outcome }
 import ./network { Delay }
-import ./runs { numbered }
+import ./runs { five, numbered, stories }
 import ./script { Script, Step }
 import ./simulation
 import ./view { Name }
+
+test "members that can't talk to each other don't stay in a view, or keep trading places" {
+  steps: List<Step> = [:network(:cut("bob", "cy")), :wait(5000)]
+  expect stories(five[..3], steps, u64(each(0..10)))[0].count("[") == 2
+}
+
+const three_bad_links = "members a b c d e f\ncut c a\ncut d a\ncut a e\nwait 5000\n"
+
+test "a member with three bad links is left out until they're mended" with scenarios {
+  set_time_limit(120s)
+  (ending, log) = each(
+    ("write a x", "a never sent: x\nstill not settled"),
+    ("write b x", "2.1 from b, at b c d e f: x\nstill not settled"),
+    ("crash a\ncrash b\ncrash c", "settled"),
+    ("write a x\nheal", "3.1 from a, at a b c d e f: x\nsettled"),
+  )
+  expect_log(three_bad_links + ending, "{log}\nevery rule held")
+}
+
+// Half of the founders crash after a second, so only a view without one of the two can go on.
+test "a link that's cut between the last two of fifty members is soon got round" with scenarios {
+  set_time_limit(120s)
+  var script = "members {List.filled_by(50, seat => "n{seat + 1}").join(" ")}\n"
+  script.add("cut n49 n50\nwait 1000\n")
+  for number in 26..=50 { script.add("crash n{number}\n") }
+  with_tool(() => {
+    expect run_command("run --log", input: script)
+      == CommandResult { stdout: "settled\nevery rule held\n" }
+  })
+}
+
+test "bad links that no majority is free of pause nobody, and a heal costs nobody a place" {
+  var steps: List<Step> = [:network(:cut("n1", "n3")), :network(:cut("n1", "n2"))]
+  steps.extend([:network(:cut("n2", "n3")), :wait(2000), :network(:heal)])
+  outcome = simulation.run(Script { founders: numbered("n", 4), steps }, u64(each(0..10)))
+  expect outcome.is_settled and outcome.histories.all(history => history.entries.size == 1)
+}
+
+test "one member's links that are cut one by one can leave a view of two stuck until a heal" {
+  founders = numbered("n", 3)
+  steps: List<Step> = [:network(:cut("n1", "n0")), :wait(500), :network(:cut("n0", "n2"))]
+  stuck = simulation.run(Script { founders, steps }, 1)
+  expect not stuck.is_settled and last_install(stuck).view.members == ["n0", "n2"]
+
+  healed = Script { founders, steps: steps + [:wait(5000), :network(:heal)] }
+  expect check_recovery(healed, 1).outcome.is_settled
+}
 
 data Cut { from: Name, to: Name }
 
@@ -123,21 +172,4 @@ test "a view without one end of a cut link is installed within a second" (seed: 
   view = last_install(outcome).view
   expect view.members.size == nodes.size - 1 and view.has(a) != view.has(b)
   expect Audit(outcome.histories).views[view.number].size == view.members.size
-}
-
-test "bad links that no majority is free of pause nobody, and a heal costs nobody a place" {
-  var steps: List<Step> = [:network(:cut("n1", "n3")), :network(:cut("n1", "n2"))]
-  steps.extend([:network(:cut("n2", "n3")), :wait(2000), :network(:heal)])
-  outcome = simulation.run(Script { founders: numbered("n", 4), steps }, u64(each(0..10)))
-  expect outcome.is_settled and outcome.histories.all(history => history.entries.size == 1)
-}
-
-test "one member's links that are cut one by one can leave a view of two stuck until a heal" {
-  founders = numbered("n", 3)
-  steps: List<Step> = [:network(:cut("n1", "n0")), :wait(500), :network(:cut("n0", "n2"))]
-  stuck = simulation.run(Script { founders, steps }, 1)
-  expect not stuck.is_settled and last_install(stuck).view.members == ["n0", "n2"]
-
-  healed = Script { founders, steps: steps + [:wait(5000), :network(:heal)] }
-  expect check_recovery(healed, 1).outcome.is_settled
 }

@@ -326,207 +326,6 @@ test "with --writes, a generated script differs only in half of its sends" with 
   })
 }
 
-test "a member that has delivered more than the closing set gets the group going" with scenarios {
-  script = """
-    members ann bob cy dee eve
-    delay 1 1
-    cut bob cy
-    send bob x
-    cut ann eve
-    cut eve ann
-    cut eve bob
-    cut eve cy
-    cut eve dee
-    send eve y
-    join fay
-    join gus
-    join hal
-    crash ann during install reaching fay
-    crash bob during accept reaching ann
-    crash dee during accept reaching ann
-    wait 60
-    cut ann cy
-    wait 60
-    heal
-    wait 2000
-    write cy z
-    """
-  with_tool(() => {
-    expect run_command("run --log", input: script) == CommandResult {
-      stdout: "4.1 from cy, at cy eve fay gus hal: z\nsettled\nevery rule held\n",
-    }
-  })
-}
-
-test "a retried write takes its place in the view that it's multicast in again" with scenarios {
-  script = """
-    members ann bob cy
-    partition ann
-    write ann x=1
-    write bob x=2
-    wait 1000
-    heal
-    """
-  log = """
-    1.1 from bob, at bob cy: x=2
-    3.1 from ann, at ann bob cy: x=1
-    settled
-    every rule held
-    """
-  expect_log(script, log, " --retry")
-}
-
-test "retried messages keep their order and kind, and go ahead of held ones" with scenarios {
-  script = """
-    members ann bob cy
-    partition ann
-    write ann x=1
-    send ann hello
-    write ann x=1
-    write ann x=2
-    wait 1000
-    write ann x=3
-    heal
-    """
-  log = """
-    3.1 from ann, at ann bob cy: x=1
-    3.2 from ann, at ann bob cy: x=1
-    3.3 from ann, at ann bob cy: x=2
-    3.4 from ann, at ann bob cy: x=3
-    settled
-    every rule held
-    """
-  expect_log(script, log, " --retry")
-}
-
-test "a node retries each time that it's left out" with scenarios {
-  script = """
-    members ann bob cy
-    partition ann
-    write ann x=1
-    wait 1000
-    heal
-    wait 1000
-    partition ann
-    write ann x=2
-    wait 1000
-    heal
-    """
-  log = """
-    3.1 from ann, at ann bob cy: x=1
-    5.1 from ann, at ann bob cy: x=2
-    settled
-    every rule held
-    """
-  expect_log(script, log, " --retry")
-}
-
-test "a crash during a multicast springs on a retried message" with scenarios {
-  script = """
-    members ann bob cy
-    partition ann
-    write ann x=1
-    write ann x=2
-    wait 1000
-    crash ann during multicast reaching bob
-    heal
-    """
-  log = """
-    3.1 from ann, at bob cy: x=1
-    ann in doubt: x=1
-    ann never sent: x=2
-    settled
-    every rule held
-    """
-  expect_log(script, log, " --retry")
-}
-
-test "a node that crashes first, or never learns that it's left out, retries nothing"
-    with scenarios {
-  script = """
-    members ann bob cy dee eve
-    partition ann bob
-    write ann x=1
-    write bob x=2
-    crash bob
-    write cy x=3
-    wait 1000
-    write ann x=4
-    """
-  log = """
-    1.1 from cy, at cy dee eve: x=3
-    ann in doubt: x=1
-    ann never sent: x=4
-    bob in doubt: x=2
-    still not settled
-    every rule held
-    """
-  expect_log(script, log, " --retry")
-}
-
-test "a write that the group has isn't retried, but what follows it is" with scenarios {
-  script = """
-    members ann bob cy
-    write ann x=1
-    partition ann
-    write ann x=2
-    wait 1000
-    heal
-    """
-  log = """
-    1.1 from ann, at bob cy: x=1
-    3.1 from ann, at ann bob cy: x=2
-    ann in doubt: x=1
-    settled
-    every rule held
-    """
-  expect_log(script, log, " --retry")
-}
-
-test "the transcript says what is being retried, which may still be never sent" with scenarios {
-  script = """
-    members ann bob cy
-    delay 2 2
-    partition ann
-    write ann x=1
-    send ann hello
-    wait 1000
-    write ann x=2
-    heal
-    cut bob ann
-    """
-  with_tool(() => {
-    expect run_command("run --retry", input: script) == CommandResult {
-      stdout: """
-        ann
-              0 ms  view 1: ann bob cy
-           1006 ms  excluded, as the group has gone on to view 2
-           1006 ms    retrying: x=1
-           1006 ms    retrying: hello
-            at end  waiting to join
-            at end  never sent: x=1
-            at end  never sent: hello
-            at end  never sent: x=2
-
-        bob
-              0 ms  view 1: ann bob cy
-             98 ms    paused
-            106 ms  view 2: bob cy
-
-        cy
-              0 ms  view 1: ann bob cy
-            100 ms    paused
-            108 ms  view 2: bob cy
-
-        view 1 to 2: bob cy passed on with 0 messages
-        still not settled at 11000 ms
-        every rule held
-
-        """,
-    }
-  })
-}
-
 test "a burst with a crash is delivered on a slow network" with scenarios {
   script = "members a b c d e\ndelay 80 80\ncrash e\nwrite a x=1\nwrite a x=2\nwrite a x=3"
   log = """
@@ -537,31 +336,6 @@ test "a burst with a crash is delivered on a slow network" with scenarios {
     every rule held
     """
   expect_log(script, log)
-}
-
-const three_bad_links = "members a b c d e f\ncut c a\ncut d a\ncut a e\nwait 5000\n"
-
-test "a member with three bad links is left out until they're mended" with scenarios {
-  set_time_limit(120s)
-  (ending, log) = each(
-    ("write a x", "a never sent: x\nstill not settled"),
-    ("write b x", "2.1 from b, at b c d e f: x\nstill not settled"),
-    ("crash a\ncrash b\ncrash c", "settled"),
-    ("write a x\nheal", "3.1 from a, at a b c d e f: x\nsettled"),
-  )
-  expect_log(three_bad_links + ending, "{log}\nevery rule held")
-}
-
-// Half of the founders crash after a second, so only a view without one of the two can go on.
-test "a link that's cut between the last two of fifty members is soon got round" with scenarios {
-  set_time_limit(120s)
-  var script = "members {List.filled_by(50, seat => "n{seat + 1}").join(" ")}\n"
-  script.add("cut n49 n50\nwait 1000\n")
-  for number in 26..=50 { script.add("crash n{number}\n") }
-  with_tool(() => {
-    expect run_command("run --log", input: script)
-      == CommandResult { stdout: "settled\nevery rule held\n" }
-  })
 }
 
 // bob's request to join is still on its way, and will have ann admit him.

@@ -1,9 +1,11 @@
 // Rule 7 in NOTES.md, which says when the group has to get going again. These scripts push it
 // to the edge of that rule, and `check_recovery` judges each run.
 import random
+import server/scenarios { CommandResult, run_command }
 import ./audit { Audit }
 import ./chaos
 import ./checks { Excuse, check_recovery }
+import ./command { with_tool }
 import ./network { Delay }
 import ./runs { five, numbered }
 import ./script { Phase, Script, Step, Trap }
@@ -70,6 +72,38 @@ test "a write that's in doubt doesn't keep its sender from passing on the closin
 test "a delivered send that the closing set lacks doesn't keep its sender from passing the set on" {
   steps = only_eve_has_the_closing_set(:send("eve", "y"))
   expect stuck_for(five, steps) is none
+}
+
+test "a member that has delivered more than the closing set gets the group going" with scenarios {
+  script = """
+    members ann bob cy dee eve
+    delay 1 1
+    cut bob cy
+    send bob x
+    cut ann eve
+    cut eve ann
+    cut eve bob
+    cut eve cy
+    cut eve dee
+    send eve y
+    join fay
+    join gus
+    join hal
+    crash ann during install reaching fay
+    crash bob during accept reaching ann
+    crash dee during accept reaching ann
+    wait 60
+    cut ann cy
+    wait 60
+    heal
+    wait 2000
+    write cy z
+    """
+  with_tool(() => {
+    expect run_command("run --log", input: script) == CommandResult {
+      stdout: "4.1 from cy, at cy eve fay gus hal: z\nsettled\nevery rule held\n",
+    }
+  })
 }
 
 // Unlike the scripts of `chaos`, these crash any number of nodes, and pack their faults into the

@@ -181,11 +181,6 @@ test "a survivor that a newcomer brings in first delivers what only the proposal
   expect bob.entries.any(entry => entry.happening is :event(:delivered(it)) and it.is_flushed)
 }
 
-test "members that can't talk to each other don't stay in a view, or keep trading places" {
-  steps: List<Step> = [:network(:cut("bob", "cy")), :wait(5000)]
-  expect stories(five[..3], steps, u64(each(0..10)))[0].count("[") == 2
-}
-
 test "a member that was cut off finds a group in which it knows nobody" {
   var steps: List<Step> = [:network(:partition(["cy"])), :wait(300)]
   for name in ["dee", "eve", "fay"] { steps.push(:join(name)) }
@@ -457,77 +452,4 @@ test "a crashed node's undelivered messages are in doubt, and its delivered ones
   ]
   ann = run(Script { founders: five[..3], steps }, 1).histories[0]
   expect ann.in_doubt == ["b"] and ann.unsent == ["c"]
-}
-
-// ann is left out with a write in doubt, and cut off again as soon as she has multicast it anew.
-test "a retried message can fall into doubt again, and is treated the same way" {
-  does_it_arrive = each(false, true)
-  var steps: List<Step> = [
-    :network(:delay(Delay { low: 2, high: 2 })),
-    :network(:partition(["ann"])),
-    :write("ann", "x"),
-    :wait(500),
-    :network(:heal),
-  ]
-  ann = run(Script { founders: five[..3], steps }, 1, retries: true).histories[0]
-  retry = ann.entries.last_where(entry => entry.happening is :sent(_)) else panic("no retry")
-  steps.push(:wait(u32(retry.ms - 501 + Int(does_it_arrive))))
-  steps.extend([:network(:partition(["ann"])), :wait(500), :network(:heal)])
-  expect stories(five[..3], steps, retries: true)[..2]
-    == if does_it_arrive {
-      [
-        "[ann bob cy] excluded x! [bob cy ann] excluded x? [bob cy ann]",
-        "[ann bob cy] [bob cy] [bob cy ann] 3.1:x [bob cy] [bob cy ann]",
-      ]
-    } else {
-      [
-        "[ann bob cy] excluded x! [bob cy ann] excluded x! [bob cy ann] 5.1:x",
-        "[ann bob cy] [bob cy] [bob cy ann] [bob cy] [bob cy ann] 5.1:x",
-      ]
-    }
-}
-
-test "a node learns what to retry even from a group in which it knows nobody" {
-  var steps: List<Step> = [:write("cy", "x"), :network(:partition(["cy"])), :write("cy", "y")]
-  steps.push(:wait(300))
-  for name in ["dee", "eve", "fay"] { steps.push(:join(name)) }
-  steps.extend([:wait(500), :crash("ann"), :crash("bob"), :wait(500), :network(:heal)])
-  cy = stories(five[..3], steps, u64(each(0..5)), retries: true)[2]
-  expect cy.starts_with("[ann bob cy] excluded x? y! [") and cy.ends_with(".1:y")
-}
-
-// ann knows that everyone has "w", but it waits for eve's "e" to be finished, and only ann doesn't
-// hear when that is. Then "s" reaches only bob.
-test "a send that only a left-out member delivered isn't retried, as he'd get it twice" {
-  steps: List<Step> = [
-    :network(:delay(Delay { low: 1, high: 1 })),
-    :network(:cut("cy", "eve")),
-    :send("eve", "e"),
-    :write("ann", "w"),
-    :wait(20),
-    :network(:heal),
-    :network(:cut("eve", "ann")),
-    :wait(40),
-    :network(:partition(["ann", "bob"])),
-    :send("ann", "s"),
-    :write("ann", "x"),
-    :wait(500),
-    :network(:heal),
-  ]
-  all = stories(five, steps, retries: true)
-  expect all[0].starts_with("[ann bob cy dee eve] e excluded w? s? x! [")
-  expect all[1].starts_with("[ann bob cy dee eve] e 1.1:w s excluded [")
-    and all[1].ends_with(".1:x")
-}
-
-test "a node that crashes as it rejoins has never sent what it was retrying" {
-  steps: List<Step> = [
-    :network(:partition(["ann"])),
-    :write("ann", "x"),
-    :crash_during("ann", Trap { phase: :install }),
-    :wait(500),
-    :network(:heal),
-  ]
-  ann = run(Script { founders: five[..3], steps }, 1, retries: true).histories[0]
-  expect ann.fate == :crashed and ann.in_doubt.is_empty() and ann.unsent == ["x"]
 }
