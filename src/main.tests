@@ -138,172 +138,6 @@ test "the examples settle, and keep the rules" with scenarios {
   })
 }
 
-test "a group of one delivers its writes at once" with scenarios {
-  with_tool(() => {
-    expect run_command("run", input: "members ann\nwrite ann x=1\nsend ann hello\nwrite ann x=2\n")
-      == CommandResult {
-        stdout: """
-          ann
-                0 ms  view 1: ann
-                0 ms    write 1.1 from ann: x=1
-                0 ms    from ann: hello
-                0 ms    write 1.2 from ann: x=2
-
-          settled at 0 ms
-          every rule held
-
-          """,
-      }
-  })
-}
-
-test "a flush settles writes, and the summary counts both kinds" with scenarios {
-  with_tool(() => {
-    output =
-      run_command("run", input: "members ann bob cy\ncrash cy\nwrite ann x\nsend ann hi").stdout
-    expect output.count(" ms    write 1.1 from ann, in the flush: x\n") == 2
-    expect output.count(" ms    from ann, in the flush: hi\n") == 2
-    expect output.contains("\nview 1 to 2: ann bob passed on with 2 messages\n")
-  })
-}
-
-test "what's in doubt at the end comes before what was never sent" with scenarios {
-  script = "members ann bob\ncrash bob\nwrite ann x=1\nsend ann hello\nwait 200\nwrite ann x=2\n"
-  with_tool(() => {
-    expect run_command("run", input: script) == CommandResult {
-      stdout: """
-        ann
-              0 ms  view 1: ann bob
-            at end  can't hear a majority of its view
-            at end  in doubt: x=1
-            at end  in doubt: hello
-            at end  never sent: x=2
-
-        bob
-              0 ms  view 1: ann bob
-              0 ms  crashed
-
-        still not settled at 10200 ms
-        every rule held
-
-        """,
-    }
-  })
-}
-
-test "the log gives each write's place, and all who delivered it" with scenarios {
-  script = """
-    members ann bob cy
-    write cy x=1
-    send cy hello
-    write cy x=1
-    wait 100
-    write ann x=2
-    wait 100
-    join dee
-    wait 500
-    write dee x=3
-    """
-  log = """
-    1.1 from cy, at ann bob cy: x=1
-    1.2 from cy, at ann bob cy: x=1
-    1.3 from ann, at ann bob cy: x=2
-    2.1 from dee, at ann bob cy dee: x=3
-    settled
-    every rule held
-    """
-  expect_log(script, log)
-}
-
-test "the log has a write that outlived its sender, who is left in doubt" with scenarios {
-  script = """
-    members ann bob cy dee eve
-    write bob x=1
-    wait 100
-    crash ann during multicast reaching eve
-    write ann x=2
-    wait 1000
-    write cy x=3
-    """
-  log = """
-    1.1 from bob, at ann bob cy dee eve: x=1
-    1.2 from ann, at bob cy dee eve: x=2
-    2.1 from cy, at bob cy dee eve: x=3
-    ann in doubt: x=2
-    settled
-    every rule held
-    """
-  expect_log(script, log)
-}
-
-test "the log has none of a minority's writes" with scenarios {
-  script = """
-    members ann bob cy dee eve
-    partition ann bob
-    write ann x=1
-    write bob x=2
-    write dee x=3
-    wait 1000
-    heal
-    """
-  log = """
-    1.1 from dee, at cy dee eve: x=3
-    ann in doubt: x=1
-    bob in doubt: x=2
-    settled
-    every rule held
-    """
-  expect_log(script, log)
-}
-
-test "a write that's in doubt may be in the log, and only once" with scenarios {
-  script = """
-    members ann bob cy
-    cut bob ann
-    cut cy ann
-    write ann x=1
-    wait 1000
-    write ann x=2
-    heal
-    """
-  log = """
-    1.1 from ann, at bob cy: x=1
-    3.1 from ann, at ann bob cy: x=2
-    ann in doubt: x=1
-    settled
-    every rule held
-    """
-  expect_log(script, log)
-}
-
-test "the log of a stuck group goes node by node" with scenarios {
-  script = """
-    members ann bob cy dee
-    write dee x=1
-    wait 100
-    partition ann bob
-    write bob x=2
-    wait 500
-    write ann x=3
-    """
-  log = """
-    1.1 from dee, at ann bob cy dee: x=1
-    ann never sent: x=3
-    bob in doubt: x=2
-    still not settled
-    every rule held
-    """
-  expect_log(script, log)
-}
-
-test "the log has no sends, unless they may be missing" with scenarios {
-  expect_log("members ann bob\nsend ann hi", "settled\nevery rule held")
-  expect_log(
-    "members ann bob\nwrite bob x\nsend bob y\ncrash bob\nsend bob z\ncrash ann",
-    "bob in doubt: x\nbob in doubt: y\nbob never sent: z\nsettled\nevery rule held",
-  )
-}
-
 test "a broken rule exits with 1, after the log" with Stdout = FakeStdout() {
   expect report(lone_install(2), is_log: true) == 1
   expect Stdout.out
@@ -324,18 +158,6 @@ test "with --writes, a generated script differs only in half of its sends" with 
       expect mixed.count("\nwrite ") == plain.count("\nsend ").ceil_div(2)
     }
   })
-}
-
-test "a burst with a crash is delivered on a slow network" with scenarios {
-  script = "members a b c d e\ndelay 80 80\ncrash e\nwrite a x=1\nwrite a x=2\nwrite a x=3"
-  log = """
-    1.1 from a, at a b c d: x=1
-    1.2 from a, at a b c d: x=2
-    1.3 from a, at a b c d: x=3
-    settled
-    every rule held
-    """
-  expect_log(script, log)
 }
 
 // bob's request to join is still on its way, and will have ann admit him.

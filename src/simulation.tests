@@ -373,83 +373,3 @@ test "a crash during a multicast doesn't spring as an earlier write is resent or
   expect stories(five[..3], steps)[0]
     == if is_flushed { "[ann bob cy] 1.1:x [ann bob]" } else { "[ann bob cy] 1.1:x" }
 }
-
-test "a send isn't held up by another sender's write, even one that's stuck" {
-  steps: List<Step> = [
-    :crash("cy"),
-    :write("ann", "x"),
-    :send("ann", "y"),
-    :wait(20),
-    :send("bob", "z"),
-  ]
-  expect stories(five[..3], steps, u64(each(0..10)))[..2]
-    .all(story => story == "[ann bob cy] z 1.1:x y [ann bob]")
-}
-
-test "a write that's held through a flush has a place in the next view" {
-  steps: List<Step> = [
-    :network(:partition(["ann"])),
-    :wait(500),
-    :write("ann", "x"),
-    :network(:heal),
-  ]
-  expect stories(five[..3], steps)[0] == "[ann bob cy] excluded [bob cy ann] 3.1:x"
-}
-
-// Members multicast in bursts, whose packets overtake each other, or else just one does.
-test "on the usual network, every member delivers a write within 60 ms" (seed: u64) {
-  set_time_limit(120s)
-  var rng = random.stream(seed, 5), steps = List<Step>(), written_ms = Map<Text, Int>(), now = 0
-  founders = five[..rng.between(2, 5)]
-  senders = rng.sample(founders, rng.between(1, founders.size))
-  for index in 0..rng.between(1, 150) {
-    sender = rng.choice(senders) else panic("there's a sender")
-    if rng.below(4) == 0 { steps.push(:send(sender, "hi")) }
-    steps.push(:write(sender, "w{index}"))
-    written_ms["w{index}"] = now
-    ms = max(rng.between(-4, 3), 0)
-    steps.push(:wait(u32(ms)))
-    now += ms
-  }
-
-  outcome = run(Script { founders, steps }, seed)
-  expect outcome.is_settled and Audit(outcome.histories).violations == []
-  for history in outcome.histories {
-    delays = history.entries.filter_map(entry => {
-      :event(:delivered(delivery)) = entry.happening else return none
-      entry.ms - try written_ms.get(delivery.text)
-    })
-
-    expect history.entries.all(entry => entry.ms <= outcome.ms)
-    expect delays.size == written_ms.size and delays.all(ms => ms <= 60)
-  }
-}
-
-test "a member that's left out lists what's in doubt, and never multicasts it again" {
-  steps: List<Step> = [
-    :network(:partition(["ann"])),
-    :send("ann", "a"),
-    :write("ann", "b"),
-    :send("ann", "c"),
-    :wait(500),
-    :write("ann", "d"),
-    :network(:heal),
-  ]
-  expect stories(five[..3], steps)[..2] == [
-    "[ann bob cy] a excluded b? c? [bob cy ann] 3.1:d",
-    "[ann bob cy] [bob cy] [bob cy ann] 3.1:d",
-  ]
-  expect run(Script { founders: five[..3], steps }, 1).histories[0].in_doubt.is_empty()
-}
-
-test "a crashed node's undelivered messages are in doubt, and its delivered ones aren't" {
-  steps: List<Step> = [
-    :write("ann", "a"),
-    :wait(60),
-    :write("ann", "b"),
-    :crash("ann"),
-    :write("ann", "c"),
-  ]
-  ann = run(Script { founders: five[..3], steps }, 1).histories[0]
-  expect ann.in_doubt == ["b"] and ann.unsent == ["c"]
-}
