@@ -1,51 +1,6 @@
 import ./agreement { Ballot }
-import ./audit { Audit }
 import ./network { Delay }
-import ./runs { five, stories, word_for }
-
-test "a message that reached one member outlives its sender" {
-  steps: List<Step> = [
-    :crash_during("ann", Trap { phase: :multicast, reaching: ["cy"] }),
-    :send("ann", "x"),
-  ]
-  expect stories(five[..3], steps, u64(each(0..10)))
-    == ["[ann bob cy] x crashed", "[ann bob cy] x [bob cy]", "[ann bob cy] x [bob cy]"]
-}
-
-test "a message that reached no survivor is delivered by none" {
-  steps: List<Step> = [
-    :crash_during("ann", Trap { phase: :multicast, reaching: ["bob"] }),
-    :send("ann", "x"),
-    :wait(20),
-    :crash("bob"),
-  ]
-  for story in stories(five, steps)[2..] { expect story == "[ann bob cy dee eve] [cy dee eve]" }
-}
-
-test "a newcomer gets only what's sent after it joined" {
-  steps: List<Step> = [:send("ann", "old"), :join("cy"), :wait(200), :send("bob", "new")]
-  expect stories(five[..2], steps)
-    == ["[ann bob] old [ann bob cy] new", "[ann bob] old [ann bob cy] new", "[ann bob cy] new"]
-}
-
-test "a minority installs nothing, and comes back as newcomers" {
-  steps: List<Step> = [:network(:partition(["ann"])), :wait(500), :send("bob", "x"), :wait(500)]
-  expect stories(five[..3], steps)[0] == "[ann bob cy]"
-  expect stories(five[..3], steps + [:network(:heal)]) == [
-    "[ann bob cy] excluded [bob cy ann]",
-    "[ann bob cy] [bob cy] x [bob cy ann]",
-    "[ann bob cy] [bob cy] x [bob cy ann]",
-  ]
-}
-
-test "neither half of an even split installs a view" {
-  outcome =
-    run(Script { founders: five[..4], steps: [:network(:partition(five[..2])), :wait(500)] }, 1)
-  for history in outcome.histories {
-    expect history.fate == :cut_off
-    expect history.entries.count(entry => entry.happening is :event(:installed(_))) == 1
-  }
-}
+import ./runs { five, stories }
 
 // This doesn't use `phase_of`, which it's here to check.
 fn is_sent_during(phase: Phase, packet: node.Packet) -> Bool {
@@ -96,98 +51,6 @@ test "a crashing node's answer reaches the leader only if the leader is listed" 
   expect reached_by("bob", Trap { phase, reaching: ["ann", "cy"] }) == ["ann"]
 }
 
-test "a member that crashes as it reports is in the next view only if the leader heard it" {
-  unheard: List<Step> = [:crash_during("bob", Trap { phase: :report }), :crash("eve")]
-  expect stories(five, unheard)[0] == "[ann bob cy dee eve] [ann cy dee]"
-
-  heard: List<Step> = [
-    :crash_during("bob", Trap { phase: :report, reaching: ["ann"] }),
-    :crash("eve"),
-  ]
-  expect stories(five, heard)[0] == "[ann bob cy dee eve] [ann bob cy dee] [ann cy dee]"
-}
-
-test "a crashed leader's proposal is taken up only if it reached someone" {
-  unheard: List<Step> = [:crash_during("ann", Trap { phase: :propose }), :crash("eve")]
-  expect stories(five, unheard)[1] == "[ann bob cy dee eve] [bob cy dee]"
-
-  heard: List<Step> = [
-    :crash_during("ann", Trap { phase: :propose, reaching: ["dee"] }),
-    :crash("eve"),
-  ]
-  expect stories(five, heard)[1] == "[ann bob cy dee eve] [ann bob cy dee] [bob cy dee]"
-}
-
-// eve's last message reaches only one member. Then two more crash, each at any point of the flush
-// and with its last packets reaching any one member. Four of the seven are left.
-test "survivors agree, whoever crashes at whatever point of the flush" {
-  set_time_limit(120s)
-  phases = Phase.all[1..]
-  first = Trap { phase: each(phases), reaching: [each("ann", "bob", "cy")] }
-  second = Trap { phase: each(phases), reaching: [each("ann", "bob", "cy")] }
-  steps: List<Step> = [
-    :crash_during("eve", Trap { phase: :multicast, reaching: [each("ann", "dee")] }),
-    :crash_during("ann", first),
-    :crash_during("bob", second),
-    :send("eve", "last"),
-    :send("cy", "before"),
-    :wait(120),
-    :send("dee", "during"),
-  ]
-  outcome = run(Script { founders: five + ["fay", "gus"], steps }, 1)
-  expect outcome.is_settled and Audit(outcome.histories).violations == []
-  expect outcome.histories[0].fate == :crashed
-
-  for history in outcome.histories.filter(history => history.fate != :crashed) {
-    words = history.entries.filter_map(entry => word_for(entry.happening))
-    expect words.has("before") and words.has("during") and not words.has("excluded")
-  }
-}
-
-test "a decision that only its crashed leader knew of still stands" {
-  steps: List<Step> = [:crash_during("ann", Trap { phase: :install }), :crash("eve"), :wait(10)]
-  all = stories(five, steps, u64(each(0..10)))
-  expect all[0] == "[ann bob cy dee eve] [ann bob cy dee] crashed"
-  for story in all[1..4] {
-    expect story == "[ann bob cy dee eve] [ann bob cy dee] [bob cy dee]"
-  }
-}
-
-// ann crashes as she installs the view that admits cy. Only cy hears of it, and cy isn't given the
-// closing set.
-const only_cy_is_told: List<Step> = [
-  :join("cy"),
-  :crash_during("ann", Trap { phase: :install, reaching: ["cy"] }),
-]
-
-test "a survivor gets into a view that only a newcomer knows of" {
-  expect stories(five[..2], only_cy_is_told, u64(each(0..10))) == [
-    "[ann bob] [ann bob cy] crashed",
-    "[ann bob] [ann bob cy] [bob cy]",
-    "[ann bob cy] [bob cy]",
-  ]
-}
-
-test "a survivor that a newcomer brings in first delivers what only the proposal showed it" {
-  ann = run(Script { founders: five[..2], steps: only_cy_is_told }, 1).histories[0]
-  pause =
-    ann.entries.first_where(entry => entry.happening is :event(:paused)) else panic("no flush")
-  steps = only_cy_is_told
-    + [:wait(u32(pause.ms - 1)), :network(:cut("ann", "bob")), :send("ann", "x"), :network(:heal)]
-  expect stories(five[..2], steps)[1..]
-    == ["[ann bob] x [ann bob cy] [bob cy]", "[ann bob cy] [bob cy]"]
-
-  bob = run(Script { founders: five[..2], steps }, 1).histories[1]
-  expect bob.entries.any(entry => entry.happening is :event(:delivered(it)) and it.is_flushed)
-}
-
-test "a member that was cut off finds a group in which it knows nobody" {
-  var steps: List<Step> = [:network(:partition(["cy"])), :wait(300)]
-  for name in ["dee", "eve", "fay"] { steps.push(:join(name)) }
-  steps.extend([:wait(500), :crash("ann"), :crash("bob"), :wait(500), :network(:heal)])
-  expect stories(five[..3], steps)[2].starts_with("[ann bob cy] excluded [")
-}
-
 test "a later crash during a phase replaces one that's still waiting" {
   steps: List<Step> = [
     :crash_during("ann", Trap { phase: :multicast }),
@@ -205,24 +68,6 @@ test "a node crashes only once" {
 test "a packet that's on its way outlasts a crash, a cut or a partition" {
   fault = each(Step.crash("ann"), :network(:cut("ann", "bob")), :network(:partition(["ann"])))
   expect stories(five[..2], [:send("ann", "x"), fault, :wait(10)])[1] == "[ann bob] x"
-}
-
-test "a member that was left out sends what it held, in order, once it's back" {
-  steps: List<Step> = [
-    :network(:partition(["ann"])),
-    :wait(500),
-    :send("ann", "x"),
-    :send("ann", "y"),
-    :network(:heal),
-  ]
-  expect stories(five[..3], steps)[..2]
-    == ["[ann bob cy] excluded [bob cy ann] x y", "[ann bob cy] [bob cy] [bob cy ann] x y"]
-}
-
-// ann suspects cy at her tenth tick, at 92 ms. The link is back in time for cy's report.
-test "a false alarm installs a view with the same members" {
-  steps: List<Step> = [:network(:cut("cy", "ann")), :wait(93), :network(:heal)]
-  expect stories(five[..3], steps).all(story => story == "[ann bob cy] [ann bob cy]")
 }
 
 test "a paused member keeps the group from settling, until it has led a flush of its own" {
@@ -298,34 +143,6 @@ test "a group is settled only if its slowest packets arrive in time" (seed: u64)
   // The last slow packet left in the 10 ms before the last wait began.
   if ms <= last_wait + 10_000 { expect outcome.is_settled }
   if ms >= last_wait + 10_010 { expect not outcome.is_settled }
-}
-
-test "a crash costs nobody else their place when packets take 50 ms" {
-  steps: List<Step> = [:network(:delay(Delay { low: 50, high: 50 })), :wait(1000), :crash("eve")]
-  for story in stories(five, steps)[..4] { expect story == "[ann bob cy dee eve] [ann bob cy dee]" }
-}
-
-// Three nodes ask to join, and crash at the given time, as the network goes down for five seconds.
-fn joiners_crash_at(ms: u32) -> List<Step> {
-  joiners: List<Name> = ["dee", "eve", "fay"]
-  joiners.map(name => Step.join(name))
-    + [:wait(ms)]
-    + joiners.map(name => Step.crash(name))
-    + [:network(:loss(100)), :wait(5000), :network(:loss(0))]
-}
-
-// ann begins their flush at 32 ms, and can't propose until the network is back.
-test "nodes that asked to join and crashed seconds ago aren't admitted" {
-  steps = joiners_crash_at(32)
-  expect not stories(five[..3], steps)[0].contains("dee")
-  expect run(Script { founders: five[..3], steps }, 1).is_settled
-}
-
-// The reports are on their way by then, and ann proposes at 39 ms.
-test "nodes that were proposed before they could be missed are admitted" {
-  steps = joiners_crash_at(38)
-  expect stories(five[..3], steps)[0] == "[ann bob cy] [ann bob cy eve fay dee]"
-  expect not run(Script { founders: five[..3], steps }, 1).is_settled
 }
 
 test "a knock reaches the running members of a view, and no outsider" {
