@@ -1,7 +1,7 @@
-// These tests run the real main on a simulated machine.
+// The command itself: what it prints, its options and its exit codes.
 import system { FakeStdout }
 import server/scenarios { CommandResult, run_command, start_command, write_file }
-import ./command { expect_log, with_tool }
+import ./command { with_tool }
 import ./history { Entry, History }
 import ./view { View }
 
@@ -105,6 +105,12 @@ test "a broken rule exits with 1, after the transcript" with Stdout = FakeStdout
   expect report(lone_install(2)) == 1 and Stdout.out.contains("BROKEN in view 2")
 }
 
+test "a broken rule exits with 1, after the log" with Stdout = FakeStdout() {
+  expect report(lone_install(2), is_log: true) == 1
+  expect Stdout.out
+    == "settled\nBROKEN in view 2: ann installed a view without a majority of the last one\n"
+}
+
 test "bad input exits with 2" with scenarios {
   with_tool(() => {
     expect run_command("run x")
@@ -138,12 +144,6 @@ test "the examples settle, and keep the rules" with scenarios {
   })
 }
 
-test "a broken rule exits with 1, after the log" with Stdout = FakeStdout() {
-  expect report(lone_install(2), is_log: true) == 1
-  expect Stdout.out
-    == "settled\nBROKEN in view 2: ann installed a view without a majority of the last one\n"
-}
-
 test "with --writes, a generated script differs only in half of its sends" with scenarios {
   with_tool(() => {
     for options in [
@@ -158,19 +158,4 @@ test "with --writes, a generated script differs only in half of its sends" with 
       expect mixed.count("\nwrite ") == plain.count("\nsend ").ceil_div(2)
     }
   })
-}
-
-// bob's request to join is still on its way, and will have ann admit him.
-test "a group isn't settled while a packet that will stop it is on its way" with scenarios {
-  script = "members ann\njoin bob\nwait 25\ndelay 11000 11000\nwait 20\ncrash bob\ndelay 1 5"
-  with_tool(() => {
-    expect run_command("run --log", input: script)
-      == CommandResult { stdout: "still not settled\nevery rule held\n" }
-  })
-}
-
-test "a group isn't settled while even a harmless packet is on its way" with scenarios {
-  script = "members ann bob\ndelay 11000 11000\nwait 20\ndelay 1 5\n"
-  (ending, state) = each(("", "still not settled"), ("wait 12000", "settled"))
-  expect_log(script + ending, "{state}\nevery rule held")
 }

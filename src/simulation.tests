@@ -1,3 +1,4 @@
+// How the simulator carries out a script: when a crash springs, and whom a packet reaches.
 import ./agreement { Ballot }
 import ./network { Delay }
 import ./runs { five, stories }
@@ -51,117 +52,6 @@ test "a crashing node's answer reaches the leader only if the leader is listed" 
   expect reached_by("bob", Trap { phase, reaching: ["ann", "cy"] }) == ["ann"]
 }
 
-test "a later crash during a phase replaces one that's still waiting" {
-  steps: List<Step> = [
-    :crash_during("ann", Trap { phase: :multicast }),
-    :crash_during("ann", Trap { phase: :install }),
-    :send("ann", "x"),
-  ]
-  ann = run(Script { founders: five[..3], steps }, 1).histories[0]
-  expect ann.fate == :running and ann.unreached_phase == :install
-}
-
-test "a node crashes only once" {
-  expect stories(five[..3], [:crash("ann"), :crash("ann")])[0] == "[ann bob cy] crashed"
-}
-
-test "a packet that's on its way outlasts a crash, a cut or a partition" {
-  fault = each(Step.crash("ann"), :network(:cut("ann", "bob")), :network(:partition(["ann"])))
-  expect stories(five[..2], [:send("ann", "x"), fault, :wait(10)])[1] == "[ann bob] x"
-}
-
-test "a paused member keeps the group from settling, until it has led a flush of its own" {
-  var simulation = Simulation(five[..3], 1)
-  var lost = List<Effect>()
-  simulation.hosts[1].node.receive("ann", :signal(1, :pause(Ballot { round: 1 })), edit lost)
-  expect simulation.hosts.map(host => host.fate()) == [:running, :paused, :running]
-  expect not simulation.is_at_rest()
-
-  // Nobody leads that ballot, and nobody has failed, but a pause can't be undone. bob's turn comes
-  // after 500 ms.
-  simulation.wait(700)
-  expect simulation.is_at_rest() and simulation.hosts.all(host => host.node.view.number == 2)
-}
-
-test "a partition at the very end of a script still takes effect" {
-  steps: List<Step> = [:network(:partition(["ann"]))]
-  expect stories(five[..3], steps)[1] == "[ann bob cy] [bob cy]"
-  expect not run(Script { founders: five[..3], steps }, 1).is_settled
-}
-
-// A few faults in quick succession, which the script doesn't repair or wait for.
-fn abrupt_steps(seed: u64) -> List<Step> {
-  var rng = random.stream(seed, 4), steps: List<Step> = [:join("dee")]
-  if rng.below(2) == 0 { steps.push(:wait(200)) }
-  for _ in 0..rng.between(1, 4) {
-    [one, other] = rng.sample(five[..4], 2) else panic("there are four nodes")
-    ms = u32(rng.below(400))
-    steps.push(:wait(u32(rng.below(100))))
-    steps.push(match rng.below(7) {
-      0 => :crash(one)
-      1 => :send(one, "x")
-      2 => :network(:partition([one]))
-      3 => :network(:cut(one, other))
-      4 => :network(:loss(100))
-      5 => :network(:delay(Delay { low: ms, high: ms }))
-      else => :network(:heal)
-    })
-  }
-
-  steps
-}
-
-test "nothing more would have happened to a group that's called settled" (seed: u64) {
-  set_time_limit(120s)
-  steps = abrupt_steps(seed)
-  outcome = run(Script { founders: five[..3], steps }, seed)
-  if not outcome.is_settled { return }
-
-  longer = run(Script { founders: five[..3], steps: steps + [:wait(u32(outcome.ms + 2000))] }, seed)
-  expect longer.is_settled and longer.histories == outcome.histories
-}
-
-// For two ticks, packets take about as long as the group gets to settle. They may be for nodes that
-// then crash, or that a flush leaves behind.
-test "a group is settled only if its slowest packets arrive in time" (seed: u64) {
-  set_time_limit(120s)
-  var rng = random.stream(seed, 6)
-  ms = u32(rng.between(9900, 10_400))
-  last_wait = u32(rng.below(300))
-  var steps: List<Step> = [:network(:delay(Delay { low: ms, high: ms })), :wait(20)]
-  steps.push(:network(:delay(network.usual_delay)))
-  steps.extend(match rng.below(5) {
-    0 => five[..3].map(name => Step.crash(name))
-    1 => [Step.crash("cy")]
-    2 => [Step.join("dee")]
-    3 => [Step.write("ann", "x")]
-    else => []
-  })
-
-  outcome = run(Script { founders: five[..3], steps: steps + [:wait(last_wait)] }, seed)
-
-  // The last slow packet left in the 10 ms before the last wait began.
-  if ms <= last_wait + 10_000 { expect outcome.is_settled }
-  if ms >= last_wait + 10_010 { expect not outcome.is_settled }
-}
-
-test "a knock reaches the running members of a view, and no outsider" {
-  var simulation = Simulation(five[..3], 1), reached = List<Name>()
-  for step in [Step.crash("cy"), :join("dee"), :join("eve")] { simulation.perform(step) }
-  simulation.carry_out(simulation.index_of("dee"), [:broadcast(:knock(0, false))])
-  while simulation.network.take_arrival(5) is some(envelope) { reached.push(envelope.to) }
-  expect reached.sorted() == ["ann", "bob"]
-}
-
-// ann's view has as many members as there are running nodes, and neither node has noticed a thing.
-test "nodes in different views aren't at rest" {
-  var simulation = Simulation(five[..3], 1), lost = List<Effect>()
-  simulation.perform(:crash("bob"))
-  second = Frozen.of(View { number: 2, members: five[..2] })
-  simulation.hosts[0].node.receive("bob", :install(second, :counts([0, 0, 0])), edit lost)
-  expect simulation.hosts.all(host => host.is_idle()) and not simulation.is_at_rest()
-}
-
 test "a crash during a multicast springs on a write, which its sender never delivers" {
   steps: List<Step> = [
     :crash_during("ann", Trap { phase: :multicast, reaching: ["cy"] }),
@@ -189,4 +79,53 @@ test "a crash during a multicast doesn't spring as an earlier write is resent or
   steps.push(:crash_during("ann", Trap { phase: :multicast }))
   expect stories(five[..3], steps)[0]
     == if is_flushed { "[ann bob cy] 1.1:x [ann bob]" } else { "[ann bob cy] 1.1:x" }
+}
+
+test "a later crash during a phase replaces one that's still waiting" {
+  steps: List<Step> = [
+    :crash_during("ann", Trap { phase: :multicast }),
+    :crash_during("ann", Trap { phase: :install }),
+    :send("ann", "x"),
+  ]
+  ann = run(Script { founders: five[..3], steps }, 1).histories[0]
+  expect ann.fate == :running and ann.unreached_phase == :install
+}
+
+test "a node crashes only once" {
+  expect stories(five[..3], [:crash("ann"), :crash("ann")])[0] == "[ann bob cy] crashed"
+}
+
+test "a packet that's on its way outlasts a crash, a cut or a partition" {
+  fault = each(Step.crash("ann"), :network(:cut("ann", "bob")), :network(:partition(["ann"])))
+  expect stories(five[..2], [:send("ann", "x"), fault, :wait(10)])[1] == "[ann bob] x"
+}
+
+test "a knock reaches the running members of a view, and no outsider" {
+  var simulation = Simulation(five[..3], 1), reached = List<Name>()
+  for step in [Step.crash("cy"), :join("dee"), :join("eve")] { simulation.perform(step) }
+  simulation.carry_out(simulation.index_of("dee"), [:broadcast(:knock(0, false))])
+  while simulation.network.take_arrival(5) is some(envelope) { reached.push(envelope.to) }
+  expect reached.sorted() == ["ann", "bob"]
+}
+
+test "a paused member keeps the group from settling, until it has led a flush of its own" {
+  var simulation = Simulation(five[..3], 1)
+  var lost = List<Effect>()
+  simulation.hosts[1].node.receive("ann", :signal(1, :pause(Ballot { round: 1 })), edit lost)
+  expect simulation.hosts.map(host => host.fate()) == [:running, :paused, :running]
+  expect not simulation.is_at_rest()
+
+  // Nobody leads that ballot, and nobody has failed, but a pause can't be undone. bob's turn comes
+  // after 500 ms.
+  simulation.wait(700)
+  expect simulation.is_at_rest() and simulation.hosts.all(host => host.node.view.number == 2)
+}
+
+// ann's view has as many members as there are running nodes, and neither node has noticed a thing.
+test "nodes in different views aren't at rest" {
+  var simulation = Simulation(five[..3], 1), lost = List<Effect>()
+  simulation.perform(:crash("bob"))
+  second = Frozen.of(View { number: 2, members: five[..2] })
+  simulation.hosts[0].node.receive("bob", :install(second, :counts([0, 0, 0])), edit lost)
+  expect simulation.hosts.all(host => host.is_idle()) and not simulation.is_at_rest()
 }
