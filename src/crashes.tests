@@ -1,5 +1,7 @@
 // How the group gets over a crash in each phase of a multicast or a flush.
+import server/scenarios { CommandResult, run_command, write_file }
 import ./audit { Audit }
+import ./command { with_tool }
 import ./network { Delay }
 import ./runs { five, stories, word_for }
 import ./script { Phase, Script, Step, Trap }
@@ -44,6 +46,69 @@ test "a crashed leader's proposal is taken up only if it reached someone" {
     :crash("eve"),
   ]
   expect stories(five, heard)[1] == "[ann bob cy dee eve] [ann bob cy dee] [bob cy dee]"
+}
+
+test "a crashed sender's message outlives the crash of the flush's leader too" with scenarios {
+  script = """
+    # A sender crashes, and then the leader of the flush.
+    members a b c d e
+    delay 2 2
+
+    crash e during multicast reaching d
+    send e bye
+    crash a during propose reaching b
+    wait 2000
+    send b hi
+    """
+  with_tool(() => {
+    write_file("crash.txt", script)
+    expect run_command("run crash.txt") == CommandResult {
+      stdout: """
+        a
+              0 ms  view 1: a b c d e
+             92 ms    paused
+             96 ms  crashed during propose
+
+        b
+              0 ms  view 1: a b c d e
+             94 ms    paused
+            356 ms    from e, in the flush: bye
+            356 ms  view 2: a b c d
+            548 ms    paused
+            556 ms  view 3: b c d
+           2000 ms    from b: hi
+
+        c
+              0 ms  view 1: a b c d e
+             94 ms    paused
+            358 ms    from e, in the flush: bye
+            358 ms  view 2: a b c d
+            550 ms    paused
+            558 ms  view 3: b c d
+           2002 ms    from b: hi
+
+        d
+              0 ms  view 1: a b c d e
+              2 ms    from e: bye
+             94 ms    paused
+            358 ms  view 2: a b c d
+            550 ms    paused
+            558 ms  view 3: b c d
+           2002 ms    from b: hi
+
+        e
+              0 ms  view 1: a b c d e
+              0 ms    from e: bye
+              0 ms  crashed during multicast
+
+        view 1 to 2: b c d passed on with 1 message
+        view 2 to 3: b c d passed on with 0 messages
+        settled at 2020 ms
+        every rule held
+
+        """,
+    }
+  })
 }
 
 // eve's last message reaches only one member. Then two more crash, each at any point of the flush

@@ -16,6 +16,47 @@ test "members that can't talk to each other don't stay in a view, or keep tradin
   expect stories(five[..3], steps, u64(each(0..10)))[0].count("[") == 2
 }
 
+test "a write that a cut link holds up is delivered in the flush that leaves out an end"
+    with scenarios {
+  script = """
+    members a b c
+    delay 2 2
+    cut b c
+    write b x
+    wait 1000
+    write c y
+    """
+  with_tool(() => {
+    expect run_command("run", input: script) == CommandResult {
+      stdout: """
+        a
+              0 ms  view 1: a b c
+            302 ms    paused
+            310 ms    write 1.1 from b, in the flush: x
+            310 ms  view 2: a b
+
+        b
+              0 ms  view 1: a b c
+            304 ms    paused
+            312 ms    write 1.1 from b, in the flush: x
+            312 ms  view 2: a b
+
+        c
+              0 ms  view 1: a b c
+            304 ms    paused
+            312 ms  excluded, as the group has gone on to view 2
+            at end  waiting to join
+            at end  never sent: y
+
+        view 1 to 2: a b passed on with 1 message
+        still not settled at 11000 ms
+        every rule held
+
+        """,
+    }
+  })
+}
+
 const three_bad_links = "members a b c d e f\ncut c a\ncut d a\ncut a e\nwait 5000\n"
 
 test "a member with three bad links is left out until they're mended" with scenarios {
@@ -56,6 +97,11 @@ test "one member's links that are cut one by one can leave a view of two stuck u
 
   healed = Script { founders, steps: steps + [:wait(5000), :network(:heal)] }
   expect check_recovery(healed, 1).outcome.is_settled
+}
+
+test "a view that cut links have shrunk to two, and then split, sends nothing more" with scenarios {
+  script = "members a b c\ncut b a\nwait 500\ncut a c\nwait 500\nwrite a x\n"
+  expect_log(script, "a never sent: x\nstill not settled\nevery rule held")
 }
 
 data Cut { from: Name, to: Name }

@@ -94,6 +94,50 @@ test "a generated script runs, and the seed fixes the outcome" with scenarios {
   })
 }
 
+test "a seed fixes the generated script, and which of its sends become writes" with scenarios {
+  plain = """
+    members ann bob cy
+    send ann m1
+    wait 4
+    send bob m2
+    wait 126
+    send cy m3
+    wait 1
+    heal
+    wait 600
+    crash cy
+    send ann m4
+    wait 3
+    send bob m5
+    wait 1
+    send bob m6
+    wait 113
+    send ann m7
+    wait 54
+    join dee
+    send dee m8
+    wait 116
+    send bob m9
+    wait 5
+    send bob m10
+    wait 4
+    heal
+    loss 0
+    delay 1 5
+
+    """
+  var mixed = copy plain
+  for message in ["bob m2", "bob m5", "bob m6", "ann m7", "bob m9"] {
+    mixed = mixed.replace("send {message}\n", "write {message}\n")
+  }
+
+  with_tool(() => {
+    command = "generate --seed 7 --members 3 --incidents 2"
+    expect run_command(command) == CommandResult { stdout: plain }
+    expect run_command("{command} --writes") == CommandResult { stdout: mixed }
+  })
+}
+
 // An outcome in which ann installs this view, and nothing else happens.
 fn lone_install(number: Size) -> Outcome {
   entry = Entry { ms: 0, happening: :event(:installed(View { number, members: ["ann"] })) }
@@ -119,7 +163,19 @@ test "bad input exits with 2" with scenarios {
       == CommandResult { exit_code: 2, stderr: "flush: line 2: nobody is named bob yet\n" }
     expect run_command("run", input: "members ann bob\nwrite ann x=1\nwrite bob\n")
       == CommandResult { exit_code: 2, stderr: "flush: line 3: expected: write NAME TEXT\n" }
-    expect run_command("generate --members 0").exit_code == 2
+
+    nobody = run_command("generate --members 0")
+    expect nobody.exit_code == 2 and nobody.stdout == "" and nobody.stderr.contains("--members")
+  })
+}
+
+test "the complaint about an unknown step lists the steps, with write last" with scenarios {
+  steps = "send, wait, join, crash, partition, cut, heal, loss, duplicate, delay, write"
+  with_tool(() => {
+    expect run_command("run", input: "members a b\nwait 5\nshout a hi\n") == CommandResult {
+      exit_code: 2,
+      stderr: "flush: line 3: shout isn't a step. The steps are {steps}\n",
+    }
   })
 }
 

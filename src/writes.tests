@@ -113,6 +113,46 @@ test "a burst with a crash is delivered on a slow network" with scenarios {
   expect_log(script, log)
 }
 
+test "writes take the same places on a network that loses, repeats and reorders" with scenarios {
+  script = """
+    members a b c
+    loss 30
+    duplicate 50
+    delay 1 40
+    write a x
+    send b s
+    write c y
+    wait 500
+    """
+  with_tool(() => {
+    expect run_command("run --seed 5", input: script) == CommandResult {
+      stdout: """
+        a
+              0 ms  view 1: a b c
+             21 ms    from b: s
+            118 ms    write 1.1 from a: x
+            118 ms    write 1.2 from c: y
+
+        b
+              0 ms  view 1: a b c
+              0 ms    from b: s
+             73 ms    write 1.1 from a: x
+             73 ms    write 1.2 from c: y
+
+        c
+              0 ms  view 1: a b c
+             16 ms    from b: s
+             68 ms    write 1.1 from a: x
+             68 ms    write 1.2 from c: y
+
+        settled at 500 ms
+        every rule held
+
+        """,
+    }
+  })
+}
+
 test "a send isn't held up by another sender's write, even one that's stuck" {
   steps: List<Step> = [
     :crash("cy"),
