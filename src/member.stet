@@ -36,6 +36,9 @@ pub fn Member.new(seat: Seat, size: Size) -> Member {
   Member { channel: Channel(seat, size), order: Order(size) }
 }
 
+// Whether all the messages that it has received are finished and delivered.
+pub fn Member.is_idle(self) -> Bool { not @channel.has_unfinished() and @order.is_empty() }
+
 // The reply is the signal for all the other members.
 pub fn Member.multicast(edit self, take message: Message) -> Reaction {
   claim @has_ordered(

@@ -78,6 +78,9 @@ pub fn Node.can_multicast(self) -> Bool {
   @standing is :inside(session) and session.can_multicast()
 }
 
+// Whether it's a member, and knows of nothing that's left to do in its view.
+pub fn Node.is_idle(self) -> Bool { @standing is :inside(session) and session.is_idle() }
+
 // The application holds on to a message until `can_multicast` is true.
 pub fn Node.multicast(edit self, message: Message, edit out: List<Effect>) {
   require @can_multicast()

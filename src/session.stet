@@ -49,6 +49,8 @@ pub fn Session.needs_flush(self) -> Bool {
     or @survey.calls_for_flush()
 }
 
+pub fn Session.is_idle(self) -> Bool { not @needs_flush() and @member.is_idle() }
+
 // The outsiders that want to be in the next view, in the order that they asked.
 pub fn Session.applicants(self) -> List<Name> {
   claim are_distinct(result)

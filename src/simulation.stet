@@ -227,13 +227,7 @@ fn Host.trap_at(self, phase: Phase?) -> Trap? {
 
 fn Host.is_listening(self) -> Bool { not @is_crashed and @node.standing is :inside(_) }
 
-fn Host.is_idle(self) -> Bool {
-  :inside(session) = @node.standing else return false
-  @waiting.is_empty()
-    and not session.needs_flush()
-    and not session.member.channel.has_unfinished()
-    and session.member.order.is_empty()
-}
+fn Host.is_idle(self) -> Bool { @waiting.is_empty() and @node.is_idle() }
 
 fn Host.notify(edit self, ms: Int, take event: Event) {
   if event is :delivered(delivery) and delivery.sender == @node.name { @undelivered.pop_front() }
