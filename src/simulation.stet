@@ -5,7 +5,8 @@ import ./history { Entry, Fate, Happening, History, Outcome }
 import ./message { Message }
 import ./network { Envelope, Network }
 import ./node { Effect, Event, Node }
-import ./script { Phase, Script, Step, Trap }
+import ./script { Phase, Script, Step }
+import ./tripwire { Tripwire }
 import ./view { Name, View }
 
 const tick_ms = 10
@@ -23,7 +24,7 @@ type Host {
   retries: Bool,  // it multicasts again what was lost when the node was left out
   waiting: Deque<Message> = Deque(),  // messages to multicast as soon as the node can
   undelivered: Deque<Message> = Deque(),  // those that it has multicast, and has yet to deliver
-  trap: Trap? = none,
+  tripwire: Tripwire = Tripwire(),
   is_crashed: Bool = false,
   entries: List<Entry> = [],
 }
@@ -80,7 +81,7 @@ fn Simulation.perform(edit self, step: Step) {
     :wait(ms) => @wait(ms)
     :join(name) => @add_host(Node.newcomer(name))
     :crash(name) => @hosts[@index_of(name)].crash(@now, none)
-    :crash_during(name, trap) => @hosts[@index_of(name)].trap = trap
+    :crash_during(name, trap) => @hosts[@index_of(name)].tripwire.set(trap)
     :network(condition) => @network.set(condition)
   }
 }
@@ -126,57 +127,33 @@ fn Simulation.send_waiting(edit self, index: Size) {
     host.node.multicast(message, edit effects)
     host.undelivered.push_back(message)
     host.record(@now, :sent(message))
-    @carry_out(index, effects, is_multicast: true)
+    host.tripwire.note_multicast()
+    @carry_out(index, effects)
   }
 }
 
 // Carries out a node's effects, or only some of them if it crashes partway.
-fn Simulation.carry_out(
-  edit self,
-  index: Size,
-  take effects: List<Effect>,
-  is_multicast: Bool = false,
-) {
-  var sprung = if is_multicast { @hosts[index].trap_at(:multicast) } else { none }
+fn Simulation.carry_out(edit self, index: Size, take effects: List<Effect>) {
   for effect in take effects {
-    if @hosts[index].trap_at(phase_of(effect)) is some(trap) { sprung = trap }
+    @hosts[index].tripwire.note_effect(effect)
     match take effect {
       :notify(event) => @hosts[index].notify(@now, event)
-      :send(to, packet) => @transmit(index, to, packet, sprung)
+      :send(to, packet) => @transmit(index, to, packet)
       :broadcast(packet) => for other in 0..@hosts.size {
         if other != index and @hosts[other].is_listening() {
-          @transmit(index, @hosts[other].node.name, packet, sprung)
+          @transmit(index, @hosts[other].node.name, packet)
         }
       }
     }
   }
 
-  if sprung is some(trap) { @hosts[index].crash(@now, trap.phase) }
+  if @hosts[index].tripwire.sprung_phase() is some(phase) { @hosts[index].crash(@now, phase) }
 }
 
-fn Simulation.transmit(
-  edit self,
-  index: Size,
-  take to: Name,
-  take packet: node.Packet,
-  sprung: Trap?,
-) {
-  if sprung is some(trap) and not trap.reaching.has(to) { return }
+fn Simulation.transmit(edit self, index: Size, take to: Name, take packet: node.Packet) {
+  if not @hosts[index].tripwire.lets_out(to) { return }
   if packet is :signal(_, :accept(ballot)) { @hosts[index].record(@now, :accepted(ballot)) }
   @network.send(@now, Envelope { from: @hosts[index].node.name, to, packet })
-}
-
-// Returns the phase of a flush that this effect begins. No effect marks a multicast, since a node
-// may deliver its own message later, and sends it again to those that lack it.
-fn phase_of(effect: Effect) -> Phase? {
-  match effect {
-    :send(_, :signal(_, :pause(_))) => :pause
-    :send(_, :signal(_, :report(_))) => :report
-    :send(_, :signal(_, :propose(_))) => :propose
-    :send(_, :signal(_, :accept(_))) => :accept
-    :notify(:installed(_)) => :install
-    else => none
-  }
 }
 
 // Runs until the group has come to rest for good, and returns when that was.
@@ -219,10 +196,6 @@ fn Simulation.is_at_rest(self) -> Bool {
     and @hosts.all(
       host => host.is_crashed or (host.node.view.number == view.number and host.is_idle())
     )
-}
-
-fn Host.trap_at(self, phase: Phase?) -> Trap? {
-  if @trap is some(trap) and phase == trap.phase { trap } else { none }
 }
 
 fn Host.is_listening(self) -> Bool { not @is_crashed and @node.standing is :inside(_) }
@@ -280,6 +253,6 @@ fn Host.history(self) -> History {
     fate: @fate(),
     in_doubt: @undelivered.map(message => message.text),
     unsent: @waiting.map(message => message.text),
-    unreached_phase: if @is_crashed { none } else { @trap?.phase },
+    unreached_phase: if @is_crashed { none } else { @tripwire.phase() },
   }
 }
