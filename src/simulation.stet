@@ -1,12 +1,12 @@
 // Runs a script on simulated nodes. The same script and seed always give the same outcome.
 import random
 import ./detector { round_trip_ticks }
-import ./history { Entry, Fate, Happening, History, Outcome }
+import ./history { Outcome }
+import ./host { Host }
 import ./message { Message }
 import ./network { Envelope, Network }
-import ./node { Effect, Event, Node }
-import ./script { Phase, Script, Step }
-import ./tripwire { Tripwire }
+import ./node { Effect, Node }
+import ./script { Script, Step }
 import ./view { Name, View }
 
 const tick_ms = 10
@@ -17,22 +17,10 @@ const settling_ms = 10_000
 // How long it may take a member to notice that packets have stopped coming.
 const noticing_ms = round_trip_ticks * tick_ms
 
-// A machine, with its node and the application that uses it.
-type Host {
-  node: Node,
-  tick_offset: Int,
-  retries: Bool,  // it multicasts again what was lost when the node was left out
-  waiting: Deque<Message> = Deque(),  // messages to multicast as soon as the node can
-  undelivered: Deque<Message> = Deque(),  // those that it has multicast, and has yet to deliver
-  tripwire: Tripwire = Tripwire(),
-  is_crashed: Bool = false,
-  entries: List<Entry> = [],
-}
-
 type Simulation {
   network: Network,
   rng: random.Rng,
-  retries: Bool,
+  retries: Bool,  // a node that was left out multicasts again what it lost
   hosts: List<Host> = [],
   indexes: Map<Name, Size> = Map(),
   now: Int = 0,
@@ -66,7 +54,7 @@ fn Simulation.new(founders: [Name], seed: u64, retries: Bool = false) -> Simulat
 fn Simulation.add_host(edit self, take node: Node) -> ignorable Size {
   index = @hosts.size
   @indexes[node.name] = index
-  @hosts.push(Host { node, tick_offset: @rng.below(tick_ms), retries: @retries })
+  @hosts.push(Host(node, tick_offset: @rng.below(tick_ms)))
   index
 }
 
@@ -88,8 +76,8 @@ fn Simulation.perform(edit self, step: Step) {
 
 fn Simulation.submit(edit self, name: Str, take message: Message) {
   index = @index_of(name)
-  @hosts[index].waiting.push_back(message)
-  @send_waiting(index)
+  @hosts[index].application.hold(message)
+  @send_held(index)
 }
 
 fn Simulation.wait(edit self, ms: u32) {
@@ -115,21 +103,11 @@ fn Simulation.activate(edit self, index: Size, step: fn(edit Node, edit List<Eff
   var effects = List<Effect>()
   step(edit @hosts[index].node, edit effects)
   @carry_out(index, effects)
-  @send_waiting(index)
+  @send_held(index)
 }
 
-fn Simulation.send_waiting(edit self, index: Size) {
-  loop {
-    edit host = @hosts[index]
-    if host.is_crashed or not host.node.can_multicast() { return }
-    message = host.waiting.pop_front() else return
-    var effects = List<Effect>()
-    host.node.multicast(message, edit effects)
-    host.undelivered.push_back(message)
-    host.record(@now, :sent(message))
-    host.tripwire.note_multicast()
-    @carry_out(index, effects)
-  }
+fn Simulation.send_held(edit self, index: Size) {
+  while @hosts[index].multicast_next(@now) is some(effects) { @carry_out(index, effects) }
 }
 
 // Carries out a node's effects, or only some of them if it crashes partway.
@@ -137,7 +115,7 @@ fn Simulation.carry_out(edit self, index: Size, take effects: List<Effect>) {
   for effect in take effects {
     @hosts[index].tripwire.note_effect(effect)
     match take effect {
-      :notify(event) => @hosts[index].notify(@now, event)
+      :notify(event) => @hosts[index].notify(@now, event, @retries)
       :send(to, packet) => @transmit(index, to, packet)
       :broadcast(packet) => for other in 0..@hosts.size {
         if other != index and @hosts[other].is_listening() {
@@ -196,63 +174,4 @@ fn Simulation.is_at_rest(self) -> Bool {
     and @hosts.all(
       host => host.is_crashed or (host.node.view.number == view.number and host.is_idle())
     )
-}
-
-fn Host.is_listening(self) -> Bool { not @is_crashed and @node.standing is :inside(_) }
-
-fn Host.is_idle(self) -> Bool { @waiting.is_empty() and @node.is_idle() }
-
-fn Host.notify(edit self, ms: Int, take event: Event) {
-  if event is :delivered(delivery) and delivery.sender == @node.name { @undelivered.pop_front() }
-  lost_count = if event is :excluded(_, count) { count } else { none }
-  @record(ms, :event(event))
-  if lost_count is some(count) {
-    @clear_undelivered(ms, if @retries { count } else { 0 })
-  }
-}
-
-// The last `retry_count` of them go ahead of what's waiting, and the rest stay in doubt for good.
-fn Host.clear_undelivered(edit self, ms: Int, retry_count: Size) {
-  var messages = replace(edit @undelivered, Deque())
-  for index, message in messages {
-    is_retried = index >= messages.size - retry_count
-    @record(ms, if is_retried { :retrying(message.text) } else { :in_doubt(message.text) })
-  }
-
-  for _ in 0..retry_count {
-    @waiting.push_front(messages.pop_back() else panic("a lost message was never delivered"))
-  }
-}
-
-fn Host.record(edit self, ms: Int, take happening: Happening) {
-  @entries.push(Entry { ms, happening })
-}
-
-fn Host.crash(edit self, ms: Int, phase: Phase?) {
-  if @is_crashed { return }
-  @is_crashed = true
-  @record(ms, :crashed(phase))
-}
-
-fn Host.fate(self) -> Fate {
-  if @is_crashed { return :crashed }
-  :inside(session) = @node.standing else return :outside
-  if not session.hears_majority() {
-    :cut_off
-  } else if session.is_paused() {
-    :paused
-  } else {
-    :running
-  }
-}
-
-fn Host.history(self) -> History {
-  History {
-    name: @node.name,
-    entries: @entries,
-    fate: @fate(),
-    in_doubt: @undelivered.map(message => message.text),
-    unsent: @waiting.map(message => message.text),
-    unreached_phase: if @is_crashed { none } else { @tripwire.phase() },
-  }
 }

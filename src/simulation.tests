@@ -2,7 +2,7 @@
 import ./agreement { Ballot }
 import ./network { Delay }
 import ./runs { five, stories }
-import ./script { Trap }
+import ./script { Phase, Trap }
 
 // This doesn't use `phase_of`, which it's here to check.
 fn is_sent_during(phase: Phase, packet: node.Packet) -> Bool {
