@@ -1,11 +1,33 @@
-// When a run is called settled.
 import random
 import server/scenarios { CommandResult, run_command }
+import ./agreement { Ballot }
 import ./command { expect_log, with_tool }
 import ./network { Delay, usual_delay }
 import ./runs { five, stories }
 import ./script { Script, Step }
-import ./simulation
+import ./simulation { forge }
+import ./view { View }
+
+test "a paused member keeps the group from settling, until it has led a flush of its own" {
+  var simulation = Simulation(five[..3], 1)
+  forge(edit simulation, from: "ann", to: "bob", packet: :signal(1, :pause(Ballot { round: 1 })))
+  expect simulation.hosts.map(host => host.fate()) == [:running, :paused, :running]
+  expect not are_at_rest(simulation.hosts)
+
+  // Nobody leads that ballot, and nobody has failed, but a pause can't be undone. bob's turn comes
+  // after 500 ms.
+  simulation.wait(700)
+  expect are_at_rest(simulation.hosts) and simulation.hosts.all(host => host.node.view.number == 2)
+}
+
+// ann's view has as many members as there are running nodes, and neither node has noticed a thing.
+test "nodes in different views aren't at rest" {
+  var simulation = Simulation(five[..3], 1)
+  simulation.perform(:crash("bob"))
+  second = Frozen.of(View { number: 2, members: five[..2] })
+  forge(edit simulation, from: "bob", to: "ann", packet: :install(second, :counts([0, 0, 0])))
+  expect simulation.hosts.all(host => host.is_idle()) and not are_at_rest(simulation.hosts)
+}
 
 test "a partition at the very end of a script still takes effect" {
   steps: List<Step> = [:network(:partition(["ann"]))]

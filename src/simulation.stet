@@ -1,37 +1,30 @@
 // Runs a script on simulated nodes. The same script and seed always give the same outcome.
 import random
-import ./detector { round_trip_ticks }
 import ./history { Outcome }
 import ./host { Host }
 import ./message { Message }
 import ./network { Envelope, Network }
 import ./node { Effect, Node }
 import ./script { Script, Step }
+import ./settling
 import ./view { Name, View }
 
-const tick_ms = 10
+pub const tick_ms = 10
 
-// How long the group is given to settle after the script's last step.
-const settling_ms = 10_000
-
-// How long it may take a member to notice that packets have stopped coming.
-const noticing_ms = round_trip_ticks * tick_ms
-
-type Simulation {
-  network: Network,
+pub type Simulation {
+  pub readonly network: Network,
   rng: random.Rng,
   retries: Bool,  // a node that was left out multicasts again what it lost
-  hosts: List<Host> = [],
+  pub readonly hosts: List<Host> = [],
   indexes: Map<Name, Size> = Map(),
-  now: Int = 0,
+  pub readonly now: Int = 0,
 }
 
 pub fn run(script: Script, seed: u64, retries: Bool = false) -> Outcome {
   var simulation = Simulation(script.founders, seed, retries)
   for step in script.steps { simulation.perform(step) }
 
-  deadline = simulation.now + settling_ms
-  settled_at = simulation.settle(deadline)
+  settled_at = settling.settle(edit simulation)
   Outcome {
     histories: simulation.hosts.map(host => host.history()),
     ms: settled_at else simulation.now,
@@ -39,7 +32,7 @@ pub fn run(script: Script, seed: u64, retries: Bool = false) -> Outcome {
   }
 }
 
-fn Simulation.new(founders: [Name], seed: u64, retries: Bool = false) -> Simulation {
+pub fn Simulation.new(founders: [Name], seed: u64, retries: Bool = false) -> Simulation {
   var simulation = Simulation { network: Network(seed), rng: random.stream(seed, 1), retries }
   first = View { number: 1, members: founders }
   for name in founders {
@@ -62,7 +55,7 @@ fn Simulation.index_of(self, name: Str) -> Size {
   @indexes.get(name) else panic("a script only names nodes that it has started")
 }
 
-fn Simulation.perform(edit self, step: Step) {
+pub fn Simulation.perform(edit self, step: Step) {
   match step {
     :send(name, text) => @submit(name, Message { kind: :send, text })
     :write(name, text) => @submit(name, Message { kind: :write, text })
@@ -80,7 +73,7 @@ fn Simulation.submit(edit self, name: Str, take message: Message) {
   @send_held(index)
 }
 
-fn Simulation.wait(edit self, ms: u32) {
+pub fn Simulation.wait(edit self, ms: u32) {
   for _ in 0..ms {
     @now += 1
     for index in 0..@hosts.size {
@@ -132,46 +125,4 @@ fn Simulation.transmit(edit self, index: Size, take to: Name, take packet: node.
   if not @hosts[index].tripwire.lets_out(to) { return }
   if packet is :signal(_, :accept(ballot)) { @hosts[index].record(@now, :accepted(ballot)) }
   @network.send(@now, Envelope { from: @hosts[index].node.name, to, packet })
-}
-
-// Runs until the group has come to rest for good, and returns when that was.
-fn Simulation.settle(edit self, deadline: Int) -> Int? {
-  loop {
-    start = @now
-    if @stays_at_rest(deadline) { return start }
-    if @now >= deadline { return none }
-    if @now == start { @wait(tick_ms) }
-  }
-}
-
-// A group also looks at rest just after a fault. So this lets the packets that are on their way
-// arrive, and then gives the members time to notice any silence. It stops as soon as one stirs.
-// There's no telling what a packet would do that only arrives after the deadline.
-fn Simulation.stays_at_rest(edit self, deadline: Int) -> Bool {
-  if not @is_at_rest() { return false }
-
-  last_arrival = @network.last_arrival() else @now
-  if last_arrival > deadline { return false }
-
-  end = last_arrival + noticing_ms
-  count = @entry_count()
-  while @now < end {
-    @wait(tick_ms)
-    if not @is_at_rest() or @entry_count() != count { return false }
-  }
-
-  true
-}
-
-fn Simulation.entry_count(self) -> Int { @hosts.sum(host => host.entries.size) }
-
-// Whether the running nodes make up one view, and none knows of anything to do.
-fn Simulation.is_at_rest(self) -> Bool {
-  running = @hosts.count(host => not host.is_crashed)
-  some(witness) = @hosts.first_where(host => not host.is_crashed) else return true
-  view = witness.node.view
-  view.members.size == running
-    and @hosts.all(
-      host => host.is_crashed or (host.node.view.number == view.number and host.is_idle())
-    )
 }

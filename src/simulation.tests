@@ -1,8 +1,13 @@
 // How the simulator carries out a script: when a crash springs, and whom a packet reaches.
-import ./agreement { Ballot }
 import ./network { Delay }
 import ./runs { five, stories }
 import ./script { Phase, Trap }
+
+// Hands a node a packet that nobody sent, and drops whatever it does in answer.
+pub fn forge(edit simulation: Simulation, from: Str, to: Str, packet: node.Packet) {
+  var dropped = List<Effect>()
+  simulation.hosts[simulation.index_of(to)].node.receive(from, packet, edit dropped)
+}
 
 // This doesn't use `phase_of`, which it's here to check.
 fn is_sent_during(phase: Phase, packet: node.Packet) -> Bool {
@@ -107,26 +112,4 @@ test "a knock reaches the running members of a view, and no outsider" {
   simulation.carry_out(simulation.index_of("dee"), [:broadcast(:knock(0, false))])
   while simulation.network.take_arrival(5) is some(envelope) { reached.push(envelope.to) }
   expect reached.sorted() == ["ann", "bob"]
-}
-
-test "a paused member keeps the group from settling, until it has led a flush of its own" {
-  var simulation = Simulation(five[..3], 1)
-  var lost = List<Effect>()
-  simulation.hosts[1].node.receive("ann", :signal(1, :pause(Ballot { round: 1 })), edit lost)
-  expect simulation.hosts.map(host => host.fate()) == [:running, :paused, :running]
-  expect not simulation.is_at_rest()
-
-  // Nobody leads that ballot, and nobody has failed, but a pause can't be undone. bob's turn comes
-  // after 500 ms.
-  simulation.wait(700)
-  expect simulation.is_at_rest() and simulation.hosts.all(host => host.node.view.number == 2)
-}
-
-// ann's view has as many members as there are running nodes, and neither node has noticed a thing.
-test "nodes in different views aren't at rest" {
-  var simulation = Simulation(five[..3], 1), lost = List<Effect>()
-  simulation.perform(:crash("bob"))
-  second = Frozen.of(View { number: 2, members: five[..2] })
-  simulation.hosts[0].node.receive("bob", :install(second, :counts([0, 0, 0])), edit lost)
-  expect simulation.hosts.all(host => host.is_idle()) and not simulation.is_at_rest()
 }
