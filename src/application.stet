@@ -15,10 +15,6 @@ pub fn Application.is_holding(self) -> Bool { not @held.is_empty() }
 
 pub fn Application.held_texts(self) -> List<Text> { @held.map(message => message.text) }
 
-pub fn Application.undelivered_texts(self) -> List<Text> {
-  @undelivered.map(message => message.text)
-}
-
 // Returns the next message to multicast, which from then on counts as undelivered.
 pub fn Application.release(edit self) -> Message? {
   message = try @held.pop_front()

@@ -75,7 +75,7 @@ fn stays_in(history: History, edit violations: List<Violation>) -> List<Stay> {
   name = history.name
   for entry in history.entries {
     if entry.happening is :retrying(_) and edit stays.last() is some(stay) { stay.retry_count += 1 }
-    if entry.happening is :in_doubt(_) | :retrying(_) { continue }
+    if entry.happening is :in_doubt(_, _) | :retrying(_) { continue }
     if entry.happening is :event(:installed(view)) {
       if edit stays.last() is some(last) {
         last.passes_on = view.number == last.view.number + 1
@@ -116,7 +116,7 @@ fn Stay.note(edit self, entry: history.Entry) {
       if Write.of(delivery) is some(write) { @writes.push(write) }
     }
     :event(:installed(_) | :paused | :excluded(_, _)) => {}
-    :in_doubt(_) | :retrying(_) | :crashed(_) => {}
+    :in_doubt(_, _) | :retrying(_) | :crashed(_) => {}
   }
 }
 

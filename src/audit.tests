@@ -214,7 +214,8 @@ test "a retry is caught if any node delivered that message, even one that's gone
   first = install(1, "ann bob cy dee eve")
   left_out: Happening = :event(:excluded(View { number: 2, members: ["bob", "cy", "dee"] }, 0))
   p = deliver_write(1, "ann", "p")
-  ending = each([Happening.in_doubt("p"), :retrying("x")], [:retrying("p"), :retrying("x")])
+  ending =
+    each([Happening.in_doubt("p", :exclusion), :retrying("x")], [:retrying("p"), :retrying("x")])
   at_eve = [p, x][..each(1, 2)]
   var histories: List<History> = [
     history_of("ann", [first, :sent(write("p")), :sent(send("x")), left_out] + ending),
@@ -222,7 +223,7 @@ test "a retry is caught if any node delivered that message, even one that's gone
   ]
   for name in ["bob", "cy", "dee"] { histories.push(history_of(name, [first, p, vote, next])) }
 
-  is_sound = ending[0] is :in_doubt(_) and at_eve.size == 1
+  is_sound = ending[0] is :in_doubt(_, _) and at_eve.size == 1
   expect Audit(histories).violations
     == if is_sound { [] } else { [Violation { name: "ann", view_number: 1, rule: :repeat }] }
 }

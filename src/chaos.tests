@@ -46,7 +46,7 @@ test "generated scripts with writes reach the hard cases" {
     happenings.extend(happenings_in(check_recovery(mixed, u64(seed)).outcome))
   }
 
-  expect happenings.any(it => it is :in_doubt(_))
+  expect happenings.any(it => it is :in_doubt(_, :exclusion))
   for is_flushed in [false, true] {
     expect happenings.any(it => {
       it is :event(:delivered(got)) and got.place is not none and got.is_flushed == is_flushed

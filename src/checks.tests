@@ -3,6 +3,7 @@
 import ./audit { Audit, Stay, deciding_ballot }
 import ./history { History, Outcome }
 import ./message { Message }
+import ./runs { doubts_at_end }
 import ./script { Script }
 import ./simulation
 import ./view { Name }
@@ -33,7 +34,7 @@ fn check_settled(outcome: Outcome, audit: Audit) {
   expect running.all(
     history => history.fate == :running
       and history.unsent.is_empty()
-      and history.in_doubt.is_empty()
+      and doubts_at_end(history).is_empty()
   )
   expect stays.map(stay => stay.name) == running.map(history => history.name)
   for stay in stays {
@@ -68,11 +69,11 @@ fn check_sends(script: Script, history: History, retries: Bool) {
   // Each one that it multicast is either delivered here or in doubt, once.
   resolved: List<Text> = history.entries.filter_map(entry => match entry.happening {
     :event(:delivered(delivery)) if delivery.sender == history.name => delivery.text
-    :in_doubt(text) => text
+    :in_doubt(text, _) => text
     else => none
   })
 
-  expect resolved + history.in_doubt == sent
+  expect resolved == sent
 }
 
 // The two exceptions of rule 7.

@@ -1,7 +1,7 @@
 // Messages that end up in doubt or never sent, in runs without --retry.
 import server/scenarios { CommandResult, run_command }
 import ./command { expect_log, with_tool }
-import ./runs { five, stories }
+import ./runs { doubts_at_end, five, stories }
 import ./script { Script, Step }
 import ./simulation
 
@@ -19,7 +19,8 @@ test "a member that's left out lists what's in doubt, and never multicasts it ag
     "[ann bob cy] a excluded b? c? [bob cy ann] 3.1:d",
     "[ann bob cy] [bob cy] [bob cy ann] 3.1:d",
   ]
-  expect simulation.run(Script { founders: five[..3], steps }, 1).histories[0].in_doubt.is_empty()
+  ann = simulation.run(Script { founders: five[..3], steps }, 1).histories[0]
+  expect doubts_at_end(ann).is_empty()
 }
 
 test "a crashed node's undelivered messages are in doubt, and its delivered ones aren't" {
@@ -31,7 +32,7 @@ test "a crashed node's undelivered messages are in doubt, and its delivered ones
     :write("ann", "c"),
   ]
   ann = simulation.run(Script { founders: five[..3], steps }, 1).histories[0]
-  expect ann.in_doubt == ["b"] and ann.unsent == ["c"]
+  expect doubts_at_end(ann) == ["b"] and ann.unsent == ["c"]
 }
 
 test "what's in doubt at the end comes before what was never sent" with scenarios {

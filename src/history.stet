@@ -6,12 +6,17 @@ import ./script { Phase }
 import ./view { Name }
 
 pub type Happening =
-  | event(Event)      // what the node told its application
-  | sent(Message)     // its application multicast this
-  | accepted(Ballot)  // it told this ballot's leader that it accepts its ending
-  | in_doubt(Text)    // it was left out before it had delivered this message of its own
-  | retrying(Text)    // the same, but it will multicast this one again
+  | event(Event)           // what the node told its application
+  | sent(Message)          // its application multicast this
+  | accepted(Ballot)       // it told this ballot's leader that it accepts its ending
+  | in_doubt(Text, Cause)  // it multicast this message, but never got to deliver it
+  | retrying(Text)         // it was left out, and will multicast this lost message again
   | crashed(Phase?)
+
+// What left a message in doubt.
+pub type Cause =
+  | exclusion  // its node was left out
+  | stop       // its node crashed, or the run ended
 
 pub data Entry { ms: Int, happening: Happening }
 
@@ -22,7 +27,6 @@ pub data History {
   name: Name,
   entries: List<Entry>,
   fate: Fate = :running,
-  in_doubt: List<Text> = [],       // its own messages that it had multicast, and had yet to deliver
   unsent: List<Text> = [],         // messages that its application was still holding
   unreached_phase: Phase? = none,  // of a crash that never came
 }

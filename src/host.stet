@@ -1,6 +1,6 @@
 // A simulated machine. It joins a node to the application that uses it, and records their history.
 import ./application { Application }
-import ./history { Entry, Fate, Happening, History }
+import ./history { Cause, Entry, Fate, Happening, History }
 import ./node { Effect, Event, Node }
 import ./script { Phase }
 import ./tripwire { Tripwire }
@@ -41,7 +41,7 @@ pub fn Host.notify(edit self, ms: Int, take event: Event, retries: Bool) {
   @record(ms, :event(event))
   if lost_count is some(count) {
     retried = @application.retry(if retries { count } else { 0 })
-    for text in take @application.give_up() { @record(ms, :in_doubt(text)) }
+    @record_doubts(ms, :exclusion)
     for text in take retried { @record(ms, :retrying(text)) }
   }
 }
@@ -50,10 +50,15 @@ pub fn Host.record(edit self, ms: Int, take happening: Happening) {
   @entries.push(Entry { ms, happening })
 }
 
+fn Host.record_doubts(edit self, ms: Int, cause: Cause) {
+  for text in take @application.give_up() { @record(ms, :in_doubt(text, cause)) }
+}
+
 pub fn Host.crash(edit self, ms: Int, phase: Phase?) {
   if @is_crashed { return }
   @is_crashed = true
   @record(ms, :crashed(phase))
+  @record_doubts(ms, :stop)
 }
 
 pub fn Host.fate(self) -> Fate {
@@ -68,12 +73,13 @@ pub fn Host.fate(self) -> Fate {
   }
 }
 
-pub fn Host.history(self) -> History {
+// Ends the run for this host, and hands over its history.
+pub fn Host.finish(edit self, ms: Int) -> History {
+  @record_doubts(ms, :stop)
   History {
     name: @node.name,
-    entries: @entries,
+    entries: replace(edit @entries, []),
     fate: @fate(),
-    in_doubt: @application.undelivered_texts(),
     unsent: @application.held_texts(),
     unreached_phase: if @is_crashed { none } else { @tripwire.phase() },
   }

@@ -66,7 +66,7 @@ test "a write that's in doubt doesn't keep its sender from passing on the closin
   steps = only_eve_has_the_closing_set(:write("eve", "y"))
   run = check_recovery(Script { founders: five, steps }, 1)
   expect run.excuse is none
-  expect run.outcome.histories[4].entries.any(it => it.happening == :in_doubt("y"))
+  expect run.outcome.histories[4].entries.any(it => it.happening == :in_doubt("y", :exclusion))
 }
 
 test "a delivered send that the closing set lacks doesn't keep its sender from passing the set on" {

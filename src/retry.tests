@@ -8,7 +8,7 @@ import ./command { expect_log, with_tool }
 import ./history { Happening, Outcome }
 import ./network { Delay }
 import ./node { Place }
-import ./runs { five, happenings_in, stories }
+import ./runs { doubts_at_end, five, happenings_in, stories }
 import ./script { Script, Step, Trap }
 import ./simulation
 
@@ -251,7 +251,7 @@ test "a node that crashes as it rejoins has never sent what it was retrying" {
     :network(:heal),
   ]
   ann = simulation.run(Script { founders: five[..3], steps }, 1, retries: true).histories[0]
-  expect ann.fate == :crashed and ann.in_doubt.is_empty() and ann.unsent == ["x"]
+  expect ann.fate == :crashed and doubts_at_end(ann).is_empty() and ann.unsent == ["x"]
 }
 
 // Expects that no node delivers a message twice, and that no write has two places.
@@ -309,7 +309,7 @@ fn check_doubts(outcome: Outcome) {
     var number = 0
     for entry in history.entries {
       if entry.happening is :event(:installed(view)) { number = view.number }
-      :in_doubt(text) = entry.happening else continue
+      :in_doubt(text, _) = entry.happening else continue
       stays = views[number]
       if stays.any(stay => stay.delivered.any((_, all) => all.any(it => it.text == text))) {
         continue
@@ -338,7 +338,7 @@ test "busy members that are cut off retry many messages, and leave some in doubt
   }
 
   expect happenings.count(it => it is :retrying(_)) > 50
-  expect happenings.count(it => it is :in_doubt(_)) > 10
+  expect happenings.count(it => it is :in_doubt(_, :exclusion)) > 10
 }
 
 test "retries keep the rules through crashes and a bad network" (seed: u64) {

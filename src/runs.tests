@@ -1,5 +1,5 @@
 // Helpers for tests that run scripts: names for the nodes, and ways to read what became of them.
-import ./history { Happening, Outcome }
+import ./history { Happening, History, Outcome }
 import ./script { Script, Step }
 import ./simulation { run }
 import ./view { Name }
@@ -16,8 +16,15 @@ pub fn happenings_in(outcome: Outcome) -> List<Happening> {
   outcome.histories.flat_map(history => history.entries.map(entry => entry.happening))
 }
 
-// Sums up each node's views and deliveries, as in "[ann bob] hello 1.1:x=1 [bob]". A message in
-// doubt is "x?", and one that's retried is "x!".
+// Returns the messages that were left in doubt by the node's crash, or by the end of the run.
+pub fn doubts_at_end(history: History) -> List<Text> {
+  history.entries.filter_map(entry => {
+    if entry.happening is :in_doubt(text, :stop) { text } else { none }
+  })
+}
+
+// Sums up each node's views and deliveries, as in "[ann bob] hello 1.1:x=1 [bob]". After an
+// exclusion, a message in doubt is "x?", and one that's retried is "x!".
 pub fn stories(
   founders: [Name],
   steps: [Step],
@@ -36,7 +43,7 @@ pub fn word_for(happening: Happening) -> Text? {
       "{place.label()}:{delivery.text}"
     :event(:delivered(delivery)) => delivery.text
     :event(:excluded(_, _)) => "excluded"
-    :in_doubt(text) => "{text}?"
+    :in_doubt(text, :exclusion) => "{text}?"
     :retrying(text) => "{text}!"
     :crashed(_) => "crashed"
     else => none

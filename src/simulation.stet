@@ -1,6 +1,6 @@
 // Runs a script on simulated nodes. The same script and seed always give the same outcome.
 import random
-import ./history { Outcome }
+import ./history { History, Outcome }
 import ./host { Host }
 import ./message { Message }
 import ./network { Envelope, Network }
@@ -25,11 +25,9 @@ pub fn run(script: Script, seed: u64, retries: Bool = false) -> Outcome {
   for step in script.steps { simulation.perform(step) }
 
   settled_at = settling.settle(edit simulation)
-  Outcome {
-    histories: simulation.hosts.map(host => host.history()),
-    ms: settled_at else simulation.now,
-    is_settled: settled_at is not none,
-  }
+  var histories = List<History>()
+  for edit host in simulation.hosts { histories.push(host.finish(simulation.now)) }
+  Outcome { histories, ms: settled_at else simulation.now, is_settled: settled_at is not none }
 }
 
 pub fn Simulation.new(founders: [Name], seed: u64, retries: Bool = false) -> Simulation {

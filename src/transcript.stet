@@ -27,10 +27,11 @@ pub fn format_log(outcome: Outcome, audit: Audit) -> Text {
 
   for history in outcome.histories {
     for entry in history.entries {
-      if entry.happening is :in_doubt(message) { text.add("{history.name} in doubt: {message}\n") }
+      if entry.happening is :in_doubt(message, _) {
+        text.add("{history.name} in doubt: {message}\n")
+      }
     }
 
-    for message in history.in_doubt { text.add("{history.name} in doubt: {message}\n") }
     for message in history.unsent { text.add("{history.name} never sent: {message}\n") }
   }
 
@@ -78,7 +79,12 @@ fn format_history(history: History) -> Text {
     text.add("    at end  never reached {phase.name}, so it didn't crash\n")
   }
 
-  for message in history.in_doubt { text.add("    at end  in doubt: {message}\n") }
+  for entry in history.entries {
+    if entry.happening is :in_doubt(message, :stop) {
+      text.add("    at end  in doubt: {message}\n")
+    }
+  }
+
   for message in history.unsent { text.add("    at end  never sent: {message}\n") }
   text
 }
@@ -89,7 +95,8 @@ fn describe(happening: Happening) -> Text? {
     :event(:delivered(delivery)) => describe_delivery(delivery)
     :event(:paused) => "  paused"
     :event(:excluded(view, _)) => "excluded, as the group has gone on to view {view.number}"
-    :in_doubt(message) => "  in doubt: {message}"
+    :in_doubt(message, :exclusion) => "  in doubt: {message}"
+    :in_doubt(_, :stop) => none  // it's listed at the end
     :retrying(message) => "  retrying: {message}"
     :crashed(some(phase)) => "crashed during {phase.name}"
     :crashed(none) => "crashed"

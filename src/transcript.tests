@@ -21,9 +21,9 @@ test "what's in doubt follows an exclusion, or comes last but for what was never
     name: "ann",
     entries: [
       Entry { ms: 7, happening: :event(:excluded(View { number: 2, members: ["bob"] }, 0)) },
-      Entry { ms: 7, happening: :in_doubt("a") },
+      Entry { ms: 7, happening: :in_doubt("a", :exclusion) },
+      Entry { ms: 9, happening: :in_doubt("b", :stop) },
     ],
-    in_doubt: ["b"],
     unsent: ["c"],
     unreached_phase: :install,
   }
