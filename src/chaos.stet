@@ -2,6 +2,7 @@
 import random
 import ./network { Delay }
 import ./script { Phase, Script, Step, Trap }
+import ./seeds { rng_for }
 import ./view { Name }
 
 pub type MemberCount = u32 where it >= 1
@@ -16,6 +17,22 @@ const spared = 3
 // Usually long enough for those who were left out to join again.
 const recovery_ms: u32 = 600
 
+type Incident = crashes | joins | partition | cut | bad_network | repair
+
+// Each slot is as likely as any other. Reordering them would change every seed's script.
+const incident_slots: List<Incident> = [
+  :crashes,
+  :crashes,
+  :crashes,
+  :crashes,
+  :joins,
+  :joins,
+  :partition,
+  :cut,
+  :bad_network,
+  :repair,
+]
+
 type Author {
   rng: random.Rng,
   steps: List<Step> = [],
@@ -26,7 +43,7 @@ type Author {
 
 // The script ends with a sound network, so the group can settle if enough of it is left.
 pub fn script(seed: u64, members: MemberCount, incidents: Size) -> Script {
-  var author = Author { rng: random.stream(seed, 2) }
+  var author = Author { rng: rng_for(:script, seed) }
   for _ in 0..members { author.add_node() }
   founders = copy author.spare
   for _ in 0..incidents {
@@ -41,7 +58,7 @@ pub fn script(seed: u64, members: MemberCount, incidents: Size) -> Script {
 
 // Turns half of the script's sends into writes, and changes nothing else.
 pub fn with_writes(take script: Script, seed: u64) -> Script {
-  var rng = random.stream(seed, 6), mixed = script, sends = List<Size>()
+  var rng = rng_for(:writes, seed), mixed = script, sends = List<Size>()
   for index, step in mixed.steps {
     if step is :send(_, _) { sends.push(index) }
   }
@@ -78,9 +95,15 @@ fn Author.add_traffic(edit self) {
   }
 }
 
+// A group that can't spare a node gets joins in place of crashes.
+fn Author.draw_incident(edit self) -> Incident {
+  incident = incident_slots[@rng.below(incident_slots.size)]
+  if incident is :crashes and @spare.size < spared { :joins } else { incident }
+}
+
 fn Author.add_incident(edit self, usual_size: Size) {
-  match @rng.below(10) {
-    0..=3 if @spare.size >= spared => {
+  match @draw_incident() {
+    :crashes => {
       // A crash in a group that has already shrunk tends to stop it for good, which shows little.
       if @rng.below(8) > 0 { @steps.extend([:network(:heal), :wait(recovery_ms)]) }
 
@@ -91,18 +114,18 @@ fn Author.add_incident(edit self, usual_size: Size) {
         @doom(phase)
       }
     }
-    0..=5 => @add_joins(max(usual_size - @spare.size, 1))
-    6 => {
+    :joins => @add_joins(max(usual_size - @spare.size, 1))
+    :partition => {
       count = @rng.between(1, max(@spare.size / 2, 1))
       @steps.push(:network(:partition(@rng.sample(@spare, count))))
     }
-    7 => if @rng.sample(@spare, 2) is [from, to] { @steps.push(:network(:cut(from, to))) }
-    8 => {
+    :cut => if @rng.sample(@spare, 2) is [from, to] { @steps.push(:network(:cut(from, to))) }
+    :bad_network => {
       @steps.push(:network(:loss(@rng.between(0, 40))))
       @steps.push(:network(:duplication(@rng.between(0, 30))))
       @steps.push(:network(:delay(Delay { low: 1, high: u32(@rng.between(1, 80)) })))
     }
-    else => @repair_network()
+    :repair => @repair_network()
   }
 }
 

@@ -1,6 +1,7 @@
 // A simulated network that delays, reorders, loses and repeats packets. A seed fixes its choices.
 import random
 import ./node { Packet }
+import ./seeds { rng_for }
 import ./view { Name }
 
 pub type Percent = Int where 0 <= it <= 100
@@ -34,7 +35,7 @@ pub type Network {
   delay: Delay = usual_delay,
 }
 
-pub fn Network.new(seed: u64) -> Network { Network { rng: random.new(seed) } }
+pub fn Network.new(seed: u64) -> Network { Network { rng: rng_for(:network, seed) } }
 
 pub fn Network.set(edit self, condition: Condition) {
   match condition {

@@ -6,6 +6,7 @@ import ./message { Message }
 import ./network { Envelope, Network }
 import ./node { Effect, Node }
 import ./script { Script, Step }
+import ./seeds { rng_for }
 import ./settling
 import ./view { Name, View }
 
@@ -31,7 +32,7 @@ pub fn run(script: Script, seed: u64, retries: Bool = false) -> Outcome {
 }
 
 pub fn Simulation.new(founders: [Name], seed: u64, retries: Bool = false) -> Simulation {
-  var simulation = Simulation { network: Network(seed), rng: random.stream(seed, 1), retries }
+  var simulation = Simulation { network: Network(seed), rng: rng_for(:tick_offsets, seed), retries }
   first = View { number: 1, members: founders }
   for name in founders {
     var effects = List<Effect>()

@@ -7,6 +7,8 @@ pub data Mistake { line_number: Int, message: Text }
 
 type Problem { message: Text }
 
+// The complaint about an unknown step lists the steps in this order. `write` is last, and not next
+// to `send`, since it was added later and the words before it had to stay as they were.
 const usages: Map<Text, Text> = Map.of_pairs([
   ("send", "send NAME TEXT"),
   ("wait", "wait MS"),
