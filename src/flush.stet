@@ -77,9 +77,11 @@ pub spec fn Ending.explains(self, last: View, departure: Departure) -> Bool {
   }
 }
 
-fn Ending.departures(self, last: View) -> Departures {
-  claim every departure in result.value {
-    last.departures().has(departure) or @explains(last, departure.value)
+fn Ending.departures(self, last: View) -> Departures? {
+  claim if result is some(departed) {
+    every departure in departed.value {
+      last.departures().has(departure) or @explains(last, departure.value)
+    }
   }
 
   var departures = last.departures().filter(departure => not @newcomers.has(departure.name))
@@ -90,7 +92,7 @@ fn Ending.departures(self, last: View) -> Departures {
     departures.push(Frozen.of(Departure { name, view_number: last.number, kept, was_alone }))
   }
 
-  Frozen.of(departures)
+  if departures.is_empty() { none } else { Frozen.of(departures) }
 }
 
 // Returns how many of each sender's messages the runs go up to.

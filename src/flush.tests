@@ -31,6 +31,8 @@ test "a departure is remembered from view to view, until that member comes back"
   expect departures(view) == [ann, bob]
   view = Ending([second(), second(), third()], ["ann"]).next_view(view)
   expect departures(view) == [bob]
+  view = Ending([report, report, report, report], ["bob"]).next_view(view)
+  expect view.departed is none
 }
 
 test "half isn't a majority" {

@@ -13,15 +13,13 @@ pub data Departure {
   was_alone: Bool,    // all the other members survived
 }
 
-// These pile up as members crash, so views share them.
-pub type Departures = Frozen<List<Frozen<Departure>>>
+// These pile up as members crash, so views share them. A view with no departures has `none` and not
+// an empty list, which lets it be a constant, since a constant can't hold a Frozen.
+pub type Departures = Frozen<DepartureList>
+type DepartureList = List<Frozen<Departure>> where not it.is_empty()
 
 // Views are numbered from 1, with no gaps.
-pub data View {
-  number: Size,
-  members: List<Name>,
-  departed: Departures? = none,  // none in the first view
-}
+pub data View { number: Size, members: List<Name>, departed: Departures? = none }
 
 // Those of all the members that earlier views left out, and that haven't come back.
 pub fn View.departures(self) -> [Frozen<Departure>] {
