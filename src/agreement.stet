@@ -1,8 +1,7 @@
 // How a view's members agree on one ending, even if leaders crash or compete. This is single-decree
 // Paxos, in which the first phase also pauses the members and collects their reports.
-import ./flush { Ending, Report }
-import ./links { Link }
-import ./view { Name, Seat, is_majority }
+import ./flush { Agenda, Ending, Report, reporters }
+import ./view { Seat, is_majority }
 
 // Names one attempt to end the view. A later round outranks an earlier one, and the leader's seat
 // breaks ties. Attempts start from round 1.
@@ -60,16 +59,13 @@ pub fn Attempt.record_promise(edit self, seat: Seat, promise: Promise) {
 
 // Settles on this ballot's one proposal, unless it has one or too few members can go on. If an
 // earlier leader's ending may have been agreed, this proposes it again, whoever has crashed since.
-pub fn Attempt.propose(edit self, newcomers: [Name], bad_links: [Link] = []) -> Bool {
-  if @proposal is not none { return false }
-  reporters = @reports.map(report => report is not none)
-  if not is_majority(reporters) { return false }
+pub fn Attempt.propose(edit self, agenda: Agenda) -> Bool {
+  if @proposal is not none or not is_majority(reporters(@reports)) { return false }
 
   ending = if @inherited is some(earlier) {
     earlier.ending
   } else {
-    survivors = links.survivors(reporters, bad_links) else return false
-    Ending { ..Ending(@reports, newcomers), survivors }
+    Ending.draft(@reports, agenda) else return false
   }
 
   @proposal = Proposal { ballot: @ballot, ending }

@@ -1,9 +1,16 @@
 // How a view ends: the closing set of messages, and who goes on to the next view.
+import ./links { Link }
 import ./stream { Run, Stamped }
 import ./view { Departure, Departures, Name, Seat, View, are_distinct, is_majority }
 
 // A paused member's unfinished messages, by sender.
 pub type Report = List<Run>
+
+// The changes that a leader wants in the next view, besides leaving out those who don't report.
+pub data Agenda {
+  newcomers: List<Name>,  // to admit
+  bad_links: List<Link>,  // to leave out an end of
+}
 
 pub data Ending {
   survivors: List<Bool>,  // by seat
@@ -29,12 +36,16 @@ fn furthest_run(reports: [Report?], sender: Seat) -> Run {
   furthest
 }
 
-// Drafts an ending from the reports, which are by seat. Only those who reported can survive,
-// since anyone else may have received something that the closing set lacks.
-pub fn Ending.new(reports: [Report?], take newcomers: List<Name>) -> Ending {
+// Marks the seats that have reported.
+pub fn reporters(reports: [Report?]) -> List<Bool> { reports.map(report => report is not none) }
+
+// Drafts an ending from a majority's reports, which are by seat. Only those who reported can
+// survive, since anyone else may have received something that the closing set lacks. Returns none
+// if the bad links call for waiting until one is mended.
+pub fn Ending.draft(reports: [Report?], agenda: Agenda) -> Ending? {
   Ending {
-    survivors: reports.map(report => report is not none),
-    newcomers,
+    survivors: try links.survivors(reporters(reports), agenda.bad_links),
+    newcomers: agenda.newcomers,
     closing: List.filled_by(reports.size, sender => furthest_run(reports, sender)),
   }
 }

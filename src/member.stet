@@ -4,12 +4,12 @@ part member/terms
 
 import ./agreement { Attempt, Ballot, Promise, Proposal, Voter }
 import ./channel { Channel, Heartbeat }
-import ./flush { Ending }
-import ./links { Link, Suspects }
+import ./flush { Agenda, Ending }
+import ./links { Suspects }
 import ./message { Message }
 import ./order { Order, Turn, are_in_place, are_well_formed, final_horizon, from_sender, writes_in }
 import ./stream { Run, Stamped, is_rising }
-import ./view { Departure, Name, Seat }
+import ./view { Departure, Seat }
 
 // What the members of a view send to each other.
 pub type Signal =
@@ -112,8 +112,8 @@ pub fn Member.lead(edit self) {
 }
 
 // Stops waiting for reports. Returns false if this member isn't gathering them, or has too few.
-pub fn Member.propose(edit self, newcomers: [Name], bad_links: [Link] = []) -> Bool {
-  if edit @attempt is some(attempt) { attempt.propose(newcomers, bad_links) } else { false }
+pub fn Member.propose(edit self, agenda: Agenda) -> Bool {
+  if edit @attempt is some(attempt) { attempt.propose(agenda) } else { false }
 }
 
 // Returns what a leader still needs to ask of this seat, which may be its own.

@@ -1,4 +1,4 @@
-import ./samples { send, suspects, words, write }
+import ./samples { admitting, send, suspects, words, write }
 
 fn members(size: Size) -> List<Member> { List.filled_by(size, seat => Member(seat, size)) }
 
@@ -26,7 +26,7 @@ test "a message that reached one survivor reaches the other in the flush" {
   expect words(group[2].receive(0, signal).delivered) == ["last words"]
 
   gather(edit group, leader: 1, seats: [1, 2])
-  expect group[1].propose([])
+  expect group[1].propose(admitting([]))
   ask(edit group, leader: 1, seats: [1, 2])
   ending = group[1].decision() else panic("a majority has accepted")
   expect ending.survivors == [false, true, true]
@@ -44,11 +44,11 @@ test "a message that arrives after the report isn't delivered" {
 test "a second leader arrives at the first one's decision" {
   var group = members(3)
   gather(edit group, leader: 0, seats: [0, 1])
-  expect group[0].propose(["dee"])
+  expect group[0].propose(admitting(["dee"]))
   ask(edit group, leader: 0, seats: [0, 1])
 
   gather(edit group, leader: 2, seats: [1, 2])
-  expect group[2].propose([])
+  expect group[2].propose(admitting([]))
   ask(edit group, leader: 2, seats: [1, 2])
   expect group[0].decision() is not none and group[2].decision() == group[0].decision()
 }
@@ -57,7 +57,7 @@ test "a leader that has been outranked gives way" {
   var group = members(3)
   gather(edit group, leader: 0, seats: [0, 1])
   gather(edit group, leader: 2, seats: [1, 2])
-  expect group[0].propose([])
+  expect group[0].propose(admitting([]))
   ask(edit group, leader: 0, seats: [0, 1])
   expect group[0].attempt is none and group[0].highest == group[2].highest
 }
@@ -99,7 +99,7 @@ test "a flush goes on from the places that each survivor has reached" {
   for message in [write("z"), send("hi")] { _ = group[1].multicast(message) }
 
   gather(edit group, leader: 1, seats: [1, 2])
-  expect group[1].propose([])
+  expect group[1].propose(admitting([]))
   ask(edit group, leader: 1, seats: [1, 2])
   ending = group[1].decision() else panic("a majority has accepted")
   expect words(group[1].remaining(ending.closing)) == ["2:y", "3:z", "hi"]

@@ -4,8 +4,7 @@
 part node/terms
 
 import ./detector { Detector, round_trip_ticks, timeout_ticks }
-import ./flush
-import ./links { Link }
+import ./flush { Agenda }
 import ./member { Member, Signal }
 import ./message { Message }
 import ./order { Turn }
@@ -105,7 +104,7 @@ pub fn Node.tick(edit self, edit out: List<Effect>) {
   claim every effect in out { (old out).has(effect) or @may_emit(effect, none, 0) }
   claim if (old self).member() is some(before) {
     @member() is some(member)
-      and (member.is_or_proposed(before, @applicants(), @bad_links())
+      and (member.is_or_proposed(before, @agenda())
         or (before.leading() returns _ and member == before.leading()))
   } else {
     @member() is none
@@ -180,7 +179,7 @@ internal fn Node.receive_signal(edit self, from: Str, signal: Signal, edit out: 
     @view.seat_of(from) is some(seat)
       and before.receiving(seat, signal) returns _
       and @member() is some(member)
-      and member.is_or_proposed(before.receiving(seat, signal).member, @applicants(), @bad_links())
+      and member.is_or_proposed(before.receiving(seat, signal).member, @agenda())
       and news(out)
         == news(old out)
           + deliveries(@view, before.receiving(seat, signal).reaction.delivered, false)

@@ -1,15 +1,19 @@
-// Messages for other tests to use.
+// Messages, and other small values, for the tests of one module to use.
+import ./flush { Agenda }
 import ./links { Suspects }
 import ./message { Message }
 import ./order { Turn }
 import ./stream { Run, Stamped }
-import ./view { Seat }
+import ./view { Name, Seat }
 
 pub fn send(text: Str) -> Message { Message { kind: :send, text } }
 
 pub fn write(text: Str) -> Message { Message { kind: :write, text } }
 
 pub fn suspects(seats: [Seat] = []) -> Suspects { Frozen.of(copy seats) }
+
+// An agenda with no bad links.
+pub fn admitting(newcomers: [Name]) -> Agenda { Agenda { newcomers, bad_links: [] } }
 
 // A run of sends, whose stamps are their numbers.
 pub fn run_of(texts: [Str], start: Size = 0) -> Run {

@@ -1,7 +1,8 @@
 // A member with its timers, which choose when it sends heartbeats, leads a flush, stops waiting for
 // reports and asks again. They only decide whether the group makes progress.
 import ./detector { Detector, round_trip_ticks, timeout_ticks }
-import ./links { Link, Survey, Suspects }
+import ./flush { Agenda }
+import ./links { Survey, Suspects }
 import ./member { Member, Signal }
 import ./message { Message }
 import ./order { Turn }
@@ -58,7 +59,10 @@ pub fn Session.applicants(self) -> List<Name> {
   @applications.keys()
 }
 
-pub fn Session.bad_links(self) -> [Link] { @survey.bad_links() }
+// What it would propose, if it were leading a flush.
+pub fn Session.agenda(self) -> Agenda {
+  Agenda { newcomers: @applicants(), bad_links: @survey.bad_links() }
+}
 
 pub fn Session.add_applicant(edit self, take name: Name) { @applications[name] = timeout_ticks }
 
@@ -93,7 +97,7 @@ pub fn Session.receive(
   spec step = (old @member).receiving(from, signal)
   claim (old @member).receiving(from, signal) returns _
   claim result == step.reaction.delivered
-  claim @member.is_or_proposed(step.member, @applicants(), @bad_links())
+  claim @member.is_or_proposed(step.member, @agenda())
   claim every sent in out {
     (old out).has(sent)
       or (sent.to == from and step.reaction.reply == sent.signal)
@@ -117,7 +121,7 @@ pub fn Session.receive(
 
 pub fn Session.tick(edit self, edit out: List<Outgoing>) {
   claim every name in @applicants() { (old self).applicants().has(name) }
-  claim @member.is_or_proposed(old @member, @applicants(), @bad_links())
+  claim @member.is_or_proposed(old @member, @agenda())
     or ((old @member).leading() returns _ and @member == (old @member).leading())
   claim every sent in out {
     (old out).has(sent) or @member.may_volunteer(sent.to, sent.signal)
@@ -175,7 +179,7 @@ fn Session.is_turn_to_lead(self) -> Bool {
 
 // A leader waits for every member that it hears, but not forever, since one might not hear it.
 fn Session.try_to_propose(edit self) -> Bool {
-  claim @member.is_or_proposed(old @member, @applicants(), @bad_links())
+  claim @member.is_or_proposed(old @member, @agenda())
   claim @member.channel == old @member.channel
 
   some(attempt) = @member.attempt else return false
@@ -185,7 +189,7 @@ fn Session.try_to_propose(edit self) -> Bool {
     }
   }
 
-  @member.propose(@applicants(), @survey.bad_links())
+  @member.propose(@agenda())
 }
 
 fn Session.send_requests(self, edit out: List<Outgoing>) {

@@ -22,9 +22,9 @@ pub fn Member.leading(self) -> Member {
   member
 }
 
-pub fn Member.proposing(self, newcomers: [Name], bad_links: [Link]) -> Member {
+pub fn Member.proposing(self, agenda: Agenda) -> Member {
   var member = self
-  _ = member.propose(newcomers, bad_links)
+  _ = member.propose(agenda)
   member
 }
 
@@ -81,15 +81,8 @@ pub spec fn Member.has_ordered(
     }
 }
 
-pub spec fn Member.is_or_proposed(
-  self,
-  before: Member,
-  newcomers: [Name],
-  bad_links: [Link],
-) -> Bool {
-  self == before
-    or (before.proposing(newcomers, bad_links) returns _
-      and self == before.proposing(newcomers, bad_links))
+pub spec fn Member.is_or_proposed(self, before: Member, agenda: Agenda) -> Bool {
+  self == before or (before.proposing(agenda) returns _ and self == before.proposing(agenda))
 }
 
 // Whether it may send this to that seat without being asked.

@@ -40,8 +40,12 @@ pub spec fn Node.applicants(self) -> [Name] {
   if @standing is :inside(session) { session.applicants() } else { [] }
 }
 
-pub spec fn Node.bad_links(self) -> [Link] {
-  if @standing is :inside(session) { session.bad_links() } else { [] }
+pub spec fn Node.agenda(self) -> Agenda {
+  if @standing is :inside(session) {
+    session.agenda()
+  } else {
+    Agenda { newcomers: [], bad_links: [] }
+  }
 }
 
 pub spec fn Node.has_stayed(self, before: Node) -> Bool {

@@ -10,8 +10,8 @@
 part handover, invariant, lost, one_order, places, quorums, receipt, stability, terms
 
 import ../agreement { Attempt, Ballot, Proposal }
-import ../flush { Ending }
-import ../links { Link, Suspects }
+import ../flush { Agenda, Ending }
+import ../links { Suspects }
 import ../member { Member, Signal }
 import ../message { Message }
 import ../order { Turn, are_in_place, are_well_formed, from_sender, precedes, writes_in }
@@ -143,15 +143,13 @@ pub fn Group.lead(edit self, seat: Seat) {
   proof growth_extends(before, self, seat)
 }
 
-pub fn Group.propose(edit self, seat: Seat, newcomers: [Name], bad_links: [Link]) {
-  proved require @view.can_admit(newcomers)
+pub fn Group.propose(edit self, seat: Seat, agenda: Agenda) {
+  proved require @view.can_admit(agenda.newcomers)
   claim @extends(old self, seat) and @has_same_messages(old self, seat)
-  claim (old self).member(seat) is some(member)
-    and @member(seat) == member.proposing(newcomers, bad_links)
+  claim (old self).member(seat) is some(member) and @member(seat) == member.proposing(agenda)
 
   spec before = self
-  if @state.members[seat].propose(newcomers, bad_links)
-      and @state.members[seat].attempt is some(attempt) {
+  if @state.members[seat].propose(agenda) and @state.members[seat].attempt is some(attempt) {
     @state.offers.push(attempt)
   }
 
@@ -164,17 +162,17 @@ pub fn Group.propose(edit self, seat: Seat, newcomers: [Name], bad_links: [Link]
 }
 
 // Takes whichever step, if any, a session's timers have had this member take.
-pub fn Group.catch_up(edit self, seat: Seat, member: Member, newcomers: [Name], bad_links: [Link]) {
-  proved require @view.can_admit(newcomers)
+pub fn Group.catch_up(edit self, seat: Seat, member: Member, agenda: Agenda) {
+  proved require @view.can_admit(agenda.newcomers)
   proved require @member(seat) is some(before)
-    and (member.is_or_proposed(before, newcomers, bad_links)
+    and (member.is_or_proposed(before, agenda)
       or (before.leading() returns _ and member == before.leading()))
   claim @extends(old self, seat) and @has_same_messages(old self, seat) and @member(seat) == member
 
   if member.highest != @state.members[seat].highest {
     @lead(seat)
   } else if member != @state.members[seat] {
-    @propose(seat, newcomers, bad_links)
+    @propose(seat, agenda)
   }
 }
 

@@ -1,5 +1,5 @@
 // The proofs would hold of a group that could do nothing, so this takes one through a flush.
-import ../samples { run_of, send, words }
+import ../samples { admitting, run_of, send, words }
 
 // Has the leader put its request to seats 1 and 2, and hear their answers.
 fn Group.ask(edit self, leader: Seat) {
@@ -16,7 +16,7 @@ test "a group can deliver a message and reach a decision" {
   group.receive_from_wire(2, 0)
   group.lead(1)
   group.ask(1)
-  group.propose(1, [], [])
+  group.propose(1, admitting([]))
   group.ask(1)
   group.decide(1)
   expect group.delivered.map(words) == [["a"], [], ["a"]]

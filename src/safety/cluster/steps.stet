@@ -67,12 +67,7 @@ fn Ledger.tick(edit self, edit host: Host) {
   host.node.tick(edit host.out)
   if host.node.standing is :inside(session) {
     seat = seat_in(host.node.view, host.node.name)
-    @groups[host.node.view.number - 1].catch_up(
-      seat,
-      session.member,
-      session.applicants(),
-      session.bad_links(),
-    )
+    @groups[host.node.view.number - 1].catch_up(seat, session.member, session.agenda())
   }
 
   proof staying_fits(before, self, was, host, [], none, 0)
@@ -93,7 +88,7 @@ fn Ledger.receive_signal(edit self, edit host: Host, from: Str, signal: Signal) 
   spec first = group
   group.receive(seat, from_seat, signal)
   spec second = group
-  group.catch_up(seat, session.member, session.applicants(), session.bad_links())
+  group.catch_up(seat, session.member, session.agenda())
 
   // These two steps keep the search short.
   proof extends_twice(first, second, group, seat)
