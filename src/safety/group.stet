@@ -2,16 +2,14 @@
 // doesn't run this module. It's here to state what holds of the real `Member` in every possible
 // run.
 //
-// The methods are the steps of a run, which may come in any order. Every signal stays on the wire
-// for good, to be received late, repeatedly or never. A crashed member just takes no more steps.
-//
-// cluster.stet has a wire of its own, so it calls `receive` with signals that the group vouches
-// for.
+// The methods are the steps of a run, which may come in any order. A crashed member just takes no
+// more steps. The group vouches for each signal that a member may send, and goes on doing so for
+// good. `receive` takes any such signal, so each may arrive late, repeatedly or never. The packets
+// themselves are in cluster.stet.
 part handover, invariant, lost, one_order, places, quorums, receipt, stability, terms
 
 import ../agreement { Attempt, Ballot, Proposal }
 import ../flush { Agenda, Ending }
-import ../links { Suspects }
 import ../member { Member, Signal }
 import ../message { Message }
 import ../order { Turn, are_in_place, are_well_formed, from_sender, precedes, writes_in }
@@ -33,7 +31,6 @@ data State {
 pub type Group {
   pub readonly view: View,
   state: State,
-  wire: List<Transmission> = [],
   delivered: List<List<Turn>>,  // by the seat that delivered them
   decided: List<Attempt> = [],
 }
@@ -42,7 +39,6 @@ pub type Group {
   claim every offer in @state.offers {
     if offer.proposal is some(proposal) { @view.can_admit(proposal.ending.newcomers) }
   }
-  claim every transmission in @wire { is_honest(@state, transmission) }
   claim every attempt in @decided { is_founded(@state, attempt) }
   claim every attempt in @decided { attempt.decision() is not none }
   claim @delivered.size == @state.members.size
@@ -87,7 +83,7 @@ pub fn Group.multicast(edit self, seat: Seat, message: Message) {
   @delivered[seat].extend(reaction.delivered)
 
   prove grows(before.state, @state, seat)
-  proof step(before.state, @state, seat, @wire, @decided)
+  proof step(before.state, @state, seat, @decided)
   proof stay_recorded(before.state, @state, seat, before.delivered)
   proof record_grows(
     before.state,
@@ -102,29 +98,8 @@ pub fn Group.multicast(edit self, seat: Seat, message: Message) {
   prove has_sound_channel(@state, seat, @state.members[seat])
   prove has_sound_stamps(@state, seat, @state.members[seat])
   prove is_sound_member(@state, seat, @state.members[seat])
-  @wire.push(Transmission { from: seat, to: seat, signal: :messages(run) })
   proof places_grow(before.state, @state, seat, before.delivered[seat], reaction.delivered)
   proof growth_extends(before, self, seat)
-}
-
-pub fn Group.send_heartbeat(edit self, from: Seat, to: Seat, suspects: Suspects) {
-  @wire.push(Transmission {
-    from,
-    to,
-    signal: :heartbeat(@state.members[from].channel.heartbeat(to), suspects),
-  })
-}
-
-pub fn Group.send_probe(edit self, from: Seat, to: Seat) {
-  require from < @state.members.size
-
-  @wire.push(Transmission { from, to, signal: :probe })
-}
-
-pub fn Group.send_request(edit self, from: Seat, to: Seat) {
-  if @state.members[from].request(to) is some(signal) {
-    @wire.push(Transmission { from, to, signal })
-  }
 }
 
 pub fn Group.lead(edit self, seat: Seat) {
@@ -136,7 +111,7 @@ pub fn Group.lead(edit self, seat: Seat) {
 
   // Leading only makes the state grow, like every other step.
   prove grows(before.state, @state, seat)
-  proof step(before.state, @state, seat, @wire, @decided)
+  proof step(before.state, @state, seat, @decided)
   proof stay_recorded(before.state, @state, seat, before.delivered)
 
   // So it undoes nothing that was said or decided.
@@ -154,7 +129,7 @@ pub fn Group.propose(edit self, seat: Seat, agenda: Agenda) {
   }
 
   prove grows(before.state, @state, seat)
-  proof step(before.state, @state, seat, @wire, @decided)
+  proof step(before.state, @state, seat, @decided)
   proof stay_recorded(before.state, @state, seat, before.delivered)
   prove has_sound_attempt(@state, seat, @state.members[seat])
   prove is_sound_member(@state, seat, @state.members[seat])
@@ -176,13 +151,6 @@ pub fn Group.catch_up(edit self, seat: Seat, member: Member, agenda: Agenda) {
   }
 }
 
-// Any member may receive any signal, except that a heartbeat only goes where it was sent.
-pub fn Group.receive_from_wire(edit self, seat: Seat, index: Size) {
-  Transmission { from, to, signal } = @wire[index]
-  if signal is :heartbeat(_, _) and to != seat { return }
-  @receive(seat, from, signal)
-}
-
 pub fn Group.receive(edit self, seat: Seat, from: Seat, signal: Signal) {
   proved require @vouches_for(from, seat, signal)
   claim @extends(old self, seat) and @has_sent_the_same(old self)
@@ -198,7 +166,7 @@ pub fn Group.receive(edit self, seat: Seat, from: Seat, signal: Signal) {
   @delivered[seat].extend(reaction.delivered)
   if reaction.reply is some(:accept(ballot)) { @state.votes.push(Vote { seat, ballot }) }
   prove grows(before.state, @state, seat)
-  proof step(before.state, @state, seat, @wire, @decided)
+  proof step(before.state, @state, seat, @decided)
   proof stay_recorded(before.state, @state, seat, before.delivered)
   spec arrivals = before.state.members[seat].arrivals(from, signal)
   proof record_grows(
@@ -214,9 +182,8 @@ pub fn Group.receive(edit self, seat: Seat, from: Seat, signal: Signal) {
   prove is_receipt(before.state, @state, seat, from, signal)
   proof channel_stays_sound(before.state, @state, seat, from, signal)
   proof votes_stay_sound(before.state, @state, seat, from, signal)
-  if reaction.reply is some(reply) {
-    proof reply_is_honest(before.state, @state, seat, from, signal, reply)
-    @wire.push(Transmission { from: seat, to: from, signal: reply })
+  proof if reaction.reply is some(reply) {
+    reply_is_honest(before.state, @state, seat, from, signal, reply)
   }
 
   proof places_grow(before.state, @state, seat, before.delivered[seat], reaction.delivered)

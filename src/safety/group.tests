@@ -4,16 +4,17 @@ import ../samples { admitting, run_of, send, words }
 // Has the leader put its request to seats 1 and 2, and hear their answers.
 fn Group.ask(edit self, leader: Seat) {
   for seat in 1..3 {
-    @send_request(leader, seat)
-    @receive_from_wire(seat, @wire.size - 1)
-    @receive_from_wire(leader, @wire.size - 1)
+    request = @state.members[leader].request(seat) else panic("there's nothing to ask")
+    answer = @state.members[seat].receiving(leader, request).reaction.reply
+    @receive(seat, from: leader, signal: request)
+    @receive(leader, from: seat, signal: answer else panic("every request is answered"))
   }
 }
 
 test "a group can deliver a message and reach a decision" {
   var group = Group(View { number: 1, members: ["ann", "bob", "cy"] })
   group.multicast(0, send("a"))
-  group.receive_from_wire(2, 0)
+  group.receive(2, from: 0, signal: :messages(run_of(["a"])))
   group.lead(1)
   group.ask(1)
   group.propose(1, admitting([]))

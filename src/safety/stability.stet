@@ -1,4 +1,4 @@
-// What one member does never makes false what the others know, or what's on the wire.
+// What one member does never makes false what the others know, or what any member has said.
 part of group
 
 // All that a step of the actor's can do to the state.
@@ -53,9 +53,8 @@ proof fn stays_founded(before: State, after: State, actor: Seat, attempt: Attemp
   claim is_founded(after, attempt)
 }
 
-proof fn step(before: State, after: State, actor: Seat, wire: [Transmission], decided: [Attempt]) {
+proof fn step(before: State, after: State, actor: Seat, decided: [Attempt]) {
   require grows(before, after, actor), is_sound(before)
-  require every transmission in wire { is_honest(before, transmission) }
   require every attempt in decided { is_founded(before, attempt) }
   claim every seat, member in after.members {
     if seat != actor { is_sound_member(after, seat, member) }
@@ -63,10 +62,6 @@ proof fn step(before: State, after: State, actor: Seat, wire: [Transmission], de
 
   claim every offer in before.offers { is_founded(after, offer) } by {
     stays_founded(before, after, actor, offer)
-  }
-
-  claim every transmission in wire { is_honest(after, transmission) } by {
-    stays_honest(before, after, actor, transmission)
   }
 
   claim every attempt in decided { is_founded(after, attempt) }
