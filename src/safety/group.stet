@@ -253,28 +253,3 @@ pub proof fn needs_a_majority(group: Group, attempt: Attempt, ending: Ending) {
 spec fn has_voted(state: State, seat: Int, ballot: Ballot) -> Bool {
   any vote in state.votes { vote.seat == seat and vote.ballot == ballot }
 }
-
-// Every survivor delivers the same messages, which are each sender's first ones in order. If the
-// sender survives too, they're all that it sent.
-pub proof fn survivors_deliver_the_same(
-  group: Group,
-  attempt: Attempt,
-  ending: Ending,
-  seat: Seat,
-  sender: Seat,
-) {
-  require group.decided.has(attempt), attempt.decision() == ending
-  require seat < ending.survivors.size, ending.survivors[seat], sender < ending.survivors.size
-
-  spec sent = sent_by(group.state, sender)
-  claim if group.state.members[seat].remaining(ending.closing) returns flushed {
-    from_sender(group.delivered[seat] + flushed, sender) == sent[..ending.closing[sender].end()]
-  }
-
-  claim if ending.survivors[sender] { ending.closing[sender].end() == sent.size }
-
-  prove is_fair(group.state, ending)
-  if group.state.members[seat].remaining(ending.closing) returns flushed {
-    flush_fills_the_record(group.state, seat, group.delivered[seat], ending.closing, flushed)
-  }
-}

@@ -87,7 +87,7 @@ pub spec fn Group.extends(self, before: Group, actor: Seat) -> Bool {
 proof fn growth_extends(before: Group, after: Group, actor: Seat) {
   require grows(before.state, after.state, actor), after.view == before.view
   require before.decided.is_prefix_of(after.decided)
-  require every seat, texts in before.delivered { seat == actor or after.delivered[seat] == texts }
+  require every seat, turns in before.delivered { seat == actor or after.delivered[seat] == turns }
   claim after.extends(before, actor)
 
   prove before.ending() is none or after.ending() == before.ending()
