@@ -133,11 +133,13 @@ pub fn Node.receive(edit self, from: Str, packet: Packet, edit out: List<Effect>
   claim @view.number >= old @view.number
 
   // A node that isn't a member delivers nothing, even as it installs the view that admits it.
-  claim if old @standing is :outside(_) { delivery_count(out) == delivery_count(old out) }
+  claim if old @standing is :outside(_) {
+    news(out) == news(old out) or news(out) == news(old out) + [:installed(@view)]
+  }
 
   // A signal from any other view delivers nothing.
   claim if packet is :signal(number, _) and number != old @view.number {
-    delivery_count(out) == delivery_count(old out)
+    news(out) == news(old out)
   }
 
   match packet {
@@ -216,7 +218,6 @@ fn deliver(view: View, take turns: List<Turn>, is_flushed: Bool, edit out: List<
 
 fn Node.send(self, take signals: List<Outgoing>, edit out: List<Effect>) {
   claim news(out) == news(old out)
-  claim delivery_count(out) == delivery_count(old out)
   claim every effect in out {
     (old out).has(effect) or any outgoing in old signals {
       effect is :send(to, :signal(number, signal))

@@ -1,10 +1,6 @@
 // The terms that the claims in node.stet use.
 part of node
 
-spec fn delivery_count(effects: [Effect]) -> Int {
-  effects.count(effect => effect is :notify(:delivered(_)))
-}
-
 // The deliveries and changes of view among the effects, in order.
 pub spec fn news(effects: [Effect]) -> [Event] {
   last = effects.last() else return []
