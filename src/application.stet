@@ -36,5 +36,7 @@ pub fn Application.retry(edit self, count: Size) -> List<Text> {
 
 // Stops waiting for the undelivered messages, and returns their texts. They're in doubt for good.
 pub fn Application.give_up(edit self) -> List<Text> {
-  replace(edit @undelivered, Deque()).map(message => message.text)
+  var texts = List<Text>()
+  while @undelivered.pop_front() is some(message) { texts.push(take message.text) }
+  texts
 }
