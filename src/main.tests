@@ -200,6 +200,16 @@ test "the examples settle, and keep the rules" with scenarios {
   })
 }
 
+const readme: Str = embed "../README.md"
+const first_script: Str = embed "../examples/crash.txt"
+
+test "README.md shows its first script, and all that it prints" with scenarios {
+  with_tool(() => {
+    output = run_command("run", input: first_script).stdout
+    for block in [first_script, output] { expect readme.contains("```\n{block}```\n") }
+  })
+}
+
 test "with --writes, a generated script differs only in half of its sends" with scenarios {
   with_tool(() => {
     for options in [
